@@ -1,0 +1,60 @@
+// These tests run the real server on a simulated network, disk and clock.
+import server/access_test { Customer }
+import server/request_search
+import server/scenarios { TestClient, anonymous, as_user, day, kill, start, stored_rows, wait }
+
+fn with_server(scenario: fn()) { scenarios.run(main, scenario) }
+
+fn sign_up(name: Str) -> TestClient {
+  as_user(name).with_login(anonymous().post("/join", "name={name}&password={name}+password", :form))
+}
+
+fn log_in(name: Str) -> TestClient {
+  as_user(name)
+    .with_login(anonymous().post("/login", "name={name}&password={name}+password", :form))
+}
+
+// "a" and "b" share link 2, and "c" crosses only link 4.
+const small_ring = """
+  \{"nodes":4,"channels":8,"lightpaths":[
+    \{"id":"a","from":1,"to":3,"direction":"clockwise","channel":1},
+    \{"id":"b","from":4,"to":2,"direction":"counterclockwise","channel":5},
+    \{"id":"c","from":4,"to":1,"direction":"clockwise","channel":8}]}
+  """
+
+test "a posted ring is saved once for each idempotency key, and survives a crash" with scenarios {
+  with_server(() => {
+    ann = sign_up("ann").with_header("idempotency-key", "k")
+    for _ in 0..2 { expect ann.post("/jobs", small_ring).status() == 202 }
+    expect anonymous().post("/jobs", small_ring).status() == 401
+
+    kill()
+    start([])
+    expect stored_rows("occupancies").size == 1
+  })
+}
+
+// The next tests find each route by themselves, and copy the requests that this makes.
+fn set_up_customer(name: Str) -> Customer {
+  (owner, spare) = (sign_up(name), log_in(name))
+  expect owner.post("/jobs", small_ring.replace(`"a"`, "\"{name}\"")).status() == 202
+  Customer { people: [owner], leavers: [(spare, spare.new_request("POST", "/logout", ""))] }
+}
+
+test "each route keeps operators apart" with scenarios {
+  set_time_limit(5m)
+  access_test.run(with_server, set_up_customer)
+}
+
+test "no sequence of requests breaks a rule" (seed: request_search.Seed) with scenarios {
+  request_search.run(with_server, seed, set_up_customer)
+}
+
+test "an old session needs the password to delete the account" with scenarios {
+  with_server(() => {
+    ann = sign_up("ann")
+    wait(day)
+    expect ann.delete("/me").status() == 403
+    expect ann.call("DELETE", "/me", `{"password":"ann password"}`).status() == 204
+  })
+}

@@ -1,0 +1,40 @@
+// The stored data, and the rules that it follows. Rows are kept in memory, and each change is
+// synced to a log on disk before its response is sent.
+import server/private_rows { Private }
+import server/saved_state { Tx }
+import server/store
+import ./occupancy { Occupancy }
+
+// An operator's id and a job's id.
+pub type JobKey = (Text, Text)
+
+// Every key starts with the operator's id, and rows can only be read through access.stet.
+pub type State { pub occupancies: store.Table<JobKey, Private<Occupancy>> = store.Table() }
+pub State is store.Tables
+
+pub const database = saved_state.Database<State>.new()
+
+// Deletes a removed operator's rows. The library calls it as that operator.
+pub fn State.remove_member(edit self, edit tx: Tx, _member_id: Str) {
+  State { occupancies: _ } = self  // A new table won't compile until it's listed here.
+  _ = @occupancies.remove_range(:under(tx.user_id))
+}
+
+pub State is saved_state.Stored {
+  keeps_members = true
+
+  // This runs after every change. If a rule is broken, nothing is saved.
+  fn rules(before: State, after: State, edit tx: Tx) {
+    State { occupancies } = after  // A new table won't compile until it's listed here.
+
+    only_own_rows =
+      occupancies.all_changes(before.occupancies, (key, _, row) => is_own(tx, key.0, row))
+    tx.guard_rule("an operator changes only their own rows", only_own_rows)
+  }
+}
+
+// A row's key decides where it's found and its owner decides who can read it, so both have to
+// match.
+fn is_own<T>(tx: Tx, operator: Str, row: Private<T>?) -> Bool {
+  operator == tx.user_id and (row is none or row?.owner == tx.user_id)
+}

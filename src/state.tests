@@ -1,0 +1,36 @@
+// These tests break each rule in `State.rules` on purpose. The routes never do, so nothing else
+// would notice if a rule were weakened or removed.
+
+const empty_ring = Occupancy { nodes: 4, channels: 8, lightpaths: [] }
+
+// Returns whether the rules let `user_id` make this edit, starting from a State in which Ann has
+// one job.
+fn is_allowed(user_id: Str, make_edit: fn(edit State)) -> Bool {
+  var before = State {}
+  add_job(edit before, "ann", "0")
+  var after = copy before, tx = saved_state.fake_tx(user_id, Moment.epoch())
+  make_edit(edit after)
+  saved_state.run_rules(before, after, edit tx)
+  tx.broken_rule is none
+}
+
+fn add_job(edit state: State, owner: Str, id: Str) {
+  state.occupancies.put((owner, id), Private(owner, empty_ring))
+}
+
+test "an operator changes only their own rows" {
+  expect is_allowed("ann", state => state.occupancies.remove(("ann", "0")))
+  expect not is_allowed("bo", state => state.occupancies.remove(("ann", "0")))
+  expect not is_allowed("bo", state => add_job(edit state, "ann", "1"))
+  expect not is_allowed(
+    "bo",
+    state => state.occupancies.put(("bo", "1"), Private("ann", empty_ring)),
+  )
+}
+
+test "a removed operator's rows are deleted, and nobody else's are" {
+  var state = State {}, tx = saved_state.fake_tx("ann", Moment.epoch())
+  for owner in ["ann", "bo"] { add_job(edit state, owner, "0") }
+  state.remove_member(edit tx, "ann")
+  expect state.occupancies.all().keys() == [("bo", "0")]
+}
