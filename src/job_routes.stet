@@ -4,6 +4,7 @@ import server/http { Accepted, Reply, Request, Response, SignedIn }
 import server/private_rows { Private }
 import server/verbs { Verbs }
 import ./access
+import ./intake
 import ./occupancy { Occupancy }
 import ./state { database }
 
@@ -18,6 +19,7 @@ pub fn add_routes(edit router: http.Router<Text>) {
 data JobReply is Json { id: Text }
 
 fn post(caller: SignedIn<Text>, request: Request, posted: Occupancy) -> Response {
+  request.compute(() => { _ = intake.ring_from(posted) })
   database.write(request, caller, (state, tx) => {
     viewer = access.writer_for(tx)
     id = tx.new_id()

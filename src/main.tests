@@ -34,6 +34,26 @@ test "a posted ring is saved once for each idempotency key, and survives a crash
   })
 }
 
+test "a ring that couldn't exist is refused, and the reply says where" with scenarios {
+  with_server(() => {
+    ann = sign_up("ann")
+    for (right, wrong, code, field) in [
+      (`"channel":5`, `"channel":1`, "clash", "lightpaths[1]"),
+      (`"channel":8`, `"channel":9`, "no_such_channel", "lightpaths[2]"),
+      (`"to":3`, `"to":5`, "no_such_node", "lightpaths[0]"),
+      (`"to":3`, `"to":1`, "same_endpoints", "lightpaths[0]"),
+      (`"id":"c"`, `"id":"a"`, "duplicate_id", "lightpaths[2]"),
+      (`"nodes":4`, `"nodes":65`, "bad_request", "nodes"),
+    ] {
+      reply = ann.post("/jobs", small_ring.replace(right, wrong))
+      expect reply.status() == 400
+      expect reply.text_at("error") == code and reply.text_at("field") == field
+    }
+
+    expect stored_rows("occupancies").is_empty()
+  })
+}
+
 // The next tests find each route by themselves, and copy the requests that this makes.
 fn set_up_customer(name: Str) -> Customer {
   (owner, spare) = (sign_up(name), log_in(name))

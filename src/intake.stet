@@ -1,0 +1,40 @@
+// Checks a posted occupancy, and words each refusal for the operator.
+import error
+import ./occupancy { Occupancy }
+import ./ring { Flaw, Ring }
+
+// Fails with 400 if the occupancy can't be a real ring's.
+pub fn ring_from(posted: Occupancy) -> Ring {
+  // Plans name lightpaths by id, so a repeated id would send field staff to the wrong one.
+  var ids = Set<Text>()
+  for i, path in posted.lightpaths {
+    if ids.has(path.id) {
+      fail about(i, error.bad_request("an earlier lightpath has this id", code: "duplicate_id"))
+    }
+
+    ids.add(path.id)
+  }
+
+  Ring(posted) catch flaw { fail refusal(posted, flaw) }
+}
+
+fn refusal(posted: Occupancy, flaw: Flaw) -> error.Error {
+  match flaw {
+    :no_such_node(i) =>
+      about(i, error.bad_request("the ring's nodes are 1 to {posted.nodes}", code: "no_such_node"))
+    :same_endpoints(i) =>
+      about(i, error.bad_request("a lightpath joins two different nodes", code: "same_endpoints"))
+    :no_such_channel(i) => about(
+      i,
+      error.bad_request("the ring's channels are 1 to {posted.channels}", code: "no_such_channel"),
+    )
+    :clash(i, other, link) => about(
+      i,
+      error.bad_request("lightpaths[{other}] holds the same channel on link {link}", code: "clash"),
+    )
+  }
+}
+
+fn about(path: Size, take refused: error.Error) -> error.Error {
+  error.with_field(refused, "lightpaths[{path}]")
+}

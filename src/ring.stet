@@ -1,0 +1,135 @@
+// A ring on which no two lightpaths clash. Only this module can make or change one.
+import ./occupancy { Channel, Lightpath, Lightpaths, Node, NodeCount, Occupancy }
+
+// How many links there are from one node to another, going clockwise.
+spec fn hops(nodes: Int, from: Int, to: Int) -> Int {
+  if to >= from { to - from } else { to - from + nodes }
+}
+
+// Going clockwise, a lightpath enters link n at node n. Going the other way, it leaves it there.
+pub spec fn crosses(nodes: Int, path: Lightpath, link: Int) -> Bool {
+  match path.direction {
+    :clockwise => hops(nodes, path.from, link) < hops(nodes, path.from, path.to)
+    :counterclockwise => 0 < hops(nodes, link, path.from) <= hops(nodes, path.to, path.from)
+  }
+}
+
+pub spec fn share_a_link(nodes: Int, a: Lightpath, b: Lightpath) -> Bool {
+  any link in 1..=nodes { crosses(nodes, a, link) and crosses(nodes, b, link) }
+}
+
+pub spec fn fits(nodes: Int, channels: Int, path: Lightpath) -> Bool {
+  path.from <= nodes and path.to <= nodes and path.from != path.to and path.channel <= channels
+}
+
+pub spec fn has_no_clash(nodes: Int, paths: [Lightpath]) -> Bool {
+  every i in 0..paths.size {
+    every j in 0..i {
+      if paths[i].channel == paths[j].channel { not share_a_link(nodes, paths[i], paths[j]) }
+    }
+  }
+}
+
+// The links from `first` clockwise, up to but not including `end`.
+pub data Arc { first: Node, end: Node }
+
+pub fn arc_of(path: Lightpath) -> Arc {
+  match path.direction {
+    :clockwise => Arc { first: path.from, end: path.to }
+    :counterclockwise => Arc { first: path.to, end: path.from }
+  }
+}
+
+pub fn Arc.has(self, link: Int) -> Bool {
+  if @first < @end { @first <= link < @end } else { link >= @first or link < @end }
+}
+
+// Returns a link that both lightpaths cross. If there's any, then one of their first links is one.
+fn shared_link(a: Lightpath, b: Lightpath) -> Node? {
+  (arc_a, arc_b) = (arc_of(a), arc_of(b))
+  if arc_a.has(arc_b.first) {
+    arc_b.first
+  } else if arc_b.has(arc_a.first) {
+    arc_a.first
+  } else {
+    none
+  }
+}
+
+proof fn shared_link_is_exact(nodes: Int, channels: Int, a: Lightpath, b: Lightpath) {
+  require fits(nodes, channels, a), fits(nodes, channels, b)
+  claim (shared_link(a, b) is not none) == share_a_link(nodes, a, b)
+
+  prove if shared_link(a, b) is some(link) { crosses(nodes, a, link) and crosses(nodes, b, link) }
+}
+
+// Why an occupancy can't be a real ring's. Lightpaths are named by their place in its list.
+pub type Flaw =
+  | no_such_node(path: Size)
+  | same_endpoints(path: Size)
+  | no_such_channel(path: Size)
+  | clash(path: Size, other: Size, link: Node)
+
+pub type Ring {
+  pub readonly nodes: NodeCount,
+  pub readonly channels: Channel,
+  pub readonly lightpaths: Lightpaths,
+}
+  claim every path in @lightpaths { fits(@nodes, @channels, path) }
+  claim has_no_clash(@nodes, @lightpaths)
+
+pub fn Ring.new(posted: Occupancy) -> Ring fails Flaw {
+  claim succeeds
+    == ((every path in posted.lightpaths { fits(posted.nodes, posted.channels, path) })
+      and has_no_clash(posted.nodes, posted.lightpaths))
+  claim if succeeds {
+    result.nodes == posted.nodes
+      and result.channels == posted.channels
+      and result.lightpaths == posted.lightpaths
+  }
+
+  Occupancy { nodes, channels, lightpaths } = posted
+  for i, path in lightpaths {
+    if path.from > nodes or path.to > nodes { fail Flaw.no_such_node(i) }
+    if path.from == path.to { fail Flaw.same_endpoints(i) }
+    if path.channel > channels { fail Flaw.no_such_channel(i) }
+  }
+
+  for i, path in lightpaths {
+    invariant has_no_clash(nodes, lightpaths[..i])
+
+    if blocker(nodes, channels, lightpaths[..i], path, path.channel) is some((other, link)) {
+      fail Flaw.clash(i, other, link)
+    }
+  }
+
+  Ring { nodes, channels, lightpaths }
+}
+
+// Returns one of `others` that holds `channel` somewhere on `path`'s arc, and the link.
+fn blocker(
+  nodes: NodeCount,
+  channels: Channel,
+  others: [Lightpath],
+  path: Lightpath,
+  channel: Channel,
+) -> (Size, Node)? {
+  proved require fits(nodes, channels, path), every other in others { fits(nodes, channels, other) }
+  claim (result is none) == is_free(nodes, others, path, channel)
+
+  for i, other in others {
+    invariant is_free(nodes, others[..i], path, channel)
+
+    proof shared_link_is_exact(nodes, channels, path, other)
+    if other.channel == channel and shared_link(path, other) is some(link) { return (i, link) }
+  }
+
+  none
+}
+
+// None of `others` holds `channel` on any link of `path`'s arc.
+pub spec fn is_free(nodes: Int, others: [Lightpath], path: Lightpath, channel: Int) -> Bool {
+  every other in others {
+    if other.channel == channel { not share_a_link(nodes, path, other) }
+  }
+}
