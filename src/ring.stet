@@ -1,5 +1,5 @@
 // A ring on which no two lightpaths clash. Only this module can make or change one.
-import ./occupancy { Channel, Lightpath, Lightpaths, Node, NodeCount, Occupancy }
+import ./occupancy { Channel, Lightpath, Lightpaths, Node, NodeCount, Occupancy, max_channels }
 
 // How many links there are from one node to another, going clockwise.
 spec fn hops(nodes: Int, from: Int, to: Int) -> Int {
@@ -132,4 +132,56 @@ pub spec fn is_free(nodes: Int, others: [Lightpath], path: Lightpath, channel: I
   every other in others {
     if other.channel == channel { not share_a_link(nodes, path, other) }
   }
+}
+
+// One make-before-break retune: the lightpath at this place in the ring's list lights one channel,
+// and then releases the other. The next retune starts only after that.
+pub data Retune { path: Size, light: Channel, release: Channel }
+
+pub spec fn is_hitless(nodes: Int, channels: Int, paths: [Lightpath], step: Retune) -> Bool {
+  step.path < paths.size
+    and step.release == paths[step.path].channel
+    and step.light <= channels
+    and is_free(nodes, paths, paths[step.path], step.light)
+}
+
+// What's lit between a retune's lighting and its release.
+pub spec fn during(paths: [Lightpath], step: Retune) -> [Lightpath] {
+  path = paths.get(step.path) else return paths
+  paths + [Lightpath { ..path, channel: step.light }]
+}
+
+// What's lit after its release.
+pub spec fn after(paths: [Lightpath], step: Retune) -> [Lightpath] {
+  path = paths.get(step.path) else return paths
+  paths[..step.path] + [Lightpath { ..path, channel: step.light }] + paths[step.path + 1..]
+}
+
+// Returns false, and changes nothing, unless the retune is hitless.
+pub fn Ring.retune(edit self, step: Retune) -> Bool {
+  claim result == is_hitless(@nodes, @channels, old @lightpaths, step)
+  claim @lightpaths == if result { after(old @lightpaths, step) } else { old @lightpaths }
+  claim @nodes == old @nodes and @channels == old @channels
+  claim if result { has_no_clash(@nodes, during(old @lightpaths, step)) }
+
+  path = @lightpaths.get(step.path) else return false
+  if step.release != path.channel or step.light > @channels { return false }
+  if blocker(@nodes, @channels, @lightpaths, path, step.light) is not none { return false }
+  @lightpaths[step.path].channel = step.light
+  true
+}
+
+pub spec fn distinct_channels(paths: [Lightpath]) -> Int {
+  range_list(1, max_channels + 1).count(channel => any path in paths { path.channel == channel })
+}
+
+pub fn Ring.channels_used(self) -> Int {
+  claim result == distinct_channels(@lightpaths)
+
+  var used = 0
+  for channel in 1..max_channels + 1 {
+    if @lightpaths.any(path => path.channel == channel) { used += 1 }
+  }
+
+  used
 }

@@ -1,0 +1,68 @@
+// A sequence of retunes that's safe to carry out. The search only proposes retunes, and nothing is
+// saved or shown until it's part of a Plan.
+import ./occupancy { Lightpath }
+import ./ring { Retune, Ring, after, distinct_channels, during, has_no_clash, is_hitless }
+
+// What's lit once these steps have been carried out.
+spec fn replay(paths: [Lightpath], steps: [Retune]) -> [Lightpath] {
+  last = steps.last() else return paths
+  after(replay(paths, steps[..steps.size - 1]), last)
+}
+
+// Each step is hitless on the ring as the earlier ones left it, and nothing clashes while its
+// lightpath holds both channels, or afterward.
+spec fn is_safe(start: Ring, steps: [Retune]) -> Bool {
+  every k in 0..steps.size {
+    is_safe_step(start, replay(start.lightpaths, steps[..k]), steps[k])
+  }
+}
+
+spec fn is_safe_step(start: Ring, paths: [Lightpath], step: Retune) -> Bool {
+  is_hitless(start.nodes, start.channels, paths, step)
+    and has_no_clash(start.nodes, during(paths, step))
+    and has_no_clash(start.nodes, after(paths, step))
+}
+
+spec fn has_same_routes(a: [Lightpath], b: [Lightpath]) -> Bool {
+  a.size == b.size and every i in 0..a.size {
+    a[i].id == b[i].id
+      and a[i].from == b[i].from
+      and a[i].to == b[i].to
+      and a[i].direction == b[i].direction
+  }
+}
+
+pub type Plan { pub readonly start: Ring, pub readonly steps: List<Retune>, pub readonly end: Ring }
+  claim @end.nodes == @start.nodes and @end.channels == @start.channels
+  claim @end.lightpaths == replay(@start.lightpaths, @steps)
+  claim is_safe(@start, @steps)
+  claim has_same_routes(@start.lightpaths, @end.lightpaths)
+  claim distinct_channels(@end.lightpaths) <= distinct_channels(@start.lightpaths)
+
+pub fn Plan.new(start: Ring) -> Plan {
+  claim result.start == start and result.steps.is_empty()
+
+  Plan { start, steps: [], end: start }
+}
+
+pub type Refusal = not_hitless | more_channels
+
+// Returns this plan with more steps at its end.
+pub fn Plan.followed_by(self, more: [Retune]) -> Plan fails Refusal {
+  claim if succeeds { result.start == @start and result.steps == @steps + more }
+
+  var steps = @steps, end = @end
+  for done, step in more {
+    invariant steps == @steps + more[..done]
+    invariant end.nodes == @start.nodes and end.channels == @start.channels
+    invariant end.lightpaths == replay(@start.lightpaths, steps)
+    invariant is_safe(@start, steps)
+    invariant has_same_routes(@start.lightpaths, end.lightpaths)
+
+    if not end.retune(step) { fail Refusal.not_hitless }
+    steps.push(step)
+  }
+
+  if end.channels_used() > @start.channels_used() { fail Refusal.more_channels }
+  Plan { start: @start, steps, end }
+}
