@@ -1,6 +1,7 @@
 // A slow model of a ring, written from the specification's words. It calls none of the program's
 // code.
-import ./occupancy { Channel, Direction, Lightpath, Node }
+import random
+import ./occupancy { Channel, Direction, Lightpath, Node, NodeCount, Occupancy }
 
 pub fn path(
   id: Str,
@@ -42,4 +43,59 @@ pub fn Fiber.light(edit self, lightpath: Lightpath, channel: Int) -> Bool {
   if not @is_free(lightpath, channel) { return false }
   for link in links_of(@nodes, lightpath) { @lit.add((link, channel)) }
   true
+}
+
+// Carries out one retune, and fails the test if it would drop traffic.
+pub fn Fiber.retune(edit self, edit lightpath: Lightpath, light: Channel, release: Int) {
+  expect release == lightpath.channel
+  expect @light(lightpath, light)
+  for link in links_of(@nodes, lightpath) { _ = @lit.swap_remove((link, release)) }
+  lightpath.channel = light
+}
+
+// Carries out a plan, whose steps are a lightpath's id, the channel to light and the one to
+// release. Fails the test unless it's hitless and packs the ring. Returns how many channels it ends
+// on.
+pub fn carry_out(posted: Occupancy, steps: [(Text, Channel, Channel)]) -> Int {
+  var fiber = Fiber(posted.nodes), by_id = Map.of(posted.lightpaths, each => (each.id, each))
+  for lightpath in posted.lightpaths { expect fiber.light(lightpath, lightpath.channel) }
+  for (id, light, release) in steps {
+    expect light <= posted.channels
+    edit lightpath = by_id.get(id) else panic("the plan names a lightpath that wasn't posted")
+    fiber.retune(edit lightpath, light, release)
+  }
+
+  for _, lightpath in by_id {
+    for lower in 1..lightpath.channel { expect not fiber.is_free(lightpath, lower) }
+  }
+
+  used = Set.of(by_id.map((_, lightpath) => lightpath.channel)).size
+  expect used <= Set.of(posted.lightpaths.map(lightpath => lightpath.channel)).size
+  used
+}
+
+// Returns a ring that has fragmented: each of `tries` random lightpaths gets a random channel, and
+// is left out if that's taken. No arc is longer than `longest` links.
+pub fn fragmented(
+  seed: Int,
+  nodes: NodeCount,
+  channels: Channel,
+  tries: Int,
+  longest: Int,
+) -> Occupancy {
+  var rng = random.new(seed), fiber = Fiber(nodes), lightpaths = List<Lightpath>()
+  for i in 0..tries {
+    first = rng.between(1, nodes)
+    end = (first - 1 + rng.between(1, min(longest, nodes - 1))) % nodes + 1
+    channel = rng.between(1, channels)
+    lightpath = if rng.chance(0.5) {
+      path("p{i}", first, end, channel)
+    } else {
+      path("p{i}", end, first, channel, :counterclockwise)
+    }
+
+    if fiber.light(lightpath, channel) { lightpaths.push(lightpath) }
+  }
+
+  Occupancy { nodes, channels, lightpaths }
 }

@@ -1,0 +1,65 @@
+// The search's scratch copy of a ring, with each arc as a set of bits, one for each link.
+import ./occupancy { Channel }
+import ./ring { Retune, Ring, arc_of }
+
+pub type Layout {
+  pub readonly arcs: List<u64>,
+  pub readonly channel_of: List<Channel>,  // For a lifted lightpath, this is where it was last.
+  pub readonly channels: Channel,
+  lit: List<u64>,             // by channel, the links on which it's held
+  holders: List<List<Size>>,  // by channel, the lightpaths that hold it
+}
+
+pub fn Layout.new(ring: Ring) -> Layout {
+  var layout = Layout {
+    arcs: ring.lightpaths.map(path => bits_of(arc_of(path), ring.nodes)),
+    channel_of: ring.lightpaths.map(path => path.channel),
+    channels: ring.channels,
+    lit: List.filled(ring.channels + 1, u64(0)),
+    holders: List.filled(ring.channels + 1, List<Size>()),
+  }
+
+  for i, path in ring.lightpaths { layout.place(i, path.channel) }
+  layout
+}
+
+fn bits_of(arc: ring.Arc, nodes: occupancy.NodeCount) -> u64 {
+  var bits: u64 = 0
+  for link in 1..=nodes {
+    if arc.has(link) { bits |= u64(1) << (link - 1) }
+  }
+
+  bits
+}
+
+pub fn Layout.holders_of(self, channel: Channel) -> [Size] { @holders[channel] }
+
+pub fn Layout.is_empty(self, channel: Channel) -> Bool { @lit[channel] == 0 }
+
+pub fn Layout.is_free(self, path: Size, channel: Channel) -> Bool {
+  @lit[channel] & @arcs[path] == 0
+}
+
+pub fn Layout.overlap(self, a: Size, b: Size) -> Bool { @arcs[a] & @arcs[b] != 0 }
+
+// Takes a lightpath off its channel, until it's placed again.
+pub fn Layout.lift(edit self, path: Size) {
+  channel = @channel_of[path]
+  @lit[channel] &= ~@arcs[path]
+  @holders[channel].retain(holder => holder != path)
+}
+
+pub fn Layout.place(edit self, path: Size, channel: Channel) {
+  require @is_free(path, channel)
+
+  @lit[channel] |= @arcs[path]
+  @holders[channel].push(path)
+  @channel_of[path] = channel
+}
+
+pub fn Layout.retune(edit self, path: Size, to: Channel) -> Retune {
+  step = Retune { path, light: to, release: @channel_of[path] }
+  @lift(path)
+  @place(path, to)
+  step
+}
