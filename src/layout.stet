@@ -34,6 +34,8 @@ fn bits_of(arc: ring.Arc, nodes: occupancy.NodeCount) -> u64 {
 
 pub fn Layout.holders_of(self, channel: Channel) -> [Size] { @holders[channel] }
 
+pub fn Layout.top_channel(self) -> Channel? { @channel_of.max() }
+
 pub fn Layout.is_empty(self, channel: Channel) -> Bool { @lit[channel] == 0 }
 
 pub fn Layout.is_free(self, path: Size, channel: Channel) -> Bool {
@@ -41,6 +43,11 @@ pub fn Layout.is_free(self, path: Size, channel: Channel) -> Bool {
 }
 
 pub fn Layout.overlap(self, a: Size, b: Size) -> Bool { @arcs[a] & @arcs[b] != 0 }
+
+// The lightpaths that hold `channel` somewhere on `path`'s arc.
+pub fn Layout.blockers(self, path: Size, channel: Channel) -> List<Size> {
+  @holders[channel].filter(holder => @overlap(path, holder))
+}
 
 // Takes a lightpath off its channel, until it's placed again.
 pub fn Layout.lift(edit self, path: Size) {

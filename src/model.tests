@@ -74,6 +74,35 @@ pub fn carry_out(posted: Occupancy, steps: [(Text, Channel, Channel)]) -> Int {
   used
 }
 
+// The fewest channels that any sequence of hitless retunes can end on, found by trying them all.
+pub fn fewest_reachable(posted: Occupancy) -> Int {
+  start = posted.lightpaths.map(lightpath => Int(lightpath.channel))
+  var seen = Set.of([start]), unvisited: List<List<Int>> = [start], fewest = Set.of(start).size
+  while unvisited.pop() is some(channels) {
+    fewest = min(fewest, Set.of(channels).size)
+    var fiber = Fiber(posted.nodes)
+    for i, lightpath in posted.lightpaths { _ = fiber.light(lightpath, channels[i]) }
+    for i, lightpath in posted.lightpaths {
+      for channel in 1..=posted.channels {
+        var next = copy channels
+        next[i] = channel
+        if not seen.has(next) and fiber.is_free(lightpath, channel) {
+          seen.add(next)
+          unvisited.push(next)
+        }
+      }
+    }
+  }
+
+  fewest
+}
+
+// How many lightpaths cross the busiest link.
+pub fn peak_load(posted: Occupancy) -> Int {
+  links = posted.lightpaths.flat_map(lightpath => links_of(posted.nodes, lightpath))
+  links.map(link => links.count(other => other == link)).max() else 0
+}
+
 // Returns a ring that has fragmented: each of `tries` random lightpaths gets a random channel, and
 // is left out if that's taken. No arc is longer than `longest` links.
 pub fn fragmented(

@@ -185,3 +185,13 @@ pub fn Ring.channels_used(self) -> Int {
 
   used
 }
+
+// How many lightpaths cross the busiest link. No plan can end on fewer channels than that.
+pub fn Ring.peak_load(self) -> Int {
+  var peak = 0
+  for link in 1..=@nodes {
+    peak = max(peak, @lightpaths.count(path => arc_of(path).has(link)))
+  }
+
+  peak
+}

@@ -1,52 +1,65 @@
 // Finds the retunes that pack a ring, a round at a time. No round adds to the number of channels in
 // use, so a plan is whole after each, and the next depends only on the ring as it's been left.
+import random { Rng }
 import ./layout { Layout }
 import ./occupancy { Channel }
 import ./plan { Plan }
-import ./ring { Retune }
+import ./repack
+import ./ring { Retune, Ring }
+import ./sequence { sequence }
+
+// A round looks this many moves ahead, which takes about a second on the largest ring. Looking
+// further makes for fewer retunes, but holds a worker for longer.
+const moves_per_round = 30_000
+
+// How often a round starts afresh, if hitless retunes can't reach any of the packings that it
+// found.
+const tries = 4
 
 // Returns the plan with its next round of retunes, or none if the search is over. It ends because
 // each round empties the highest channel in use, or else only moves lightpaths down.
-pub fn advance(plan: Plan) -> Plan? {
-  layout = Layout(plan.end)
-  top = try plan.end.lightpaths.map(path => path.channel).max()
-  round = vacate(layout, top) else settle(layout)
+pub fn advance(plan: Plan, lookahead: Int = moves_per_round) -> Plan? {
+  round = next_round(plan.end, lookahead)
   if round.is_empty() { return none }
   plan.followed_by(round) catch refusal { panic("the search proposed a round that's {refusal}") }
 }
 
-// Returns retunes that move every lightpath off the channel `top`, to lower ones.
-fn vacate(layout: Layout, top: Channel) -> List<Retune>? {
-  // One empty channel may be opened in place of `top`, and it has room for all that's there.
-  var open = List<Channel>(), has_opened = false
-  for channel in 1..top {
-    if layout.is_empty(channel) and has_opened { continue }
-    has_opened = has_opened or layout.is_empty(channel)
-    open.push(channel)
-  }
+fn next_round(ring: Ring, lookahead: Int) -> List<Retune> {
+  layout = Layout(ring)
+  var rng = random.new(0)  // The seed is fixed, so that a ring always gets the same plan.
+  for _ in 0..tries {
+    goals = tighter_packings(copy layout, ring.peak_load(), lookahead, edit rng)
 
-  var packed = copy layout, steps = List<Retune>()
-  for path in layout.holders_of(top) {
-    steps.push(packed.retune(path, try open.first_where(channel => packed.is_free(path, channel))))
-  }
-
-  steps
-}
-
-// Moves each lightpath to the lowest channel that's free on its arc. It's only called when every
-// channel below the highest is in use, since `vacate` succeeds otherwise, so it opens no new one.
-fn settle(take layout: Layout) -> List<Retune> {
-  var steps = List<Retune>()
-  for channel in 2..=layout.channels {
-    for path in copy layout.holders_of(channel) {
-      for lower in 1..channel {
-        if layout.is_free(path, lower) {
-          steps.push(layout.retune(path, lower))
-          break
-        }
-      }
+    // Going straight to the tightest saves retuning a lightpath once for each packing on the way.
+    var reach = goals.size
+    while reach > 0 {
+      if sequence(copy layout, goals[reach - 1]) is some(steps) { return steps }
+      reach /= 2
     }
   }
 
-  steps
+  // An empty channel below the highest can always be reached, so there's none.
+  var settled = layout
+  repack.settle(edit settled)
+}
+
+// Returns at least one packing, as a channel for each lightpath. Each is tighter than the last.
+fn tighter_packings(
+  take layout: Layout,
+  peak_load: Int,
+  lookahead: Int,
+  edit rng: Rng,
+) -> List<List<Channel>> {
+  var packings = List<List<Channel>>(), moves = 0
+  while layout.top_channel() is some(top) and top > peak_load {
+    (emptied, moves_taken) = repack.empty_channel(layout, top, edit rng) else break
+    layout = emptied
+    packings.push(layout.channel_of)
+    moves += moves_taken
+    if moves >= lookahead { return packings }
+  }
+
+  _ = repack.settle(edit layout)
+  packings.push(layout.channel_of)
+  packings
 }

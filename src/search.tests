@@ -2,15 +2,15 @@ import ./model { path }
 import ./occupancy { Occupancy }
 import ./ring { Ring }
 
-fn plan_for(posted: Occupancy) -> Plan {
+fn plan_for(posted: Occupancy, lookahead: Int = moves_per_round) -> Plan {
   var plan = Plan(Ring(posted))
-  while advance(plan) is some(longer) { plan = longer }
+  while advance(plan, lookahead) is some(longer) { plan = longer }
   plan
 }
 
 // Has the model carry out the plan, and returns how many channels it ends on.
-fn channels_after(posted: Occupancy) -> Int {
-  steps = plan_for(posted).steps
+fn channels_after(posted: Occupancy, lookahead: Int = moves_per_round) -> Int {
+  steps = plan_for(posted, lookahead).steps
   model.carry_out(
     posted,
     steps.map(step => (posted.lightpaths[step.path].id, step.light, step.release)),
@@ -27,6 +27,7 @@ test "every plan is hitless, packs the ring and leaves nothing more to do" (
 ) {
   posted = model.fragmented(seed, nodes, channels, tries, longest: nodes)
   _ = channels_after(posted)
+  _ = channels_after(posted, lookahead: 1)
   expect advance(Plan(plan_for(posted).end)) is none
 }
 
@@ -49,4 +50,21 @@ test "the last link and the last channel of the largest ring are like any other"
 test "a ring that's tight on high channels isn't spread over more low ones" {
   lightpaths = [path("a", 1, 3, 7), path("d", 4, 6, 8), path("b", 2, 4, 8), path("c", 3, 5, 7)]
   expect channels_after(Occupancy { nodes: 6, channels: 8, lightpaths }) == 2
+}
+
+// "x" has no lower channel free until "a" and "b" are on the same one.
+test "a lightpath is moved out of the way to free a channel" {
+  lightpaths = [path("a", 1, 3, 1), path("b", 4, 6, 2), path("x", 2, 5, 3)]
+  expect channels_after(Occupancy { nodes: 6, channels: 3, lightpaths }) == 2
+}
+
+test "on tiny rings, no sequence of retunes does better" {
+  posted = model.fragmented(each(0..300), nodes: 6, channels: 4, tries: 10, longest: 4)
+  expect channels_after(posted) == model.fewest_reachable(posted)
+}
+
+test "a 96-channel ring ends on as few channels as its busiest link allows, without much work" {
+  posted = model.fragmented(each(0..10), nodes: 16, channels: 96, tries: 400, longest: 8)
+  expect channels_after(posted) == model.peak_load(posted)
+  expect plan_for(posted).steps.size <= posted.lightpaths.size * 5 / 4
 }
