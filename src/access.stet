@@ -1,9 +1,16 @@
 // Who may see what. Other modules look inside rows only through a Viewer.
+import server/http
 import server/private_rows { Private, Reader }
 import server/saved_state { Tx }
 
 // The right to read one operator's rows.
 pub check Viewer { reader: Reader }
+
+pub fn viewer_for(caller: http.SignedIn<Text>) -> Viewer {
+  claim result.reader.owner == caller.id
+
+  Viewer { reader: private_rows.read_as(caller.id) }
+}
 
 // The operator whom a change is for, which a handler can't set.
 pub fn writer_for(tx: Tx) -> Viewer {
@@ -16,3 +23,10 @@ pub fn Viewer.operator(self) -> Str { @reader.owner }
 
 // The key of one of the operator's rows.
 pub fn Viewer.key(self, id: Str) -> (Text, Text) { (@operator(), id) }
+
+// Looks inside a row that was found by one of the viewer's keys.
+pub fn Viewer.open<T>(self, stored: Private<T>) -> read T {
+  claim stored.owner == @reader.owner
+
+  stored.read(@reader) else panic("a row is stored under another operator's key")
+}

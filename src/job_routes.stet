@@ -1,11 +1,11 @@
 // The routes for an operator's defragmentation jobs.
-import json { Json }
 import server/http { Accepted, Reply, Request, Response, SignedIn }
-import server/private_rows { Private }
 import server/verbs { Verbs }
 import ./access
 import ./intake
-import ./occupancy { Occupancy }
+import ./jobs
+import ./occupancy { Name, Occupancy }
+import ./replies { Summary }
 import ./state { database }
 
 // The largest ring takes about 0.6 MB, or 1 MB if it's indented.
@@ -13,17 +13,23 @@ const large_body = http.Options { max_body: 2_000_000 }
 
 pub fn add_routes(edit router: http.Router<Text>) {
   // allow(mass-assignment): the operator sets every field of an occupancy.
-  router.with(large_body, group => group.write("POST /jobs", post))
+  router.with(large_body, group => group.write("POST /rings/:ring/jobs", post))
+  router.read("GET /jobs/:id", show)
+  router.read("GET /jobs/:id/occupancy", show_occupancy)
 }
 
-data JobReply is Json { id: Text }
-
-fn post(caller: SignedIn<Text>, request: Request, posted: Occupancy) -> Response {
-  request.compute(() => { _ = intake.ring_from(posted) })
+fn post(caller: SignedIn<Text>, request: Request, ring: Name, posted: Occupancy) -> Response {
+  start = request.compute(() => jobs.survey(intake.ring_from(posted)))
   database.write(request, caller, (state, tx) => {
-    viewer = access.writer_for(tx)
-    id = tx.new_id()
-    state.occupancies.insert(viewer.key(id), Private(viewer.operator(), posted))
-    Accepted(JobReply { id }).respond()
+    id = jobs.queue(edit state, edit tx, ring, posted, start)
+    Accepted(replies.summary(state, access.writer_for(tx), id)).respond()
   })
+}
+
+fn show(caller: SignedIn<Text>, request: Request, id: Str) -> Summary {
+  database.read(request, state => replies.summary(state, access.viewer_for(caller), id))
+}
+
+fn show_occupancy(caller: SignedIn<Text>, request: Request, id: Str) -> Occupancy {
+  database.read(request, state => jobs.occupancy_of(state, access.viewer_for(caller), id))
 }

@@ -15,7 +15,7 @@ import ./job_routes
 import ./state { database }
 
 // A saved row can only be read through access.stet, whose claims say for whom.
-claim never uses private_rows.read_as except [access.writer_for]
+claim never uses private_rows.read_as except [access.viewer_for, access.writer_for]
 
 fn add_routes(edit router: http.Router<Text>) {
   accounts.add_routes(edit router)

@@ -2,6 +2,7 @@
 import server/access_test { Customer }
 import server/request_search
 import server/scenarios { TestClient, anonymous, as_user, day, kill, start, stored_rows, wait }
+import server/two_worlds
 
 fn with_server(scenario: fn()) { scenarios.run(main, scenario) }
 
@@ -25,12 +26,27 @@ const small_ring = """
 test "a posted ring is saved once for each idempotency key, and survives a crash" with scenarios {
   with_server(() => {
     ann = sign_up("ann").with_header("idempotency-key", "k")
-    for _ in 0..2 { expect ann.post("/jobs", small_ring).status() == 202 }
-    expect anonymous().post("/jobs", small_ring).status() == 401
+    for _ in 0..2 {
+      expect ann.post("/rings/north/jobs", small_ring).status() == 202
+    }
+
+    expect anonymous().post("/rings/north/jobs", small_ring).status() == 401
 
     kill()
     start([])
     expect stored_rows("occupancies").size == 1
+  })
+}
+
+test "a job shows the ring that was posted, to its operator alone" with scenarios {
+  with_server(() => {
+    ann = sign_up("ann")
+    id = ann.post("/rings/north/jobs", small_ring).text_at("id")
+    job = ann.get("/jobs/{id}")
+    expect job.text_at("ring") == "north"
+    expect job.int_at("channels_before") == 3 and job.int_at("peak_load") == 2
+    expect ann.get("/jobs/{id}/occupancy").body == small_ring.replace("\n", "").replace(" ", "")
+    expect sign_up("bo").get("/jobs/{id}").status() == 404
   })
 }
 
@@ -45,7 +61,7 @@ test "a ring that couldn't exist is refused, and the reply says where" with scen
       (`"id":"c"`, `"id":"a"`, "duplicate_id", "lightpaths[2]"),
       (`"nodes":4`, `"nodes":65`, "bad_request", "nodes"),
     ] {
-      reply = ann.post("/jobs", small_ring.replace(right, wrong))
+      reply = ann.post("/rings/north/jobs", small_ring.replace(right, wrong))
       expect reply.status() == 400
       expect reply.text_at("error") == code and reply.text_at("field") == field
     }
@@ -57,7 +73,7 @@ test "a ring that couldn't exist is refused, and the reply says where" with scen
 // The next tests find each route by themselves, and copy the requests that this makes.
 fn set_up_customer(name: Str) -> Customer {
   (owner, spare) = (sign_up(name), log_in(name))
-  expect owner.post("/jobs", small_ring.replace(`"a"`, "\"{name}\"")).status() == 202
+  expect owner.post("/rings/{name}/jobs", small_ring.replace(`"a"`, "\"{name}\"")).status() == 202
   Customer { people: [owner], leavers: [(spare, spare.new_request("POST", "/logout", ""))] }
 }
 
@@ -68,6 +84,17 @@ test "each route keeps operators apart" with scenarios {
 
 test "no sequence of requests breaks a rule" (seed: request_search.Seed) with scenarios {
   request_search.run(with_server, seed, set_up_customer)
+}
+
+test "nobody else can tell that Ann has posted a ring" with scenarios {
+  two_worlds.run(with_server, worlds => {
+    (ann, bo) = (set_up_customer("ann").people[0], set_up_customer("bo").people[0])
+    _ = worlds.secretly(
+      owner: ann,
+      outsiders: [bo, anonymous()],
+      () => ann.post("/rings/north/jobs", small_ring),
+    )
+  })
 }
 
 test "an old session needs the password to delete the account" with scenarios {

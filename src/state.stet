@@ -3,20 +3,28 @@
 import server/private_rows { Private }
 import server/saved_state { Tx }
 import server/store
+import ./jobs { Job }
 import ./occupancy { Occupancy }
+
+const max_jobs = 1000  // for each operator
 
 // An operator's id and a job's id.
 pub type JobKey = (Text, Text)
 
 // Every key starts with the operator's id, and rows can only be read through access.stet.
-pub type State { pub occupancies: store.Table<JobKey, Private<Occupancy>> = store.Table() }
+pub type State {
+  pub jobs: store.Table<JobKey, Private<Job>> = store.Table(),
+  pub occupancies: store.Table<JobKey, Private<Occupancy>> = store.Table(),
+}
+
 pub State is store.Tables
 
 pub const database = saved_state.Database<State>.new()
 
 // Deletes a removed operator's rows. The library calls it as that operator.
 pub fn State.remove_member(edit self, edit tx: Tx, _member_id: Str) {
-  State { occupancies: _ } = self  // A new table won't compile until it's listed here.
+  State { jobs: _, occupancies: _ } = self  // A new table won't compile until it's listed here.
+  _ = @jobs.remove_range(:under(tx.user_id))
   _ = @occupancies.remove_range(:under(tx.user_id))
 }
 
@@ -25,11 +33,18 @@ pub State is saved_state.Stored {
 
   // This runs after every change. If a rule is broken, nothing is saved.
   fn rules(before: State, after: State, edit tx: Tx) {
-    State { occupancies } = after  // A new table won't compile until it's listed here.
+    State { jobs, occupancies } = after  // A new table won't compile until it's listed here.
 
-    only_own_rows =
-      occupancies.all_changes(before.occupancies, (key, _, row) => is_own(tx, key.0, row))
+    only_own_rows = jobs.all_changes(before.jobs, (key, _, row) => is_own(tx, key.0, row))
+      and occupancies.all_changes(before.occupancies, (key, _, row) => is_own(tx, key.0, row))
     tx.guard_rule("an operator changes only their own rows", only_own_rows)
+
+    has_room = jobs.count_under(tx.user_id) <= max_jobs
+    tx.guard_rule(
+      "an operator's jobs are limited",
+      has_room,
+      message: "You have too many jobs. Delete some first.",
+    )
   }
 }
 

@@ -15,12 +15,20 @@ fn is_allowed(user_id: Str, make_edit: fn(edit State)) -> Bool {
 }
 
 fn add_job(edit state: State, owner: Str, id: Str) {
+  job = Job {
+    ring: "north",
+    queued_at: Moment.epoch(),
+    start: jobs.Survey { channels_used: 0, peak_load: 0 },
+  }
+
+  state.jobs.put((owner, id), Private(owner, job))
   state.occupancies.put((owner, id), Private(owner, empty_ring))
 }
 
 test "an operator changes only their own rows" {
   expect is_allowed("ann", state => state.occupancies.remove(("ann", "0")))
   expect not is_allowed("bo", state => state.occupancies.remove(("ann", "0")))
+  expect not is_allowed("bo", state => state.jobs.remove(("ann", "0")))
   expect not is_allowed("bo", state => add_job(edit state, "ann", "1"))
   expect not is_allowed(
     "bo",
@@ -28,9 +36,15 @@ test "an operator changes only their own rows" {
   )
 }
 
+test "an operator has at most 1,000 jobs" {
+  expect is_allowed("ann", state => for i in 1..1000 { add_job(edit state, "ann", "{i}") })
+  expect not is_allowed("ann", state => for i in 1..1001 { add_job(edit state, "ann", "{i}") })
+}
+
 test "a removed operator's rows are deleted, and nobody else's are" {
   var state = State {}, tx = saved_state.fake_tx("ann", Moment.epoch())
   for owner in ["ann", "bo"] { add_job(edit state, owner, "0") }
   state.remove_member(edit tx, "ann")
+  expect state.jobs.all().keys() == [("bo", "0")]
   expect state.occupancies.all().keys() == [("bo", "0")]
 }

@@ -25,7 +25,7 @@ fn main() {
   login = Login { name: "ann", password: "a long password" }
   token = api.post_json<Joined>("/join", json.encode(login)).token
   api.auth = web.bearer_from_secret(copy token, url)
-  _ = api.post_json<Job>("/jobs", `{"nodes":4,"channels":8,"lightpaths":[]}`)
+  _ = api.post_json<Job>("/rings/north/jobs", `{"nodes":4,"channels":8,"lightpaths":[]}`)
 
   // On Windows, :term is a kill.
   stopped = exec.stop(server, :term, 10s)
