@@ -5,7 +5,7 @@ import ./access
 import ./intake
 import ./jobs
 import ./occupancy { Name, Occupancy }
-import ./replies { Summary }
+import ./replies { PlanReply, Summary }
 import ./state { database }
 
 // The largest ring takes about 0.6 MB, or 1 MB if it's indented.
@@ -15,6 +15,7 @@ pub fn add_routes(edit router: http.Router<Text>) {
   // allow(mass-assignment): the operator sets every field of an occupancy.
   router.with(large_body, group => group.write("POST /rings/:ring/jobs", post))
   router.read("GET /jobs/:id", show)
+  router.read("GET /jobs/:id/plan", show_plan)
   router.read("GET /jobs/:id/occupancy", show_occupancy)
 }
 
@@ -28,6 +29,10 @@ fn post(caller: SignedIn<Text>, request: Request, ring: Name, posted: Occupancy)
 
 fn show(caller: SignedIn<Text>, request: Request, id: Str) -> Summary {
   database.read(request, state => replies.summary(state, access.viewer_for(caller), id))
+}
+
+fn show_plan(caller: SignedIn<Text>, request: Request, id: Str) -> PlanReply {
+  database.read(request, state => replies.plan(state, access.viewer_for(caller), id))
 }
 
 fn show_occupancy(caller: SignedIn<Text>, request: Request, id: Str) -> Occupancy {

@@ -2,12 +2,19 @@
 import error
 import server/private_rows { Private }
 import server/saved_state { Tx }
+import server/store
 import ./access { Viewer }
 import ./occupancy { Name, Occupancy }
-import ./ring { Ring }
-import ./state { State }
+import ./plan { Plan }
+import ./ring { Retune, Ring }
+import ./state { JobKey, State }
 
-pub type Status = queued
+pub table Status | is_over: Bool {
+  queued         | false
+  searching      | false
+  done           | true
+  failed         | true
+}
 
 // What's worked out from an occupancy before it's saved, so that other writers needn't wait for it.
 pub data Survey { channels_used: Int, peak_load: Int }
@@ -16,8 +23,26 @@ pub fn survey(ring: Ring) -> Survey {
   Survey { channels_used: ring.channels_used(), peak_load: ring.peak_load() }
 }
 
-// A job's occupancy is large, so it has a table of its own.
-pub data Job { ring: Name, queued_at: Moment, start: Survey, status: Status = :queued }
+// A job's occupancy and its steps are large, so they have tables of their own.
+pub data Job {
+  ring: Name,
+  queued_at: Moment,
+  start: Survey,
+  status: Status = :queued,
+  step_count: Int = 0,
+  channels_used: Int,  // after those steps
+}
+
+pub data JobIndexes { unfinished: store.Index<Text> }  // by operator
+
+pub JobIndexes is store.Indexes<JobKey, Private<Job>> {
+  fn add_keys(edit self, key: JobKey, stored: Private<Job>) {
+    if not stored.read_for_index(@unfinished).status.is_over { @unfinished.add(key.0) }
+  }
+}
+
+// The steps that one round of the search added.
+pub data Round { steps: List<Retune> }
 
 // Someone else's job gets 404, as if it didn't exist.
 pub fn get(state: State, viewer: Viewer, id: Str) -> Job {
@@ -28,14 +53,75 @@ pub fn occupancy_of(state: State, viewer: Viewer, id: Str) -> Occupancy {
   viewer.open(error.found(state.occupancies.get(viewer.key(id))))
 }
 
+// The job's steps so far, in order.
+pub fn steps_of(state: State, viewer: Viewer, id: Str) -> List<Retune> {
+  state.rounds.all().under(viewer.key(id)).values().flat_map(stored => viewer.open(stored).steps)
+}
+
 // Returns the new job's id.
 pub fn queue(edit state: State, edit tx: Tx, ring: Name, posted: Occupancy, start: Survey) -> Text {
   viewer = access.writer_for(tx)
   id = tx.new_id()
   state.jobs.insert(
     viewer.key(id),
-    Private(viewer.operator(), Job { ring, queued_at: tx.now, start }),
+    Private(viewer.operator(), Job {
+      ring,
+      queued_at: tx.now,
+      start,
+      channels_used: start.channels_used,
+    }),
   )
   state.occupancies.insert(viewer.key(id), Private(viewer.operator(), posted))
   id
+}
+
+// The oldest few unfinished jobs of each operator.
+pub fn due(state: State, per_operator: Int) -> List<JobKey> {
+  var keys = List<JobKey>(), last_operator = ""
+  loop {
+    [(operator, _)] =
+      state.jobs.all_by(it => it.unfinished).after(last_operator).limit(1).keys() else break
+    keys.append(state.jobs.all_with_key(it => it.unfinished, operator).limit(per_operator).keys())
+    last_operator = operator
+  }
+
+  keys
+}
+
+pub fn is_unfinished(state: State, key: JobKey) -> Bool {
+  not state.jobs.all_with_key(it => it.unfinished, key.0).from(key).through(key).keys().is_empty()
+}
+
+// Marks the job as searching, and returns its occupancy and the steps that it already has.
+pub fn begin(edit state: State, tx: Tx, id: Str) -> (Occupancy, List<Retune>) {
+  viewer = access.writer_for(tx)
+  update(edit state, viewer, id, job => job.status = :searching)
+  (occupancy_of(state, viewer, id), steps_of(state, viewer, id))
+}
+
+// Saves `plan`'s steps after the first `known`, which have to be all that the job has. They may not
+// be, if a save that seemed to fail went through.
+pub fn add_steps(edit state: State, tx: Tx, id: Str, known: Size, plan: Plan) {
+  viewer = access.writer_for(tx)
+  update(edit state, viewer, id, job => {
+    if job.step_count != known { fail error.conflict("the job has other steps") }
+    job.step_count = plan.steps.size
+    job.channels_used = plan.end.channels_used()
+  })
+
+  round = Round { steps: copy plan.steps[known..] }
+  state.rounds.insert((viewer.operator(), id, plan.steps.size), Private(viewer.operator(), round))
+}
+
+pub fn finish(edit state: State, tx: Tx, id: Str, outcome: Status) {
+  require outcome.is_over
+
+  update(edit state, access.writer_for(tx), id, job => job.status = outcome)
+}
+
+fn update<E>(edit state: State, viewer: Viewer, id: Str, change: fn(edit Job) fails E)
+    fails E | error.Error {
+  var job = get(state, viewer, id)
+  change(edit job)
+  state.jobs.put(viewer.key(id), Private(viewer.operator(), job))
 }

@@ -3,25 +3,7 @@ import server/access_test { Customer }
 import server/request_search
 import server/scenarios { TestClient, anonymous, as_user, day, kill, start, stored_rows, wait }
 import server/two_worlds
-
-fn with_server(scenario: fn()) { scenarios.run(main, scenario) }
-
-fn sign_up(name: Str) -> TestClient {
-  as_user(name).with_login(anonymous().post("/join", "name={name}&password={name}+password", :form))
-}
-
-fn log_in(name: Str) -> TestClient {
-  as_user(name)
-    .with_login(anonymous().post("/login", "name={name}&password={name}+password", :form))
-}
-
-// "a" and "b" share link 2, and "c" crosses only link 4.
-const small_ring = """
-  \{"nodes":4,"channels":8,"lightpaths":[
-    \{"id":"a","from":1,"to":3,"direction":"clockwise","channel":1},
-    \{"id":"b","from":4,"to":2,"direction":"counterclockwise","channel":5},
-    \{"id":"c","from":4,"to":1,"direction":"clockwise","channel":8}]}
-  """
+import ./scenes { log_in, sign_up, small_ring, with_server }
 
 test "a posted ring is saved once for each idempotency key, and survives a crash" with scenarios {
   with_server(() => {

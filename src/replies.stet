@@ -3,6 +3,7 @@
 import json { Json }
 import ./access { Viewer }
 import ./jobs { Status }
+import ./occupancy { Channel }
 import ./state { State }
 
 pub data Summary is Json {
@@ -11,7 +12,9 @@ pub data Summary is Json {
   status: Status,
   queued_at: Moment,
   channels_before: Int,
+  channels_after: Int,  // after the steps so far
   peak_load: Int,
+  step_count: Int,
 }
 
 pub fn summary(state: State, viewer: Viewer, id: Str) -> Summary {
@@ -22,6 +25,28 @@ pub fn summary(state: State, viewer: Viewer, id: Str) -> Summary {
     status: job.status,
     queued_at: job.queued_at,
     channels_before: job.start.channels_used,
+    channels_after: job.channels_used,
     peak_load: job.start.peak_load,
+    step_count: job.step_count,
   }
+}
+
+// Steps are numbered from 1. Light one channel, and only then release the other.
+pub data Step is Json { step: Int, lightpath: Text, light: Channel, release: Channel }
+
+pub data PlanReply is Json { job: Summary, steps: List<Step> }
+
+pub fn plan(state: State, viewer: Viewer, id: Str) -> PlanReply {
+  lightpaths = jobs.occupancy_of(state, viewer, id).lightpaths
+  var steps = List<Step>()
+  for i, retune in jobs.steps_of(state, viewer, id) {
+    steps.push(Step {
+      step: i + 1,
+      lightpath: lightpaths[retune.path].id,
+      light: retune.light,
+      release: retune.release,
+    })
+  }
+
+  PlanReply { job: summary(state, viewer, id), steps }
 }

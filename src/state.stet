@@ -3,7 +3,7 @@
 import server/private_rows { Private }
 import server/saved_state { Tx }
 import server/store
-import ./jobs { Job }
+import ./jobs { Job, JobIndexes, Round }
 import ./occupancy { Occupancy }
 
 const max_jobs = 1000  // for each operator
@@ -13,8 +13,11 @@ pub type JobKey = (Text, Text)
 
 // Every key starts with the operator's id, and rows can only be read through access.stet.
 pub type State {
-  pub jobs: store.Table<JobKey, Private<Job>> = store.Table(),
+  pub jobs: store.Table<JobKey, Private<Job>, store.InMemory, JobIndexes> = store.Table(),
   pub occupancies: store.Table<JobKey, Private<Occupancy>> = store.Table(),
+
+  // By job, and then by the number of the round's last step.
+  pub rounds: store.Table<(Text, Text, Int), Private<Round>> = store.Table(),
 }
 
 pub State is store.Tables
@@ -23,9 +26,11 @@ pub const database = saved_state.Database<State>.new()
 
 // Deletes a removed operator's rows. The library calls it as that operator.
 pub fn State.remove_member(edit self, edit tx: Tx, _member_id: Str) {
-  State { jobs: _, occupancies: _ } = self  // A new table won't compile until it's listed here.
+  // A new table won't compile until it's listed here.
+  State { jobs: _, occupancies: _, rounds: _ } = self
   _ = @jobs.remove_range(:under(tx.user_id))
   _ = @occupancies.remove_range(:under(tx.user_id))
+  _ = @rounds.remove_range(:under(tx.user_id))
 }
 
 pub State is saved_state.Stored {
@@ -33,10 +38,12 @@ pub State is saved_state.Stored {
 
   // This runs after every change. If a rule is broken, nothing is saved.
   fn rules(before: State, after: State, edit tx: Tx) {
-    State { jobs, occupancies } = after  // A new table won't compile until it's listed here.
+    // A new table won't compile until it's listed here.
+    State { jobs, occupancies, rounds } = after
 
     only_own_rows = jobs.all_changes(before.jobs, (key, _, row) => is_own(tx, key.0, row))
       and occupancies.all_changes(before.occupancies, (key, _, row) => is_own(tx, key.0, row))
+      and rounds.all_changes(before.rounds, (key, _, row) => is_own(tx, key.0, row))
     tx.guard_rule("an operator changes only their own rows", only_own_rows)
 
     has_room = jobs.count_under(tx.user_id) <= max_jobs

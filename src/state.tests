@@ -19,9 +19,11 @@ fn add_job(edit state: State, owner: Str, id: Str) {
     ring: "north",
     queued_at: Moment.epoch(),
     start: jobs.Survey { channels_used: 0, peak_load: 0 },
+    channels_used: 0,
   }
 
   state.jobs.put((owner, id), Private(owner, job))
+  state.rounds.put((owner, id, 1), Private(owner, Round { steps: [] }))
   state.occupancies.put((owner, id), Private(owner, empty_ring))
 }
 
@@ -29,6 +31,7 @@ test "an operator changes only their own rows" {
   expect is_allowed("ann", state => state.occupancies.remove(("ann", "0")))
   expect not is_allowed("bo", state => state.occupancies.remove(("ann", "0")))
   expect not is_allowed("bo", state => state.jobs.remove(("ann", "0")))
+  expect not is_allowed("bo", state => state.rounds.remove(("ann", "0", 1)))
   expect not is_allowed("bo", state => add_job(edit state, "ann", "1"))
   expect not is_allowed(
     "bo",
@@ -46,5 +49,6 @@ test "a removed operator's rows are deleted, and nobody else's are" {
   for owner in ["ann", "bo"] { add_job(edit state, owner, "0") }
   state.remove_member(edit tx, "ann")
   expect state.jobs.all().keys() == [("bo", "0")]
+  expect state.rounds.all().keys() == [("bo", "0", 1)]
   expect state.occupancies.all().keys() == [("bo", "0")]
 }

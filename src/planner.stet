@@ -1,0 +1,131 @@
+// Runs the jobs that are in the store. Each job has a task, which hands the shared workers one
+// round of its search at a time, and saves the steps. So operators take turns between rounds, and
+// after a restart a job goes on from its last saved step.
+import cores
+import error
+import queue
+import runtime
+import sha256
+import tasks
+import server/http
+import server/rules
+import server/saved_state
+import server/work_queue
+import ./jobs
+import ./occupancy { Occupancy }
+import ./plan { Plan }
+import ./ring { Retune, Ring }
+import ./search
+import ./state { JobKey, State, database }
+
+// The library's right to act for any member. Only background work has it.
+type Authority = saved_state.Operator
+
+const workers = 4
+
+// An operator's other jobs stay queued. One operator can still keep every worker busy.
+const jobs_per_operator = workers
+
+// Each running job has at most one round waiting, so the workers' queue is never full.
+const max_running = 4096
+
+const retry_delay = 5s
+
+// A worker is given a plan, and returns it with one more round, or none if it's complete.
+locked port Rounds = work_queue.Queue<Frozen<Plan>, Frozen<Plan>?>
+
+pub fn add_to(edit router: http.Router<Text>) {
+  database.background(edit router, authority => {
+    with Rounds = work_queue.new(max_running, reserve: 0) {
+      _ = tasks.all(
+        () => run_jobs(authority),
+        () => tasks.each_index(workers, _ => work_queue.worker(Rounds, search_round)),
+      )
+    }
+  })
+}
+
+fn search_round(plan: Frozen<Plan>) -> Frozen<Plan>? {
+  cores.compute(() => search.advance(plan).map(longer => Frozen.of(longer))) else fail interrupted()
+}
+
+fn interrupted() -> error.Error { error.unavailable("the search was interrupted") }
+
+// Starts a task for each job whose turn has come, until the server shuts down.
+fn run_jobs(authority: Authority) {
+  queue.Queue<JobKey>.new(1).feed_workers(
+    max_tasks: max_running,
+    start => {
+      var started = Set<JobKey>()
+      while not tasks.is_canceled() {
+        // A job is only left out of this once it's over, so none is started twice.
+        due = jobs.due(database.state(), jobs_per_operator)
+        for key in due {
+          if not started.has(key) and not start(key) { return }
+        }
+
+        started = Set.of(due)
+        watch = database.watch(state => jobs.due(state, jobs_per_operator) != due)
+        _ = watch.key.wait_until(() => watch.is_due())
+      }
+    },
+    key => run_job(authority, key),
+  ) catch queue.Unfinished(_) {}  // Those jobs go on at the next start.
+}
+
+// Returns when the job is over, or the server shuts down.
+fn run_job(authority: Authority, key: JobKey) {
+  runtime.set_tenant(tenant_number(key.0))
+  while jobs.is_unfinished(database.state(), key) {
+    search_or_give_up(authority, key) catch e {
+      if tasks.is_canceled() or not jobs.is_unfinished(database.state(), key) { return }
+      Log.line("job {key.1} will be tried again: {e}")
+      if tasks.sleep(retry_delay) is not :woke { return }
+    }
+  }
+}
+
+// The workers' queue knows an operator by a number, which mustn't be 0.
+fn tenant_number(operator: Str) -> Int { 1 + Int(sha256.sha256(operator).load_le64(0) >> 2) }
+
+// Fails if the store does, or at a shutdown, and can then be called again.
+fn search_or_give_up(authority: Authority, key: JobKey) {
+  outcome = tasks.isolated(() => search_to_end(authority, key)) catch tasks.StopReport(stop) {
+    if tasks.is_canceled() { fail interrupted() }
+    Log.line("job {key.1} failed: {stop}")
+    :failed
+  }
+
+  save(authority, key, (state, tx) => jobs.finish(edit state, tx, key.1, outcome))
+}
+
+fn search_to_end(authority: Authority, key: JobKey) -> jobs.Status {
+  (posted, saved) = save(authority, key, (state, tx) => jobs.begin(edit state, tx, key.1))
+  var plan = cores.compute(() => Frozen.of(resume(posted, saved))) else fail interrupted()
+  loop {
+    // A 500 means that the search panicked or ran out of memory, as it would again.
+    next = work_queue.call(Rounds, plan) catch error.Error { status: 500, .. } { return :failed }
+    longer = next else return :done
+    save(
+      authority,
+      key,
+      (state, tx) => jobs.add_steps(edit state, tx, key.1, plan.steps.size, longer),
+    )
+    plan = longer
+  }
+}
+
+fn resume(posted: Occupancy, saved: [Retune]) -> Plan {
+  Plan(Ring(posted)).followed_by(saved) catch _ { panic("a saved job fails its checks") }
+}
+
+fn save<T: Copy + Owned>(
+  authority: Authority,
+  key: JobKey,
+  change: saved_state.Edit<State, T>,
+) -> T {
+  database.change(rules.no_caller(), (state, tx) => {
+    tx.act_for(authority, key.0)
+    change(edit state, edit tx)
+  })
+}

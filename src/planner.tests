@@ -1,0 +1,101 @@
+import json
+import server/scenarios { becomes_true, kill, set_disk_fault, start, stored_rows, wait }
+import ./model
+import ./scenes { checked_plan, crowded_ring, plan_now, post, sign_up, small_ring, with_server }
+import ./replies
+
+test "a small ring gets its plan" with scenarios {
+  with_server(() => {
+    ann = sign_up("ann")
+    id = ann.post("/rings/north/jobs", small_ring).text_at("id")
+    wait(1s)
+    plan = ann.get("/jobs/{id}/plan")
+    expect plan.text_at("job.status") == "done" and plan.int_at("job.channels_after") == 2
+    expect plan.int_at("steps.size") == 2
+    expect plan.json_at("steps.0") == `{"step":1,"lightpath":"b","light":2,"release":5}`
+    expect plan.json_at("steps.1") == `{"step":2,"lightpath":"c","light":1,"release":8}`
+  })
+}
+
+test "operators who post many rings at once each get the right plans" with scenarios {
+  with_server(() => {
+    operators = [sign_up("ann"), sign_up("bo")]
+    rings = List.filled_by(12, seed => model.fragmented(seed, 6, 8, tries: 20, longest: 4))
+    ids = simulate(
+      only: [],
+      () => tasks.map_index(12, i => post(operators[i % 2], "r{i}", rings[i])),
+    )
+    for i, id in ids { _ = checked_plan(operators[i % 2], id, rings[i]) }
+  })
+}
+
+test "whatever fails, an accepted job finishes, and keeps the steps that were shown"
+    with scenarios {
+  with_server(() => {
+    ann = sign_up("ann")
+    body = json.encode(crowded_ring())
+    send = ann.with_header("idempotency-key", "k")
+    (first, shown) = simulate(() => {
+      reply = send.post("/rings/north/jobs", body)
+      if reply.end is not :status(202) { return (reply, reply) }
+      seen = ann.get("/jobs/{reply.text_at("id")}/plan")
+      wait(1s)
+      (reply, seen)
+    })
+
+    // A client that got no reply can't tell if its job was saved, so it tries again.
+    id = (if first.end is :status(202) {
+      first
+    } else {
+      send.post("/rings/north/jobs", body)
+    }).text_at("id")
+
+    plan = checked_plan(ann, id, crowded_ring())
+    expect stored_rows("jobs").size == 1 and stored_rows("rounds").size == 3
+    if shown.end is :status(200) {
+      for step in json.decode<replies.PlanReply>(shown.body).steps {
+        expect plan.steps[step.step - 1] == step
+      }
+    }
+  })
+}
+
+test "a job that's stopped between rounds goes on from its last step" with scenarios {
+  with_server(() => {
+    (ann, bo) = (sign_up("ann"), sign_up("bo"))
+    undisturbed = checked_plan(bo, post(bo, "north", crowded_ring()), crowded_ring())
+
+    set_disk_fault(:slow(2s))
+    id = post(ann, "north", crowded_ring())
+    expect becomes_true(1m, () => plan_now(ann, id).steps.size > 0)
+    partial = plan_now(ann, id)
+    expect partial.job.status is :searching and partial.steps.size < undisturbed.steps.size
+
+    match each("kill", "shutdown", "full disk") {
+      "kill" => kill()
+      "shutdown" => scenarios.send_sigterm()
+      else => {
+        set_disk_fault(:full)
+        wait(1m)
+        expect plan_now(ann, id).job.status is :searching
+        set_disk_fault(:ok)
+        expect checked_plan(ann, id, crowded_ring()).steps == undisturbed.steps
+        return
+      }
+    }
+
+    set_disk_fault(:ok)
+    start([])
+    expect checked_plan(ann, id, crowded_ring()).steps == undisturbed.steps
+  })
+}
+
+test "one operator's backlog doesn't hold up another's job" with scenarios {
+  with_server(() => {
+    (ann, bo) = (sign_up("ann"), sign_up("bo"))
+    set_disk_fault(:slow(1s))
+    backlog = tasks.map_index(16, i => post(ann, "r{i}", crowded_ring()))
+    _ = checked_plan(bo, post(bo, "north", crowded_ring()), crowded_ring())
+    expect backlog.count(id => plan_now(ann, id).job.status is :queued) >= 4
+  })
+}

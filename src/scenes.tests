@@ -1,0 +1,50 @@
+// Helpers for the tests that run the real server on a simulated network, disk and clock.
+import json
+import server/scenarios { TestClient, anonymous, as_user, becomes_true }
+import ./main
+import ./model
+import ./occupancy { Occupancy }
+import ./replies { PlanReply }
+
+pub fn with_server(scenario: fn()) { scenarios.run(main.main, scenario) }
+
+pub fn sign_up(name: Str) -> TestClient {
+  as_user(name).with_login(anonymous().post("/join", "name={name}&password={name}+password", :form))
+}
+
+pub fn log_in(name: Str) -> TestClient {
+  as_user(name)
+    .with_login(anonymous().post("/login", "name={name}&password={name}+password", :form))
+}
+
+// "a" and "b" share link 2, and "c" crosses only link 4.
+pub const small_ring = """
+  \{"nodes":4,"channels":8,"lightpaths":[
+    \{"id":"a","from":1,"to":3,"direction":"clockwise","channel":1},
+    \{"id":"b","from":4,"to":2,"direction":"counterclockwise","channel":5},
+    \{"id":"c","from":4,"to":1,"direction":"clockwise","channel":8}]}
+  """
+
+// This one is so full that its search takes three rounds.
+pub fn crowded_ring() -> Occupancy {
+  model.fragmented(1236, nodes: 10, channels: 10, tries: 120, longest: 7)
+}
+
+// Returns the job's id.
+pub fn post(client: TestClient, ring: Str, posted: Occupancy) -> Text {
+  client.post("/rings/{ring}/jobs", json.encode(posted)).text_at("id")
+}
+
+pub fn plan_now(client: TestClient, id: Str) -> PlanReply {
+  json.decode<PlanReply>(client.get("/jobs/{id}/plan").body)
+}
+
+// Waits for the job to be done, and has the model carry out its plan.
+pub fn checked_plan(client: TestClient, id: Str, posted: Occupancy) -> PlanReply {
+  expect becomes_true(1m, () => client.get("/jobs/{id}").text_at("status") == "done")
+  plan = plan_now(client, id)
+  used = model.carry_out(posted, plan.steps.map(step => (step.lightpath, step.light, step.release)))
+  expect plan.job.channels_after == used and plan.job.step_count == plan.steps.size
+  for i, step in plan.steps { expect step.step == i + 1 }
+  plan
+}
