@@ -1,10 +1,37 @@
 // Checks a posted occupancy, and words each refusal for the operator.
 import error
+import json
+import sha256
 import ./occupancy { Occupancy }
 import ./ring { Flaw, Ring }
 
+// What's worked out from an occupancy before it's saved, so that other writers needn't wait for it.
+pub data Survey {
+  fingerprint: [u8; 32],  // Two occupancies have the same one just when they're the same.
+  channels_used: Int,
+  peak_load: Int,
+}
+
+// An occupancy that has passed its checks, with its lightpaths in order of id.
+pub type Checked { pub readonly occupancy: Occupancy, pub readonly survey: Survey }
+
 // Fails with 400 if the occupancy can't be a real ring's.
-pub fn ring_from(posted: Occupancy) -> Ring {
+pub fn check_occupancy(posted: Occupancy) -> Checked {
+  ring = ring_from(posted)
+
+  // Listing the same lightpaths in another order doesn't make it another ring.
+  var occupancy = posted
+  occupancy.lightpaths.sort_by(path => path.id[..])
+  survey = Survey {
+    fingerprint: sha256.sha256(json.encode(occupancy)),
+    channels_used: ring.channels_used(),
+    peak_load: ring.peak_load(),
+  }
+
+  Checked { occupancy, survey }
+}
+
+fn ring_from(posted: Occupancy) -> Ring {
   // Plans name lightpaths by id, so a repeated id would send field staff to the wrong one.
   var ids = Set<Text>()
   for i, path in posted.lightpaths {

@@ -1,5 +1,5 @@
 // The routes for an operator's defragmentation jobs.
-import server/http { Accepted, Reply, Request, Response, SignedIn }
+import server/http { Request, Response, SignedIn }
 import server/verbs { Verbs }
 import ./access
 import ./intake
@@ -19,11 +19,13 @@ pub fn add_routes(edit router: http.Router<Text>) {
   router.read("GET /jobs/:id/occupancy", show_occupancy)
 }
 
+// Replies with the plan so far: 200 if it's complete, and otherwise 202.
 fn post(caller: SignedIn<Text>, request: Request, ring: Name, posted: Occupancy) -> Response {
-  start = request.compute(() => jobs.survey(intake.ring_from(posted)))
+  checked = request.compute(() => intake.check_occupancy(posted))
   database.write(request, caller, (state, tx) => {
-    id = jobs.queue(edit state, edit tx, ring, posted, start)
-    Accepted(replies.summary(state, access.writer_for(tx), id)).respond()
+    id = jobs.post(edit state, edit tx, ring, checked)
+    plan = replies.plan(state, access.writer_for(tx), id)
+    http.json_of(if plan.job.status is :done { 200 } else { 202 }, plan)
   })
 }
 

@@ -4,9 +4,10 @@ import server/private_rows { Private }
 import server/saved_state { Tx }
 import server/store
 import ./access { Viewer }
+import ./intake { Checked, Survey }
 import ./occupancy { Name, Occupancy }
 import ./plan { Plan }
-import ./ring { Retune, Ring }
+import ./ring { Retune }
 import ./state { JobKey, State }
 
 pub table Status | is_over: Bool {
@@ -14,13 +15,6 @@ pub table Status | is_over: Bool {
   searching      | false
   done           | true
   failed         | true
-}
-
-// What's worked out from an occupancy before it's saved, so that other writers needn't wait for it.
-pub data Survey { channels_used: Int, peak_load: Int }
-
-pub fn survey(ring: Ring) -> Survey {
-  Survey { channels_used: ring.channels_used(), peak_load: ring.peak_load() }
 }
 
 // A job's occupancy and its steps are large, so they have tables of their own.
@@ -33,11 +27,18 @@ pub data Job {
   channels_used: Int,  // after those steps
 }
 
-pub data JobIndexes { unfinished: store.Index<Text> }  // by operator
+pub data JobIndexes {
+  unfinished: store.Index<Text>,                  // by operator
+  reusable: store.Index<(Text, Text, [u8; 32])>,  // by operator, ring and fingerprint
+}
 
 pub JobIndexes is store.Indexes<JobKey, Private<Job>> {
   fn add_keys(edit self, key: JobKey, stored: Private<Job>) {
-    if not stored.read_for_index(@unfinished).status.is_over { @unfinished.add(key.0) }
+    job = stored.read_for_index(@unfinished)
+    if not job.status.is_over { @unfinished.add(key.0) }
+    if job.status is not :failed {
+      @reusable.add_unique((key.0, job.ring, job.start.fingerprint))
+    }
   }
 }
 
@@ -53,25 +54,44 @@ pub fn occupancy_of(state: State, viewer: Viewer, id: Str) -> Occupancy {
   viewer.open(error.found(state.occupancies.get(viewer.key(id))))
 }
 
+// Whether the job is for the occupancy that was last posted for its ring. If it isn't, the ring has
+// changed, and the plan may no longer be safe to carry out.
+pub fn is_current(state: State, viewer: Viewer, id: Str, job: Job) -> Bool {
+  state.current.get(viewer.key(job.ring)) is some(stored) and viewer.open(stored) == id
+}
+
 // The job's steps so far, in order.
 pub fn steps_of(state: State, viewer: Viewer, id: Str) -> List<Retune> {
   state.rounds.all().under(viewer.key(id)).values().flat_map(stored => viewer.open(stored).steps)
 }
 
-// Returns the new job's id.
-pub fn queue(edit state: State, edit tx: Tx, ring: Name, posted: Occupancy, start: Survey) -> Text {
+// Returns the id of the job for this occupancy of the ring, which is a new one unless it has been
+// posted before.
+pub fn post(edit state: State, edit tx: Tx, ring: Name, posted: Checked) -> Text {
   viewer = access.writer_for(tx)
+  id = match state.jobs.find(
+    it => it.reusable,
+    (viewer.operator(), ring, posted.survey.fingerprint),
+  ) {
+    some(((_, earlier), _)) => earlier
+    none => queue(edit state, edit tx, viewer, ring, posted)
+  }
+
+  state.current.put(viewer.key(ring), Private(viewer.operator(), id))
+  id
+}
+
+fn queue(edit state: State, edit tx: Tx, viewer: Viewer, ring: Name, posted: Checked) -> Text {
   id = tx.new_id()
-  state.jobs.insert(
-    viewer.key(id),
-    Private(viewer.operator(), Job {
-      ring,
-      queued_at: tx.now,
-      start,
-      channels_used: start.channels_used,
-    }),
-  )
-  state.occupancies.insert(viewer.key(id), Private(viewer.operator(), posted))
+  job = Job {
+    ring,
+    queued_at: tx.now,
+    start: posted.survey,
+    channels_used: posted.survey.channels_used,
+  }
+
+  state.jobs.insert(viewer.key(id), Private(viewer.operator(), job))
+  state.occupancies.insert(viewer.key(id), Private(viewer.operator(), posted.occupancy))
   id
 }
 

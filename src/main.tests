@@ -23,7 +23,7 @@ test "a posted ring is saved once for each idempotency key, and survives a crash
 test "a job shows the ring that was posted, to its operator alone" with scenarios {
   with_server(() => {
     ann = sign_up("ann")
-    id = ann.post("/rings/north/jobs", small_ring).text_at("id")
+    id = ann.post("/rings/north/jobs", small_ring).text_at("job.id")
     job = ann.get("/jobs/{id}")
     expect job.text_at("ring") == "north"
     expect job.int_at("channels_before") == 3 and job.int_at("peak_load") == 2

@@ -1,13 +1,15 @@
 import json
 import server/scenarios { becomes_true, kill, set_disk_fault, start, stored_rows, wait }
 import ./model
-import ./scenes { checked_plan, crowded_ring, plan_now, post, sign_up, small_ring, with_server }
+import ./scenes {
+  checked_plan, crowded_ring, plan_now, queue_job, sign_up, small_ring, with_server,
+}
 import ./replies
 
 test "a small ring gets its plan" with scenarios {
   with_server(() => {
     ann = sign_up("ann")
-    id = ann.post("/rings/north/jobs", small_ring).text_at("id")
+    id = ann.post("/rings/north/jobs", small_ring).text_at("job.id")
     wait(1s)
     plan = ann.get("/jobs/{id}/plan")
     expect plan.text_at("job.status") == "done" and plan.int_at("job.channels_after") == 2
@@ -23,7 +25,7 @@ test "operators who post many rings at once each get the right plans" with scena
     rings = List.filled_by(12, seed => model.fragmented(seed, 6, 8, tries: 20, longest: 4))
     ids = simulate(
       only: [],
-      () => tasks.map_index(12, i => post(operators[i % 2], "r{i}", rings[i])),
+      () => tasks.map_index(12, i => queue_job(operators[i % 2], "r{i}", rings[i])),
     )
     for i, id in ids { _ = checked_plan(operators[i % 2], id, rings[i]) }
   })
@@ -38,7 +40,7 @@ test "whatever fails, an accepted job finishes, and keeps the steps that were sh
     (first, shown) = simulate(() => {
       reply = send.post("/rings/north/jobs", body)
       if reply.end is not :status(202) { return (reply, reply) }
-      seen = ann.get("/jobs/{reply.text_at("id")}/plan")
+      seen = ann.get("/jobs/{reply.text_at("job.id")}/plan")
       wait(1s)
       (reply, seen)
     })
@@ -48,7 +50,7 @@ test "whatever fails, an accepted job finishes, and keeps the steps that were sh
       first
     } else {
       send.post("/rings/north/jobs", body)
-    }).text_at("id")
+    }).text_at("job.id")
 
     plan = checked_plan(ann, id, crowded_ring())
     expect stored_rows("jobs").size == 1 and stored_rows("rounds").size == 3
@@ -63,10 +65,10 @@ test "whatever fails, an accepted job finishes, and keeps the steps that were sh
 test "a job that's stopped between rounds goes on from its last step" with scenarios {
   with_server(() => {
     (ann, bo) = (sign_up("ann"), sign_up("bo"))
-    undisturbed = checked_plan(bo, post(bo, "north", crowded_ring()), crowded_ring())
+    undisturbed = checked_plan(bo, queue_job(bo, "north", crowded_ring()), crowded_ring())
 
     set_disk_fault(:slow(2s))
-    id = post(ann, "north", crowded_ring())
+    id = queue_job(ann, "north", crowded_ring())
     expect becomes_true(1m, () => plan_now(ann, id).steps.size > 0)
     partial = plan_now(ann, id)
     expect partial.job.status is :searching and partial.steps.size < undisturbed.steps.size
@@ -94,8 +96,8 @@ test "one operator's backlog doesn't hold up another's job" with scenarios {
   with_server(() => {
     (ann, bo) = (sign_up("ann"), sign_up("bo"))
     set_disk_fault(:slow(1s))
-    backlog = tasks.map_index(16, i => post(ann, "r{i}", crowded_ring()))
-    _ = checked_plan(bo, post(bo, "north", crowded_ring()), crowded_ring())
+    backlog = tasks.map_index(16, i => queue_job(ann, "r{i}", crowded_ring()))
+    _ = checked_plan(bo, queue_job(bo, "north", crowded_ring()), crowded_ring())
     expect backlog.count(id => plan_now(ann, id).job.status is :queued) >= 4
   })
 }

@@ -10,6 +10,7 @@ pub data Summary is Json {
   id: Text,
   ring: Text,
   status: Status,
+  is_current: Bool,
   queued_at: Moment,
   channels_before: Int,
   channels_after: Int,  // after the steps so far
@@ -23,6 +24,7 @@ pub fn summary(state: State, viewer: Viewer, id: Str) -> Summary {
     id,
     ring: job.ring,
     status: job.status,
+    is_current: jobs.is_current(state, viewer, id, job),
     queued_at: job.queued_at,
     channels_before: job.start.channels_used,
     channels_after: job.channels_used,

@@ -27,12 +27,12 @@ pub const small_ring = """
 
 // This one is so full that its search takes three rounds.
 pub fn crowded_ring() -> Occupancy {
-  model.fragmented(1236, nodes: 10, channels: 10, tries: 120, longest: 7)
+  model.fragmented(4348, nodes: 10, channels: 10, tries: 120, longest: 7)
 }
 
 // Returns the job's id.
-pub fn post(client: TestClient, ring: Str, posted: Occupancy) -> Text {
-  client.post("/rings/{ring}/jobs", json.encode(posted)).text_at("id")
+pub fn queue_job(client: TestClient, ring: Str, posted: Occupancy) -> Text {
+  client.post("/rings/{ring}/jobs", json.encode(posted)).text_at("job.id")
 }
 
 pub fn plan_now(client: TestClient, id: Str) -> PlanReply {

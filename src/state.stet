@@ -18,6 +18,9 @@ pub type State {
 
   // By job, and then by the number of the round's last step.
   pub rounds: store.Table<(Text, Text, Int), Private<Round>> = store.Table(),
+
+  // By operator and ring, the id of the job for the occupancy that was posted last.
+  pub current: store.Table<(Text, Text), Private<Text>> = store.Table(),
 }
 
 pub State is store.Tables
@@ -27,10 +30,11 @@ pub const database = saved_state.Database<State>.new()
 // Deletes a removed operator's rows. The library calls it as that operator.
 pub fn State.remove_member(edit self, edit tx: Tx, _member_id: Str) {
   // A new table won't compile until it's listed here.
-  State { jobs: _, occupancies: _, rounds: _ } = self
+  State { jobs: _, occupancies: _, rounds: _, current: _ } = self
   _ = @jobs.remove_range(:under(tx.user_id))
   _ = @occupancies.remove_range(:under(tx.user_id))
   _ = @rounds.remove_range(:under(tx.user_id))
+  _ = @current.remove_range(:under(tx.user_id))
 }
 
 pub State is saved_state.Stored {
@@ -39,11 +43,12 @@ pub State is saved_state.Stored {
   // This runs after every change. If a rule is broken, nothing is saved.
   fn rules(before: State, after: State, edit tx: Tx) {
     // A new table won't compile until it's listed here.
-    State { jobs, occupancies, rounds } = after
+    State { jobs, occupancies, rounds, current } = after
 
     only_own_rows = jobs.all_changes(before.jobs, (key, _, row) => is_own(tx, key.0, row))
       and occupancies.all_changes(before.occupancies, (key, _, row) => is_own(tx, key.0, row))
       and rounds.all_changes(before.rounds, (key, _, row) => is_own(tx, key.0, row))
+      and current.all_changes(before.current, (key, _, row) => is_own(tx, key.0, row))
     tx.guard_rule("an operator changes only their own rows", only_own_rows)
 
     has_room = jobs.count_under(tx.user_id) <= max_jobs

@@ -1,6 +1,8 @@
 // These tests break each rule in `State.rules` on purpose. The routes never do, so nothing else
 // would notice if a rule were weakened or removed.
 
+import ./intake
+
 const empty_ring = Occupancy { nodes: 4, channels: 8, lightpaths: [] }
 
 // Returns whether the rules let `user_id` make this edit, starting from a State in which Ann has
@@ -16,13 +18,14 @@ fn is_allowed(user_id: Str, make_edit: fn(edit State)) -> Bool {
 
 fn add_job(edit state: State, owner: Str, id: Str) {
   job = Job {
-    ring: "north",
+    ring: id,
     queued_at: Moment.epoch(),
-    start: jobs.Survey { channels_used: 0, peak_load: 0 },
+    start: intake.Survey { fingerprint: [0; 32], channels_used: 0, peak_load: 0 },
     channels_used: 0,
   }
 
   state.jobs.put((owner, id), Private(owner, job))
+  state.current.put((owner, id), Private(owner, id))
   state.rounds.put((owner, id, 1), Private(owner, Round { steps: [] }))
   state.occupancies.put((owner, id), Private(owner, empty_ring))
 }
@@ -32,6 +35,7 @@ test "an operator changes only their own rows" {
   expect not is_allowed("bo", state => state.occupancies.remove(("ann", "0")))
   expect not is_allowed("bo", state => state.jobs.remove(("ann", "0")))
   expect not is_allowed("bo", state => state.rounds.remove(("ann", "0", 1)))
+  expect not is_allowed("bo", state => state.current.remove(("ann", "0")))
   expect not is_allowed("bo", state => add_job(edit state, "ann", "1"))
   expect not is_allowed(
     "bo",
@@ -50,5 +54,6 @@ test "a removed operator's rows are deleted, and nobody else's are" {
   state.remove_member(edit tx, "ann")
   expect state.jobs.all().keys() == [("bo", "0")]
   expect state.rounds.all().keys() == [("bo", "0", 1)]
+  expect state.current.all().keys() == [("bo", "0")]
   expect state.occupancies.all().keys() == [("bo", "0")]
 }

@@ -9,6 +9,7 @@ import web
 data Login is Json { name: Text, password: Text }
 data Joined is Json { token: Text }
 data Job is Json { id: Text }
+data Plan is Json { job: Job }
 
 // Starts the server, and waits until it says that it's ready.
 fn start() -> exec.Child {
@@ -25,7 +26,7 @@ fn main() {
   login = Login { name: "ann", password: "a long password" }
   token = api.post_json<Joined>("/join", json.encode(login)).token
   api.auth = web.bearer_from_secret(copy token, url)
-  _ = api.post_json<Job>("/rings/north/jobs", `{"nodes":4,"channels":8,"lightpaths":[]}`)
+  _ = api.post_json<Plan>("/rings/north/jobs", `{"nodes":4,"channels":8,"lightpaths":[]}`)
 
   // On Windows, :term is a kill.
   stopped = exec.stop(server, :term, 10s)

@@ -1,0 +1,78 @@
+import json
+import tasks
+import server/saved_state
+import server/scenarios { day, kill, start, stored_rows, wait }
+import ./replies { PlanReply }
+import ./scenes {
+  checked_plan, crowded_ring, plan_now, queue_job, sign_up, small_ring, with_server,
+}
+
+test "an unchanged ring gets its earlier plan back, even reordered and after a restart"
+    with scenarios {
+  with_server(() => {
+    ann = sign_up("ann")
+    earlier = checked_plan(ann, queue_job(ann, "north", crowded_ring()), crowded_ring())
+    wait(day)
+    kill()
+    start([])
+
+    var reordered = crowded_ring()
+    reordered.lightpaths.reverse()
+    again = ann.post("/rings/north/jobs", json.encode(reordered))
+    expect again.status() == 200 and json.decode<PlanReply>(again.body) == earlier
+    expect stored_rows("jobs").size == 1
+  })
+}
+
+test "any change to a ring, its name or its operator gets a new job" with scenarios {
+  with_server(() => {
+    ann = sign_up("ann")
+    var ids = Set<Text>()
+    for (before, after) in [
+      (`"nodes":4`, `"nodes":4`),
+      (`"nodes":4`, `"nodes":5`),
+      (`"channels":8`, `"channels":9`),
+      (`"id":"c"`, `"id":"d"`),
+      (`"from":1`, `"from":2`),
+      (`"to":3`, `"to":2`),
+      (`"counterclockwise"`, `"clockwise"`),
+      (`"channel":5`, `"channel":6`),
+    ] {
+      ids.add(ann.post("/rings/north/jobs", small_ring.replace(before, after)).text_at("job.id"))
+    }
+
+    ids.add(ann.post("/rings/south/jobs", small_ring).text_at("job.id"))
+    ids.add(sign_up("bo").post("/rings/north/jobs", small_ring).text_at("job.id"))
+    expect ids.size == 10
+  })
+}
+
+test "a ring that's posted several times at once gets one job" with scenarios {
+  with_server(() => {
+    ann = sign_up("ann")
+    ids = simulate(only: [], () => tasks.map_index(3, _ => queue_job(ann, "north", crowded_ring())))
+    expect Set.of(ids).size == 1 and stored_rows("jobs").size == 1
+  })
+}
+
+test "only the job for the occupancy that was posted last is current" with scenarios {
+  with_server(() => {
+    ann = sign_up("ann")
+    first = queue_job(ann, "north", crowded_ring())
+    second = ann.post("/rings/north/jobs", small_ring).text_at("job.id")
+    _ = queue_job(ann, "south", crowded_ring())
+    expect not plan_now(ann, first).job.is_current and plan_now(ann, second).job.is_current
+
+    expect queue_job(ann, "north", crowded_ring()) == first
+    expect plan_now(ann, first).job.is_current and not plan_now(ann, second).job.is_current
+  })
+}
+
+test "a failed job isn't reused" {
+  var state = State {}, tx = saved_state.fake_tx("ann", Moment.epoch())
+  posted = intake.check_occupancy(crowded_ring())
+  first = post(edit state, edit tx, "north", posted)
+  finish(edit state, tx, first, :failed)
+  second = post(edit state, edit tx, "north", posted)
+  expect second != first and due(state, 4) == [("ann", second)]
+}
