@@ -1,4 +1,5 @@
 // The routes for an operator's defragmentation jobs.
+import json { Json }
 import server/http { Request, Response, SignedIn }
 import server/verbs { Verbs }
 import ./access
@@ -14,6 +15,8 @@ const large_body = http.Options { max_body: 2_000_000 }
 pub fn add_routes(edit router: http.Router<Text>) {
   // allow(mass-assignment): the operator sets every field of an occupancy.
   router.with(large_body, group => group.write("POST /rings/:ring/jobs", post))
+  router.write("DELETE /jobs/:id", delete)
+  router.read("GET /jobs", list)
   router.read("GET /jobs/:id", show)
   router.read("GET /jobs/:id/plan", show_plan)
   router.read("GET /jobs/:id/occupancy", show_occupancy)
@@ -26,6 +29,33 @@ fn post(caller: SignedIn<Text>, request: Request, ring: Name, posted: Occupancy)
     id = jobs.post(edit state, edit tx, ring, checked)
     plan = replies.plan(state, access.writer_for(tx), id)
     http.json_of(if plan.job.status is :done { 200 } else { 202 }, plan)
+  })
+}
+
+fn delete(caller: SignedIn<Text>, request: Request, id: Str) -> Response {
+  database.write(request, caller, (state, tx) => {
+    jobs.delete(edit state, tx, id)
+    http.empty(204)
+  })
+}
+
+type PageSize = Int where 1 <= it <= 200
+data Wanted is http.Query { ring: Name?, from: Text = "", limit: PageSize = 50 }
+
+data JobList { jobs: List<Summary>, next: Text? }
+JobList is Json { writes_null = true }
+
+// Newest first. An operator has few enough jobs to look at each for its ring.
+fn list(caller: SignedIn<Text>, request: Request, wanted: Wanted) -> JobList {
+  database.read(request, state => {
+    viewer = access.viewer_for(caller)
+    rows = state.jobs.all().under(viewer.operator()).reversed()
+    page = rows.page(wanted.from, wanted.limit, ((_, id), stored) => {
+      if wanted.ring is some(ring) and viewer.open(stored).ring != ring { return none }
+      replies.summary(state, viewer, id)
+    })
+
+    JobList { jobs: page.items, next: page.next }
   })
 }
 

@@ -95,6 +95,16 @@ fn queue(edit state: State, edit tx: Tx, viewer: Viewer, ring: Name, posted: Che
   id
 }
 
+// A search that's under way stops when it next tries to save.
+pub fn delete(edit state: State, tx: Tx, id: Str) {
+  viewer = access.writer_for(tx)
+  job = get(state, viewer, id)
+  if is_current(state, viewer, id, job) { state.current.remove(viewer.key(job.ring)) }
+  state.jobs.remove(viewer.key(id))
+  state.occupancies.remove(viewer.key(id))
+  _ = state.rounds.remove_range(:under(viewer.key(id)))
+}
+
 // The oldest few unfinished jobs of each operator.
 pub fn due(state: State, per_operator: Int) -> List<JobKey> {
   var keys = List<JobKey>(), last_operator = ""

@@ -68,6 +68,50 @@ test "only the job for the occupancy that was posted last is current" with scena
   })
 }
 
+test "jobs are listed newest first, by page and by ring" with scenarios {
+  with_server(() => {
+    ann = sign_up("ann")
+    ids = ["north", "south", "east"].map(ring => queue_job(ann, ring, crowded_ring()))
+    first = ann.get("/jobs?limit=2")
+    expect first.text_at("jobs.0.id") == ids[2] and first.text_at("jobs.1.id") == ids[1]
+    rest = ann.get("/jobs?limit=2&from={first.text_at("next")}")
+    expect rest.text_at("jobs.0.id") == ids[0] and rest.json_at("next") == "null"
+    south = ann.get("/jobs?ring=south")
+    expect south.int_at("jobs.size") == 1 and south.text_at("jobs.0.id") == ids[1]
+  })
+}
+
+test "a job that's deleted during its search, or whose operator leaves, is gone for good"
+    with scenarios {
+  with_server(() => {
+    ann = sign_up("ann")
+    since = scenarios.checkpoint()
+    path = each("job", "account")
+    simulate(only: [], () => {
+      id = queue_job(ann, "north", crowded_ring())
+      expect ann.delete(if path == "job" { "/jobs/{id}" } else { "/me" }).status() == 204
+    })
+
+    wait(30s)
+    for table in ["jobs", "occupancies", "rounds", "current"] {
+      expect stored_rows(table).is_empty()
+    }
+
+    expect not since.was_logged("failed")
+  })
+}
+
+test "deleting an outdated job leaves the current one current" with scenarios {
+  with_server(() => {
+    ann = sign_up("ann")
+    outdated = ann.post("/rings/north/jobs", small_ring).text_at("job.id")
+    latest = queue_job(ann, "north", crowded_ring())
+    expect ann.delete("/jobs/{outdated}").status() == 204
+    expect ann.delete("/jobs/{outdated}").status() == 404
+    expect checked_plan(ann, latest, crowded_ring()).job.is_current
+  })
+}
+
 test "a failed job isn't reused" {
   var state = State {}, tx = saved_state.fake_tx("ann", Moment.epoch())
   posted = intake.check_occupancy(crowded_ring())

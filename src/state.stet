@@ -51,6 +51,23 @@ pub State is saved_state.Stored {
       and current.all_changes(before.current, (key, _, row) => is_own(tx, key.0, row))
     tx.guard_rule("an operator changes only their own rows", only_own_rows)
 
+    // A job's occupancy and steps go only when the job does.
+    is_fixed = occupancies.all_changes(
+      before.occupancies,
+      (key, was, _) => was is none or not jobs.has(key),
+    )
+      and rounds.all_changes(
+        before.rounds,
+        ((operator, id, _), was, _) => was is none or not jobs.has((operator, id)),
+      )
+    tx.guard_rule("a job's occupancy and saved steps never change", is_fixed)
+
+    nothing_left = jobs.all_changes(before.jobs, (key, _, row) => {
+      row is not none or (not occupancies.has(key) and rounds.count_under(key) == 0)
+    })
+
+    tx.guard_rule("a deleted job leaves nothing behind", nothing_left)
+
     has_room = jobs.count_under(tx.user_id) <= max_jobs
     tx.guard_rule(
       "an operator's jobs are limited",

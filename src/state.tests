@@ -2,6 +2,7 @@
 // would notice if a rule were weakened or removed.
 
 import ./intake
+import ./ring
 
 const empty_ring = Occupancy { nodes: 4, channels: 8, lightpaths: [] }
 
@@ -16,31 +17,63 @@ fn is_allowed(user_id: Str, make_edit: fn(edit State)) -> Bool {
   tx.broken_rule is none
 }
 
-fn add_job(edit state: State, owner: Str, id: Str) {
-  job = Job {
-    ring: id,
-    queued_at: Moment.epoch(),
-    start: intake.Survey { fingerprint: [0; 32], channels_used: 0, peak_load: 0 },
-    channels_used: 0,
-  }
+fn job_for(ring: Str) -> Job {
+  start = intake.Survey { fingerprint: [0; 32], channels_used: 0, peak_load: 0 }
+  Job { ring, queued_at: Moment.epoch(), start, channels_used: 0 }
+}
 
-  state.jobs.put((owner, id), Private(owner, job))
+fn add_job(edit state: State, owner: Str, id: Str) {
+  state.jobs.put((owner, id), Private(owner, job_for(id)))
   state.current.put((owner, id), Private(owner, id))
   state.rounds.put((owner, id, 1), Private(owner, Round { steps: [] }))
   state.occupancies.put((owner, id), Private(owner, empty_ring))
 }
 
+fn remove_job(edit state: State) {
+  state.jobs.remove(("ann", "0"))
+  state.occupancies.remove(("ann", "0"))
+  state.rounds.remove(("ann", "0", 1))
+}
+
 test "an operator changes only their own rows" {
-  expect is_allowed("ann", state => state.occupancies.remove(("ann", "0")))
-  expect not is_allowed("bo", state => state.occupancies.remove(("ann", "0")))
-  expect not is_allowed("bo", state => state.jobs.remove(("ann", "0")))
-  expect not is_allowed("bo", state => state.rounds.remove(("ann", "0", 1)))
-  expect not is_allowed("bo", state => state.current.remove(("ann", "0")))
+  expect is_allowed("ann", remove_job) and not is_allowed("bo", remove_job)
   expect not is_allowed("bo", state => add_job(edit state, "ann", "1"))
+  expect not is_allowed("bo", state => state.jobs.put(("ann", "1"), Private("bo", job_for("1"))))
+  expect not is_allowed(
+    "bo",
+    state => state.occupancies.put(("ann", "1"), Private("bo", empty_ring)),
+  )
+  expect not is_allowed("bo", state => state.rounds.put(("ann", "0", 2), Private("bo", Round {
+    steps: [],
+  })))
+
+  expect not is_allowed("bo", state => state.current.remove(("ann", "0")))
   expect not is_allowed(
     "bo",
     state => state.occupancies.put(("bo", "1"), Private("ann", empty_ring)),
   )
+}
+
+test "a job's occupancy and saved steps never change" {
+  round = Private("ann", Round { steps: [ring.Retune { path: 0, light: 1, release: 2 }] })
+  expect is_allowed("ann", state => state.rounds.put(("ann", "0", 2), round))
+  expect not is_allowed("ann", state => state.rounds.put(("ann", "0", 1), round))
+  expect not is_allowed("ann", state => state.rounds.remove(("ann", "0", 1)))
+
+  other_ring = Private("ann", Occupancy { ..empty_ring, nodes: 5 })
+  expect not is_allowed("ann", state => state.occupancies.put(("ann", "0"), other_ring))
+}
+
+test "a deleted job leaves nothing behind" {
+  leaves_steps = each(true, false)
+  expect not is_allowed("ann", state => {
+    state.jobs.remove(("ann", "0"))
+    if leaves_steps {
+      state.occupancies.remove(("ann", "0"))
+    } else {
+      state.rounds.remove(("ann", "0", 1))
+    }
+  })
 }
 
 test "an operator has at most 1,000 jobs" {
