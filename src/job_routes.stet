@@ -5,6 +5,7 @@ import server/verbs { Verbs }
 import ./access
 import ./intake
 import ./jobs
+import ./live
 import ./occupancy { Name, Occupancy }
 import ./replies { PlanReply, Summary }
 import ./state { database }
@@ -19,6 +20,7 @@ pub fn add_routes(edit router: http.Router<Text>) {
   router.read("GET /jobs", list)
   router.read("GET /jobs/:id", show)
   router.read("GET /jobs/:id/plan", show_plan)
+  router.stream("GET /jobs/:id/events", live.watch)
   router.read("GET /jobs/:id/occupancy", show_occupancy)
 }
 

@@ -60,9 +60,25 @@ pub fn is_current(state: State, viewer: Viewer, id: Str, job: Job) -> Bool {
   state.current.get(viewer.key(job.ring)) is some(stored) and viewer.open(stored) == id
 }
 
-// The job's steps so far, in order.
-pub fn steps_of(state: State, viewer: Viewer, id: Str) -> List<Retune> {
-  state.rounds.all().under(viewer.key(id)).values().flat_map(stored => viewer.open(stored).steps)
+// Up to `limit` of the job's steps, leaving out the first `after`.
+pub fn steps_of(
+  state: State,
+  viewer: Viewer,
+  id: Str,
+  after: Int = 0,
+  limit: Int = Int.max_value(),
+) -> List<Retune> {
+  var steps = List<Retune>()
+  for row in state.rounds.all().under(viewer.key(id)).after((viewer.operator(), id, after)) {
+    if steps.size == limit { break }
+    (_, _, last_step) = row.key()
+    stored = row.value()
+    steps.extend(
+      viewer.open(stored).steps.last_items(last_step - after).first_items(limit - steps.size)
+    )
+  }
+
+  steps
 }
 
 // Returns the id of the job for this occupancy of the ring, which is a new one unless it has been

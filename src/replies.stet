@@ -1,9 +1,11 @@
 // What clients are shown of a job. These aren't the stored types, so that a field that's added to
 // one of those isn't sent by accident.
+import error
 import json { Json }
 import ./access { Viewer }
 import ./jobs { Status }
 import ./occupancy { Channel }
+import ./ring { Retune }
 import ./state { State }
 
 pub data Summary is Json {
@@ -39,16 +41,20 @@ pub data Step is Json { step: Int, lightpath: Text, light: Channel, release: Cha
 pub data PlanReply is Json { job: Summary, steps: List<Step> }
 
 pub fn plan(state: State, viewer: Viewer, id: Str) -> PlanReply {
-  lightpaths = jobs.occupancy_of(state, viewer, id).lightpaths
-  var steps = List<Step>()
-  for i, retune in jobs.steps_of(state, viewer, id) {
-    steps.push(Step {
-      step: i + 1,
-      lightpath: lightpaths[retune.path].id,
-      light: retune.light,
-      release: retune.release,
-    })
-  }
+  job = summary(state, viewer, id)
+  PlanReply { job, steps: steps(state, viewer, id, after: 0, limit: job.step_count) }
+}
 
-  PlanReply { job: summary(state, viewer, id), steps }
+// Up to `limit` of a job's steps, leaving out the first `after`.
+pub fn steps(state: State, viewer: Viewer, id: Str, after: Int, limit: Int) -> List<Step> {
+  retunes = jobs.steps_of(state, viewer, id, after, limit)
+
+  // An occupancy is large, so it's read where it is.
+  error.found(state.occupancies.read(viewer.key(id), stored => {
+    lightpaths = viewer.open(stored).lightpaths
+    List.filled_by(retunes.size, i => {
+      Retune { path, light, release } = retunes[i]
+      Step { step: after + i + 1, lightpath: lightpaths[path].id, light, release }
+    })
+  }))
 }
