@@ -1,15 +1,18 @@
 // Who may see what. Other modules look inside rows only through a Viewer.
+import server/api_keys
 import server/http
+import server/members { Members }
 import server/private_rows { Private, Reader }
 import server/saved_state { Tx }
 
 // The right to read one operator's rows.
 pub check Viewer { reader: Reader }
 
-pub fn viewer_for(caller: http.SignedIn<Text>) -> Viewer {
-  claim result.reader.owner == caller.id
+// An operator sees their own rows, and field staff see those of the operator who issued their key.
+pub fn viewer_for(caller: http.SignedIn<Text>, everyone: Members) -> Viewer {
+  claim result.reader.owner == (api_keys.team_of(everyone, caller) else caller.id)
 
-  Viewer { reader: private_rows.read_as(caller.id) }
+  Viewer { reader: private_rows.read_as(api_keys.team_of(everyone, caller) else caller.id) }
 }
 
 // The operator whom a change is for, which a handler can't set.

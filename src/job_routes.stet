@@ -3,6 +3,7 @@ import json { Json }
 import server/http { Request, Response, SignedIn }
 import server/verbs { Verbs }
 import ./access
+import ./field_staff
 import ./intake
 import ./jobs
 import ./live
@@ -17,11 +18,14 @@ pub fn add_routes(edit router: http.Router<Text>) {
   // allow(mass-assignment): the operator sets every field of an occupancy.
   router.with(large_body, group => group.write("POST /rings/:ring/jobs", post))
   router.write("DELETE /jobs/:id", delete)
-  router.read("GET /jobs", list)
-  router.read("GET /jobs/:id", show)
-  router.read("GET /jobs/:id/plan", show_plan)
-  router.stream("GET /jobs/:id/events", live.watch)
-  router.read("GET /jobs/:id/occupancy", show_occupancy)
+
+  router.with(field_staff.may_call, group => {
+    group.read("GET /jobs", list)
+    group.read("GET /jobs/:id", show)
+    group.read("GET /jobs/:id/plan", show_plan)
+    group.read("GET /jobs/:id/occupancy", show_occupancy)
+    group.stream("GET /jobs/:id/events", live.watch)
+  })
 }
 
 // Replies with the plan so far: 200 if it's complete, and otherwise 202.
@@ -49,8 +53,8 @@ JobList is Json { writes_null = true }
 
 // Newest first. An operator has few enough jobs to look at each for its ring.
 fn list(caller: SignedIn<Text>, request: Request, wanted: Wanted) -> JobList {
+  viewer = access.viewer_for(caller, database.members())
   database.read(request, state => {
-    viewer = access.viewer_for(caller)
     rows = state.jobs.all().under(viewer.operator()).reversed()
     page = rows.page(wanted.from, wanted.limit, ((_, id), stored) => {
       if wanted.ring is some(ring) and viewer.open(stored).ring != ring { return none }
@@ -62,13 +66,16 @@ fn list(caller: SignedIn<Text>, request: Request, wanted: Wanted) -> JobList {
 }
 
 fn show(caller: SignedIn<Text>, request: Request, id: Str) -> Summary {
-  database.read(request, state => replies.summary(state, access.viewer_for(caller), id))
+  viewer = access.viewer_for(caller, database.members())
+  database.read(request, state => replies.summary(state, viewer, id))
 }
 
 fn show_plan(caller: SignedIn<Text>, request: Request, id: Str) -> PlanReply {
-  database.read(request, state => replies.plan(state, access.viewer_for(caller), id))
+  viewer = access.viewer_for(caller, database.members())
+  database.read(request, state => replies.plan(state, viewer, id))
 }
 
 fn show_occupancy(caller: SignedIn<Text>, request: Request, id: Str) -> Occupancy {
-  database.read(request, state => jobs.occupancy_of(state, access.viewer_for(caller), id))
+  viewer = access.viewer_for(caller, database.members())
+  database.read(request, state => jobs.occupancy_of(state, viewer, id))
 }

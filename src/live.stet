@@ -23,7 +23,7 @@ const end_id = "end"
 data Position { steps: Int, summary: Summary? = none }
 
 pub fn watch(caller: SignedIn<Text>, edit out: http.Stream, request: Request, id: Str) {
-  viewer = access.viewer_for(caller)
+  viewer = access.viewer_for(caller, database.members())
   job = jobs.get(database.state(), viewer, id)
   last_id = request.header("last-event-id") else "0"
 

@@ -11,6 +11,7 @@ import server/private_rows
 import server/saved_state
 import ./access
 import ./accounts
+import ./field_staff
 import ./job_routes
 import ./planner
 import ./state { database }
@@ -20,6 +21,7 @@ claim never uses private_rows.read_as except [access.viewer_for, access.writer_f
 
 fn add_routes(edit router: http.Router<Text>) {
   accounts.add_routes(edit router)
+  field_staff.add_routes(edit router)
   job_routes.add_routes(edit router)
   planner.add_to(edit router)
   router.health("/healthz", () => true)

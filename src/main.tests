@@ -3,7 +3,7 @@ import server/access_test { Customer }
 import server/request_search
 import server/scenarios { TestClient, anonymous, as_user, day, kill, start, stored_rows, wait }
 import server/two_worlds
-import ./scenes { log_in, sign_up, small_ring, with_server }
+import ./scenes { hire, log_in, sign_up, small_ring, with_server }
 
 test "a posted ring is saved once for each idempotency key, and survives a crash" with scenarios {
   with_server(() => {
@@ -56,7 +56,15 @@ test "a ring that couldn't exist is refused, and the reply says where" with scen
 fn set_up_customer(name: Str) -> Customer {
   (owner, spare) = (sign_up(name), log_in(name))
   expect owner.post("/rings/{name}/jobs", small_ring.replace(`"a"`, "\"{name}\"")).status() == 202
-  Customer { people: [owner], leavers: [(spare, spare.new_request("POST", "/logout", ""))] }
+  ((staff, _), (former, key)) = (hire(owner, "{name}-staff"), hire(owner, "{name}-former"))
+  Customer {
+    people: [owner, staff],
+    refused: [(staff, "POST DELETE /rings/*"), (staff, "DELETE /jobs/*"), (staff, "/staff-keys/*")],
+    leavers: [
+      (spare, spare.new_request("POST", "/logout", "")),
+      (former, owner.new_request("DELETE", "/staff-keys/{key}", "")),
+    ],
+  }
 }
 
 test "each route keeps operators apart" with scenarios {

@@ -17,6 +17,13 @@ pub fn log_in(name: Str) -> TestClient {
     .with_login(anonymous().post("/login", "name={name}&password={name}+password", :form))
 }
 
+// Returns a client who holds a new key of this operator's, and the key's id.
+pub fn hire(operator: TestClient, name: Str) -> (TestClient, Text) {
+  body = json.object().put("label", name).put("password", "{operator.name} password").finish()
+  key = operator.post("/staff-keys", body)
+  (as_user(name).with_header("authorization", "Bearer {key.text_at("key")}"), key.text_at("id"))
+}
+
 // "a" and "b" share link 2, and "c" crosses only link 4.
 pub const small_ring = """
   \{"nodes":4,"channels":8,"lightpaths":[

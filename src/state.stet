@@ -1,5 +1,6 @@
 // The stored data, and the rules that it follows. Rows are kept in memory, and each change is
 // synced to a log on disk before its response is sent.
+import server/api_keys
 import server/private_rows { Private }
 import server/saved_state { Tx }
 import server/store
@@ -27,14 +28,15 @@ pub State is store.Tables
 
 pub const database = saved_state.Database<State>.new()
 
-// Deletes a removed operator's rows. The library calls it as that operator.
-pub fn State.remove_member(edit self, edit tx: Tx, _member_id: Str) {
+// Deletes a removed operator's rows and keys. The library calls it as that operator.
+pub fn State.remove_member(edit self, edit tx: Tx, member_id: Str) {
   // A new table won't compile until it's listed here.
   State { jobs: _, occupancies: _, rounds: _, current: _ } = self
   _ = @jobs.remove_range(:under(tx.user_id))
   _ = @occupancies.remove_range(:under(tx.user_id))
   _ = @rounds.remove_range(:under(tx.user_id))
   _ = @current.remove_range(:under(tx.user_id))
+  api_keys.revoke_team_keys(edit tx, member_id)
 }
 
 pub State is saved_state.Stored {

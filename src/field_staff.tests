@@ -1,0 +1,48 @@
+import server/scenarios { set_disk_fault, wait }
+import ./scenes { checked_plan, crowded_ring, hire, queue_job, sign_up, small_ring, with_server }
+
+test "field staff can watch their operator's jobs, and do nothing else" with scenarios {
+  with_server(() => {
+    (ann, bo) = (sign_up("ann"), sign_up("bo"))
+    (staff, key) = hire(ann, "sam")
+    (own, other) = (queue_job(ann, "north", crowded_ring()), queue_job(bo, "north", crowded_ring()))
+    _ = checked_plan(staff, own, crowded_ring())
+    expect staff.stream("/jobs/{own}/events").next(1s).int_at("step") == 1
+    expect staff.get("/jobs").int_at("jobs.size") == 1
+    expect staff.get("/jobs/{other}").status() == 404
+
+    expect staff.post("/rings/north/jobs", small_ring).status() == 401
+    expect staff.delete("/jobs/{own}").status() == 401
+    expect staff.get("/staff-keys").status() == 401
+    expect bo.delete("/staff-keys/{key}").status() == 404
+    expect ann.get("/staff-keys").text_at("keys.0.label") == "sam"
+  })
+}
+
+test "a revoked key is sent no more steps" with scenarios {
+  with_server(() => {
+    ann = sign_up("ann")
+    (staff, key) = hire(ann, "sam")
+    set_disk_fault(:slow(2s))
+    id = queue_job(ann, "north", crowded_ring())
+    live = staff.stream("/jobs/{id}/events")
+    expect ann.delete("/staff-keys/{key}").status() == 204
+    saved_by_then = ann.get("/jobs/{id}").int_at("step_count")
+
+    expect live.read_for(1m).count(event => event.header("event") == "step") <= saved_by_then
+    _ = live.wait_for_close(1s)
+    expect checked_plan(ann, id, crowded_ring()).steps.size > saved_by_then
+    expect staff.get("/jobs/{id}").status() == 401
+  })
+}
+
+test "a key needs the operator's password, and ends with their account" with scenarios {
+  with_server(() => {
+    ann = sign_up("ann")
+    expect ann.post("/staff-keys", `{"label":"sam","password":"not her password"}`).status() == 403
+    (staff, _) = hire(ann, "sam")
+    expect ann.delete("/me").status() == 204
+    wait(10s)
+    expect staff.get("/jobs").status() == 401
+  })
+}
