@@ -1,15 +1,20 @@
-// Tries the built server, for what a simulation can't show: real sockets and files, and speed.
-// It's given the program's path in PROGRAM, a free port in PORT, and its address in URL.
+// Runs the largest rings through the built server, for what a simulation can't show: real sockets,
+// files and threads, and the limits on CPU time. It's given the program's path in PROGRAM, a free
+// port in PORT, and its address in URL.
 import exec
 import json { Json }
+import random
 import settings
+import tasks
 import unix
 import web
+import /src/occupancy { Lightpath, Occupancy, max_channels, max_lightpaths, max_nodes }
 
 data Login is Json { name: Text, password: Text }
 data Joined is Json { token: Text }
-data Job is Json { id: Text }
-data Plan is Json { job: Job }
+data Job is Json { id: Text, status: Text, channels_after: Int, peak_load: Int }
+data Step is Json { lightpath: Text, light: Int, release: Int }
+data Plan is Json { job: Job, steps: List<Step> }
 
 // Starts the server, and waits until it says that it's ready.
 fn start() -> exec.Child {
@@ -20,15 +25,101 @@ fn start() -> exec.Child {
   server
 }
 
-fn main() {
+fn join(name: Str) -> web.Client {
   url = settings.url("URL") else panic("URL isn't set")
-  var api = web.Client { site: web.site(url) }, server = start()
-  login = Login { name: "ann", password: "a long password" }
-  token = api.post_json<Joined>("/join", json.encode(login)).token
-  api.auth = web.bearer_from_secret(copy token, url)
-  _ = api.post_json<Plan>("/rings/north/jobs", `{"nodes":4,"channels":8,"lightpaths":[]}`)
+  var api = web.Client { site: web.site(url) }
+  login = Login { name, password: "a long password" }
+  api.auth =
+    web.bearer_from_secret(copy api.post_json<Joined>("/join", json.encode(login)).token, url)
+  api
+}
 
-  // On Windows, :term is a kill.
+// A bit for each link of a clockwise lightpath on the largest ring.
+fn links_of(path: Lightpath) -> u64 {
+  length = (path.to - path.from).floor_mod(max_nodes)
+  ((u64(1) << length) - 1).rotate_left(path.from - 1)
+}
+
+// A crowded ring that's at every limit.
+fn largest_ring(seed: Int) -> Occupancy {
+  var rng = random.new(seed), lit = List.filled(max_channels + 1, u64(0))
+  var lightpaths = List<Lightpath>()
+  while lightpaths.size < max_lightpaths {
+    from = rng.between(1, max_nodes)
+    path = Lightpath {
+      id: lightpaths.size.zero_pad(64),
+      from,
+      to: (from + rng.below(16)) % max_nodes + 1,
+      direction: :clockwise,
+      channel: rng.between(1, max_channels),
+    }
+
+    if lit[path.channel] & links_of(path) == 0 {
+      lit[path.channel] |= links_of(path)
+      lightpaths.push(path)
+    }
+  }
+
+  Occupancy { nodes: max_nodes, channels: max_channels, lightpaths }
+}
+
+fn post(api: web.Client, ring: Str, posted: Occupancy) -> Plan {
+  api.post_json<Plan>("/rings/{ring}/jobs", json.encode(posted))
+}
+
+// Follows the job's events to their end, and returns its plan.
+fn finished(api: web.Client, id: Str) -> Plan {
+  events = api.request("/jobs/{id}/events", web.Request { timeout: 5m }).text()
+  plan = api.get_json<Plan>("/jobs/{id}/plan")
+  if plan.job.status != "done" { panic("the job is {plan.job.status}") }
+  if events.count("event: step") != plan.steps.size { panic("the events lack some steps") }
+  plan
+}
+
+fn carry_out(posted: Occupancy, plan: Plan) {
+  var lit = List.filled(max_channels + 1, u64(0))
+  var paths = Map.of(posted.lightpaths, path => (path.id, path))
+  for path in posted.lightpaths { lit[path.channel] |= links_of(path) }
+  for step in plan.steps {
+    edit path = paths.get(step.lightpath) else panic("no such lightpath")
+    if path.channel != step.release or lit[step.light] & links_of(path) != 0 {
+      panic("a step isn't hitless")
+    }
+
+    lit[step.light] |= links_of(path)
+    lit[step.release] &= ~links_of(path)
+    path.channel = step.light
+  }
+
+  used = lit.count(links => links != 0)
+  if used != plan.job.channels_after { panic("the job miscounts its channels") }
+  if used > plan.job.peak_load * 103 / 100 { panic("{used} channels is a loose packing") }
+}
+
+fn main() {
+  var server = start()
+  (ann, bo) = (join("ann"), join("bo"))
+  rings = List.filled_by(6, largest_ring)
+  ids = tasks.map_index(rings.size, i => post(ann, "r{i}", rings[i]).job.id)
+
+  // Ann has every worker, but Bo doesn't wait for her backlog.
+  _ = finished(bo, post(bo, "empty", Occupancy { nodes: 2, channels: 1, lightpaths: [] }).job.id)
+  if ids.count(id => ann.get_json<Job>("/jobs/{id}").status != "done") < 2 {
+    panic("Bo was kept waiting")
+  }
+
+  _ = exec.stop(server, :kill, 0s)
+  server = start()
+  for i, id in ids {
+    plan = finished(ann, id)
+    carry_out(rings[i], plan)
+    if post(ann, "r{i}", rings[i]) != plan { panic("the earlier plan wasn't returned") }
+    if ann.get_json<Occupancy>("/jobs/{id}/occupancy") != rings[i] { panic("the ring is lost") }
+    _ = ann.request("/jobs/{id}", web.Request { method: "DELETE" })
+  }
+
+  // A search that's under way doesn't hold up a shutdown. On Windows, :term is a kill.
+  _ = post(ann, "r0", rings[0])
   stopped = exec.stop(server, :term, 10s)
   if stopped is not :exited(0) and Process.system() is not :windows {
     panic("the server didn't stop cleanly")
