@@ -111,7 +111,6 @@ fn queue(edit state: State, edit tx: Tx, viewer: Viewer, ring: Name, posted: Che
   id
 }
 
-// A search that's under way stops when it next tries to save.
 pub fn delete(edit state: State, tx: Tx, id: Str) {
   viewer = access.writer_for(tx)
   job = get(state, viewer, id)

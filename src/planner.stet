@@ -65,17 +65,36 @@ fn run_jobs(authority: Authority) {
         }
 
         started = Set.of(due)
-        watch = database.watch(state => jobs.due(state, jobs_per_operator) != due)
-        _ = watch.key.wait_until(() => watch.is_due())
+        wait_until(state => jobs.due(state, jobs_per_operator) != due)
       }
     },
     key => run_job(authority, key),
   ) catch queue.Unfinished(_) {}  // Those jobs go on at the next start.
 }
 
-// Returns when the job is over, or the server shuts down.
+// Returns once the saved state passes the test, or this task is canceled.
+fn wait_until(test: pure fn(State) -> Bool) {
+  while not tasks.is_canceled() and not test(database.state()) {
+    watch = database.watch(state => test(state)) catch _ {
+      _ = tasks.sleep(1s)
+      continue
+    }
+
+    _ = watch.key.wait_until(() => watch.is_due())
+  }
+}
+
+// Returns when the job is over, or the server shuts down. Deleting a job withdraws its round from
+// the workers' queue, or an operator could fill that by posting and deleting.
 fn run_job(authority: Authority, key: JobKey) {
   runtime.set_tenant(tenant_number(key.0))
+  tasks.cancel_when(
+    () => keep_trying(authority, key),
+    () => wait_until(state => not jobs.is_unfinished(state, key)),
+  )
+}
+
+fn keep_trying(authority: Authority, key: JobKey) {
   while jobs.is_unfinished(database.state(), key) {
     search_or_give_up(authority, key) catch e {
       if tasks.is_canceled() or not jobs.is_unfinished(database.state(), key) { return }
@@ -104,7 +123,12 @@ fn search_to_end(authority: Authority, key: JobKey) -> jobs.Status {
   var plan = cores.compute(() => Frozen.of(resume(posted, saved))) else fail interrupted()
   loop {
     // A 500 means that the search panicked or ran out of memory, as it would again.
-    next = work_queue.call(Rounds, plan) catch error.Error { status: 500, .. } { return :failed }
+    next = work_queue.call(Rounds, plan) catch e {
+      if e.status != 500 { fail e }
+      Log.line("job {key.1} failed: {e}")
+      return :failed
+    }
+
     longer = next else return :done
     save(
       authority,

@@ -16,6 +16,8 @@ data Job is Json { id: Text, status: Text, channels_after: Int, peak_load: Int }
 data Step is Json { lightpath: Text, light: Int, release: Int }
 data Plan is Json { job: Job, steps: List<Step> }
 
+const empty_ring = Occupancy { nodes: 2, channels: 1, lightpaths: [] }
+
 // Starts the server, and waits until it says that it's ready.
 fn start() -> exec.Child {
   program = settings.program("PROGRAM") else panic("PROGRAM isn't set")
@@ -103,7 +105,7 @@ fn main() {
   ids = tasks.map_index(rings.size, i => post(ann, "r{i}", rings[i]).job.id)
 
   // Ann has every worker, but Bo doesn't wait for her backlog.
-  _ = finished(bo, post(bo, "empty", Occupancy { nodes: 2, channels: 1, lightpaths: [] }).job.id)
+  _ = finished(bo, post(bo, "empty", empty_ring).job.id)
   if ids.count(id => ann.get_json<Job>("/jobs/{id}").status != "done") < 2 {
     panic("Bo was kept waiting")
   }
@@ -117,6 +119,17 @@ fn main() {
     if ann.get_json<Occupancy>("/jobs/{id}/occupancy") != rings[i] { panic("the ring is lost") }
     _ = ann.request("/jobs/{id}", web.Request { method: "DELETE" })
   }
+
+  // Deleted jobs leave no work behind. A round of each would take the workers half a minute.
+  for _ in 0..150 {
+    id = post(ann, "r0", rings[0]).job.id
+    _ = tasks.sleep(20ms)
+    _ = ann.request("/jobs/{id}", web.Request { method: "DELETE" })
+  }
+
+  began = Clock.monotonic()
+  _ = finished(ann, post(ann, "empty", empty_ring).job.id)
+  if Clock.monotonic() - began > 10s { panic("deleted jobs kept the workers busy") }
 
   // A search that's under way doesn't hold up a shutdown. On Windows, :term is a kill.
   _ = post(ann, "r0", rings[0])
