@@ -17,3 +17,22 @@
    finishes, even after a crash.
 6. An unchanged ring gets its earlier plan back, and a changed ring never does.
 7. Only I can change my jobs, and only I and my field staff can see them.
+
+## Other rules
+- When a job is done, the channels in use are 1 to `channels_after`, and no lightpath has a lower
+  channel free on its arc.
+- Partway through a plan, a lightpath may be parked on a higher or an unused channel, so it may be
+  retuned more than once. It's safe to stop after any step, but the ring may then be on more channels.
+- A ring is unchanged if its operator, name, nodes, channels and lightpaths are the same as in a job
+  that hasn't failed or been deleted. The order of the lightpaths doesn't matter. If that job is
+  still running, it's shared.
+- An outdated job still runs to its end, and is current again if its occupancy is posted again.
+  Deleting a ring's current job leaves it with none.
+- An occupancy is refused with 400 if two lightpaths clash or have the same id, or if one starts where
+  it ends, or names a node or a channel that the ring lacks. An id or a ring's name has 1 to 64 bytes.
+- There are four workers. Up to four of an operator's jobs run at once, oldest first, and operators
+  take turns about every second.
+- Steps arrive in batches, one for each turn. Most rings need only one.
+- A job fails only if its search crashes. The steps that it already has are still safe.
+- A job past the limit of 1,000 gets 409. Jobs are kept until they're deleted.
+- Deleting an account deletes its jobs, and ends its field staff's keys.
