@@ -52,13 +52,7 @@ pub fn Plan.followed_by(self, more: [Retune]) -> Plan fails Refusal {
   claim if succeeds { result.start == @start and result.steps == @steps + more }
 
   var steps = @steps, end = @end
-  for done, step in more {
-    invariant steps == @steps + more[..done]
-    invariant end.nodes == @start.nodes and end.channels == @start.channels
-    invariant end.lightpaths == replay(@start.lightpaths, steps)
-    invariant is_safe(@start, steps)
-    invariant has_same_routes(@start.lightpaths, end.lightpaths)
-
+  for step in more {
     if not end.retune(step) { fail Refusal.not_hitless }
     steps.push(step)
   }

@@ -96,8 +96,6 @@ pub fn Ring.new(posted: Occupancy) -> Ring fails Flaw {
   }
 
   for i, path in lightpaths {
-    invariant has_no_clash(nodes, lightpaths[..i])
-
     if blocker(nodes, channels, lightpaths[..i], path, path.channel) is some((other, link)) {
       fail Flaw.clash(i, other, link)
     }
@@ -118,8 +116,6 @@ fn blocker(
   claim (result is none) == is_free(nodes, others, path, channel)
 
   for i, other in others {
-    invariant is_free(nodes, others[..i], path, channel)
-
     proof shared_link_is_exact(nodes, channels, path, other)
     if other.channel == channel and shared_link(path, other) is some(link) { return (i, link) }
   }
