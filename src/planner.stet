@@ -30,6 +30,7 @@ const jobs_per_operator = workers
 const max_running = 4096
 
 const retry_delay = 5s
+const max_crashes = 3
 
 // A worker is given a plan, and returns it with one more round, or none if it's complete.
 locked port Rounds = work_queue.Queue<Frozen<Plan>, Frozen<Plan>?>
@@ -94,11 +95,24 @@ fn run_job(authority: Authority, key: JobKey) {
   )
 }
 
+// A failure of the store is tried again for as long as it lasts, but a crash only a few times.
 fn keep_trying(authority: Authority, key: JobKey) {
+  var crashes = 0
   while jobs.is_unfinished(database.state(), key) {
-    search_or_give_up(authority, key) catch e {
+    outcome: jobs.Status = if crashes < max_crashes { :done } else { :failed }
+    tasks.isolated(() => {
+      if outcome is :done { search_to_end(authority, key) }
+      save(authority, key, (state, tx) => jobs.finish(edit state, tx, key.1, outcome))
+    }) catch e {
       if tasks.is_canceled() or not jobs.is_unfinished(database.state(), key) { return }
-      Log.line("job {key.1} will be tried again: {e}")
+      match e {
+        tasks.StopReport(_) | WorkerCrashed(_) => {
+          crashes += 1
+          Log.line("job {key.1} crashed")
+        }
+        error.Error(failure) => Log.line("job {key.1} will be tried again: {failure}")
+      }
+
       if tasks.sleep(retry_delay) is not :woke { return }
     }
   }
@@ -107,34 +121,20 @@ fn keep_trying(authority: Authority, key: JobKey) {
 // The workers' queue knows an operator by a number, which mustn't be 0.
 fn tenant_number(operator: Str) -> Int { 1 + Int(sha256.sha256(operator).load_le64(0) >> 2) }
 
-// Fails if the store does, or at a shutdown, and can then be called again.
-fn search_or_give_up(authority: Authority, key: JobKey) {
-  outcome = tasks.isolated(() => search_to_end(authority, key)) catch tasks.StopReport(stop) {
-    if tasks.is_canceled() { fail interrupted() }
-    Log.line("job {key.1} failed: {stop}")
-    :failed
-  }
+// The search panicked, or ran out of memory.
+type WorkerCrashed {}
 
-  save(authority, key, (state, tx) => jobs.finish(edit state, tx, key.1, outcome))
-}
-
-fn search_to_end(authority: Authority, key: JobKey) -> jobs.Status {
+fn search_to_end(authority: Authority, key: JobKey) {
   (posted, saved) = save(authority, key, (state, tx) => jobs.begin(edit state, tx, key.1))
   var plan = cores.compute(() => Frozen.of(resume(posted, saved))) else fail interrupted()
   loop {
-    // A 500 means that the search panicked or ran out of memory, as it would again.
-    next = work_queue.call(Rounds, plan) catch e {
-      if e.status != 500 { fail e }
-      Log.line("job {key.1} failed: {e}")
-      return :failed
+    next = work_queue.call(Rounds, plan) catch error.Error { status: 500, .. } {
+      fail WorkerCrashed {}
     }
 
-    longer = next else return :done
-    save(
-      authority,
-      key,
-      (state, tx) => jobs.add_steps(edit state, tx, key.1, plan.steps.size, longer),
-    )
+    longer = next else return
+    known = plan.steps.size
+    save(authority, key, (state, tx) => jobs.add_steps(edit state, tx, key.1, known, longer))
     plan = longer
   }
 }

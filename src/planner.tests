@@ -62,6 +62,19 @@ test "whatever fails, an accepted job finishes, and keeps the steps that were sh
   })
 }
 
+test "a job whose task crashes once, as it saves, is tried again" with scenarios {
+  with_server(() => {
+    ann = sign_up("ann")
+    id = simulate(replay: "task_panic(Disk.sync_yielding, 2)", () => {
+      queued = queue_job(ann, "north", crowded_ring())
+      wait(1s)
+      queued
+    })
+
+    _ = checked_plan(ann, id, crowded_ring())
+  })
+}
+
 test "a job that's stopped between rounds goes on from its last step" with scenarios {
   with_server(() => {
     (ann, bo) = (sign_up("ann"), sign_up("bo"))
