@@ -33,6 +33,7 @@
 - There are four workers. Up to four of an operator's jobs run at once, oldest first, and operators
   take turns about every second.
 - Steps arrive in batches, one for each turn. Most rings need only one.
+- A job's event stream stays open after it's done, and also fires when its ring is posted again.
 - A job fails only if it crashes three times. The steps that it already has are still safe.
 - A job past the limit of 1,000 gets 409. Jobs are kept until they're deleted.
 - Deleting an account deletes its jobs, and ends its field staff's keys.

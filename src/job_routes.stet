@@ -70,9 +70,12 @@ fn show(caller: SignedIn<Text>, request: Request, id: Str) -> Summary {
   database.read(request, state => replies.summary(state, viewer, id))
 }
 
-fn show_plan(caller: SignedIn<Text>, request: Request, id: Str) -> PlanReply {
+type StepCount = Int where it >= 0
+data Seen is http.Query { after: StepCount = 0 }
+
+fn show_plan(caller: SignedIn<Text>, request: Request, id: Str, seen: Seen) -> PlanReply {
   viewer = access.viewer_for(caller, database.members())
-  database.read(request, state => replies.plan(state, viewer, id))
+  database.read(request, state => replies.plan(state, viewer, id, seen.after))
 }
 
 fn show_occupancy(caller: SignedIn<Text>, request: Request, id: Str) -> Occupancy {

@@ -45,6 +45,9 @@ pub JobIndexes is store.Indexes<JobKey, Private<Job>> {
 // The steps that one round of the search added.
 pub data Round { steps: List<Retune> }
 
+// A post of a ring. Its time lets watchers notice a ring that has changed, and changed back.
+pub data Post { job: Text, at: Moment }
+
 // Someone else's job gets 404, as if it didn't exist.
 pub fn get(state: State, viewer: Viewer, id: Str) -> Job {
   viewer.open(error.found(state.jobs.get(viewer.key(id))))
@@ -54,28 +57,24 @@ pub fn occupancy_of(state: State, viewer: Viewer, id: Str) -> Occupancy {
   viewer.open(error.found(state.occupancies.get(viewer.key(id))))
 }
 
+pub fn last_post(state: State, viewer: Viewer, ring: Str) -> Post? {
+  stored = try state.current.get(viewer.key(ring))
+  viewer.open(stored)
+}
+
 // Whether the job is for the occupancy that was last posted for its ring. If it isn't, the ring has
 // changed, and the plan may no longer be safe to carry out.
 pub fn is_current(state: State, viewer: Viewer, id: Str, job: Job) -> Bool {
-  state.current.get(viewer.key(job.ring)) is some(stored) and viewer.open(stored) == id
+  last_post(state, viewer, job.ring)?.job == id
 }
 
-// Up to `limit` of the job's steps, leaving out the first `after`.
-pub fn steps_of(
-  state: State,
-  viewer: Viewer,
-  id: Str,
-  after: Int = 0,
-  limit: Int = Int.max_value(),
-) -> List<Retune> {
+// The job's steps so far, leaving out the first `after`.
+pub fn steps_of(state: State, viewer: Viewer, id: Str, after: Int = 0) -> List<Retune> {
   var steps = List<Retune>()
   for row in state.rounds.all().under(viewer.key(id)).after((viewer.operator(), id, after)) {
-    if steps.size == limit { break }
     (_, _, last_step) = row.key()
     stored = row.value()
-    steps.extend(
-      viewer.open(stored).steps.last_items(last_step - after).first_items(limit - steps.size)
-    )
+    steps.extend(viewer.open(stored).steps.last_items(last_step - after))
   }
 
   steps
@@ -93,7 +92,7 @@ pub fn post(edit state: State, edit tx: Tx, ring: Name, posted: Checked) -> Text
     none => queue(edit state, edit tx, viewer, ring, posted)
   }
 
-  state.current.put(viewer.key(ring), Private(viewer.operator(), id))
+  state.current.put(viewer.key(ring), Private(viewer.operator(), Post { job: id, at: tx.now }))
   id
 }
 

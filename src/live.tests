@@ -1,77 +1,68 @@
-import server/scenarios { OpenStream, set_disk_fault }
-import ./model
-import ./replies { Step }
-import ./scenes { checked_plan, crowded_ring, plan_now, queue_job, sign_up, with_server }
-
-// Reads a stream to its end, and returns its steps and the last summary.
-fn read_to_end(live: OpenStream) -> (List<Step>, Summary) {
-  var steps = List<Step>()
-  loop {
-    event = live.next(1m)
-    match event.header("event") {
-      "step" => {
-        steps.push(json.decode<Step>(event.body))
-        expect event.header("id") == event.text_at("step")
-      }
-      "progress" => expect event.int_at("step_count") == (steps.last()?.step else 0)
-      else => {
-        expect event.header("event") == "end"
-        _ = live.wait_for_close(1s)
-        return (steps, json.decode<Summary>(event.body))
-      }
-    }
-  }
+import json
+import server/scenarios { set_disk_fault }
+import ./replies { PlanReply, Step }
+import ./scenes {
+  checked_plan, crowded_ring, plan_now, queue_job, sign_up, small_ring, with_server,
 }
 
-test "steps are sent while the search is still going" with scenarios {
-  with_server(() => {
-    ann = sign_up("ann")
-    set_disk_fault(:slow(2s))
-    id = queue_job(ann, "north", crowded_ring())
-    (early, whole) = (ann.stream("/jobs/{id}/events"), ann.stream("/jobs/{id}/events"))
-    expect early.next(1m).text_at("status") == "queued"
-    expect early.next(1m).text_at("status") == "searching"
-    expect early.next(1m).int_at("step") == 1
-    expect plan_now(ann, id).job.status is :searching
-
-    plan = checked_plan(ann, id, crowded_ring())
-    expect read_to_end(whole) == (plan.steps, plan.job)
-  })
-}
-
-test "a client that reconnects gets just the steps that it missed" with scenarios {
-  with_server(() => {
-    ann = sign_up("ann")
-    long = model.fragmented(0, nodes: 16, channels: 96, tries: 400, longest: 8)
-    for posted in [crowded_ring(), long] {
-      id = queue_job(ann, "north", posted)
-      plan = checked_plan(ann, id, posted)
-      for seen in 0..=min(plan.steps.size, 40) {
-        live = ann.with_header("last-event-id", "{seen}").stream("/jobs/{id}/events")
-        expect read_to_end(live).0 == plan.steps[seen..]
-      }
-
-      for (last_id, status) in [
-        ("end", 204),
-        ("-1", 400),
-        ("x", 400),
-        ("{plan.steps.size + 1}", 400),
-      ] {
-        expect ann.with_header("last-event-id", last_id).get("/jobs/{id}/events").status() == status
-      }
-    }
-  })
-}
-
-test "watchers are told when their job is deleted" with scenarios {
+test "a watcher hears of each round of steps while the search is still going" with scenarios {
   with_server(() => {
     ann = sign_up("ann")
     set_disk_fault(:slow(2s))
     id = queue_job(ann, "north", crowded_ring())
     live = ann.stream("/jobs/{id}/events")
+    var steps = List<Step>(), statuses = List<jobs.Status>()
+    while statuses.last() != :done {
+      expect live.next(1m).header("event") == "changed"
+      news = json.decode<PlanReply>(ann.get("/jobs/{id}/plan?after={steps.size}").body)
+      steps.append(news.steps)
+      statuses.push(news.job.status)
+      expect steps.size == news.job.step_count
+    }
+
+    expect statuses == [:queued, :searching, :searching, :searching, :searching, :done]
+    expect steps == checked_plan(ann, id, crowded_ring()).steps
+  })
+}
+
+test "a client gets just the steps that it lacks" with scenarios {
+  with_server(() => {
+    ann = sign_up("ann")
+    id = queue_job(ann, "north", crowded_ring())
+    steps = checked_plan(ann, id, crowded_ring()).steps
+    for seen in 0..=steps.size {
+      expect json.decode<PlanReply>(ann.get("/jobs/{id}/plan?after={seen}").body).steps
+        == steps[seen..]
+    }
+
+    expect ann.get("/jobs/{id}/plan?after={Int.max_value()}").int_at("steps.size") == 0
+    for wrong in ["-1", "x"] {
+      expect ann.get("/jobs/{id}/plan?after={wrong}").status() == 400
+    }
+  })
+}
+
+test "a watcher hears when a finished plan is outdated, and not about other rings" with scenarios {
+  with_server(() => {
+    ann = sign_up("ann")
+    id = queue_job(ann, "north", crowded_ring())
+    _ = checked_plan(ann, id, crowded_ring())
+    live = ann.stream("/jobs/{id}/events")
+    _ = ann.post("/rings/south/jobs", small_ring)
+    expect live.read_for(5s).size == 1  // Every stream starts with one.
+
+    _ = ann.post("/rings/north/jobs", small_ring)
+    expect live.read_for(5s).size == 1 and not plan_now(ann, id).job.is_current
+  })
+}
+
+test "a stream ends when its job is deleted" with scenarios {
+  with_server(() => {
+    ann = sign_up("ann")
+    id = queue_job(ann, "north", crowded_ring())
+    live = ann.stream("/jobs/{id}/events")
     expect ann.delete("/jobs/{id}").status() == 204
-    expect live.read_for(10s).last()?.header("event") == "gone"
-    _ = live.wait_for_close(1s)
+    _ = live.wait_for_close(2s)
     expect ann.get("/jobs/{id}/events").status() == 404
   })
 }

@@ -1,6 +1,5 @@
 // What clients are shown of a job. These aren't the stored types, so that a field that's added to
 // one of those isn't sent by accident.
-import error
 import json { Json }
 import ./access { Viewer }
 import ./jobs { Status }
@@ -40,21 +39,14 @@ pub data Step is Json { step: Int, lightpath: Text, light: Channel, release: Cha
 
 pub data PlanReply is Json { job: Summary, steps: List<Step> }
 
-pub fn plan(state: State, viewer: Viewer, id: Str) -> PlanReply {
-  job = summary(state, viewer, id)
-  PlanReply { job, steps: steps(state, viewer, id, after: 0, limit: job.step_count) }
-}
+// Leaves out the first `after` steps.
+pub fn plan(state: State, viewer: Viewer, id: Str, after: Int = 0) -> PlanReply {
+  lightpaths = jobs.occupancy_of(state, viewer, id).lightpaths
+  var steps = List<Step>()
+  for i, retune in jobs.steps_of(state, viewer, id, after) {
+    Retune { path, light, release } = retune
+    steps.push(Step { step: after + i + 1, lightpath: lightpaths[path].id, light, release })
+  }
 
-// Up to `limit` of a job's steps, leaving out the first `after`.
-pub fn steps(state: State, viewer: Viewer, id: Str, after: Int, limit: Int) -> List<Step> {
-  retunes = jobs.steps_of(state, viewer, id, after, limit)
-
-  // An occupancy is large, so it's read where it is.
-  error.found(state.occupancies.read(viewer.key(id), stored => {
-    lightpaths = viewer.open(stored).lightpaths
-    List.filled_by(retunes.size, i => {
-      Retune { path, light, release } = retunes[i]
-      Step { step: after + i + 1, lightpath: lightpaths[path].id, light, release }
-    })
-  }))
+  PlanReply { job: summary(state, viewer, id), steps }
 }

@@ -4,7 +4,7 @@ import server/api_keys
 import server/private_rows { Private }
 import server/saved_state { Tx }
 import server/store
-import ./jobs { Job, JobIndexes, Round }
+import ./jobs { Job, JobIndexes, Post, Round }
 import ./occupancy { Occupancy }
 
 const max_jobs = 1000  // for each operator
@@ -20,8 +20,8 @@ pub type State {
   // By job, and then by the number of the round's last step.
   pub rounds: store.Table<(Text, Text, Int), Private<Round>> = store.Table(),
 
-  // By operator and ring, the id of the job for the occupancy that was posted last.
-  pub current: store.Table<(Text, Text), Private<Text>> = store.Table(),
+  // By operator and ring, its last post.
+  pub current: store.Table<(Text, Text), Private<Post>> = store.Table(),
 }
 
 pub State is store.Tables

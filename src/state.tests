@@ -24,7 +24,7 @@ fn job_for(ring: Str) -> Job {
 
 fn add_job(edit state: State, owner: Str, id: Str) {
   state.jobs.put((owner, id), Private(owner, job_for(id)))
-  state.current.put((owner, id), Private(owner, id))
+  state.current.put((owner, id), Private(owner, Post { job: id, at: Moment.epoch() }))
   state.rounds.put((owner, id, 1), Private(owner, Round { steps: [] }))
   state.occupancies.put((owner, id), Private(owner, empty_ring))
 }

@@ -69,13 +69,16 @@ fn post(api: web.Client, ring: Str, posted: Occupancy) -> Plan {
   api.post_json<Plan>("/rings/{ring}/jobs", json.encode(posted))
 }
 
-// Follows the job's events to their end, and returns its plan.
+// Waits for the job to be done, and returns its plan.
 fn finished(api: web.Client, id: Str) -> Plan {
-  events = api.request("/jobs/{id}/events", web.Request { timeout: 5m }).text()
-  plan = api.get_json<Plan>("/jobs/{id}/plan")
-  if plan.job.status != "done" { panic("the job is {plan.job.status}") }
-  if events.count("event: step") != plan.steps.size { panic("the events lack some steps") }
-  plan
+  for _ in 0..3000 {
+    status = api.get_json<Job>("/jobs/{id}").status
+    if status == "done" { return api.get_json<Plan>("/jobs/{id}/plan") }
+    if status == "failed" { panic("the job failed") }
+    _ = tasks.sleep(100ms)
+  }
+
+  panic("the job took over five minutes")
 }
 
 fn carry_out(posted: Occupancy, plan: Plan) {
