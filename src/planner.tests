@@ -31,6 +31,20 @@ test "operators who post many rings at once each get the right plans" with scena
   })
 }
 
+test "two jobs that start together both finish, in any order of the server's tasks" with scenarios {
+  with_server(() => {
+    operators = [sign_up("ann"), sign_up("bo")]
+    posted = json.decode<Occupancy>(small_ring)
+    ids = simulate(only: [], () => {
+      queued = tasks.map(operators, operator => queue_job(operator, "north", posted))
+      wait(100ms)
+      queued
+    })
+
+    for i, id in ids { _ = checked_plan(operators[i], id, posted) }
+  })
+}
+
 test "whatever fails, an accepted job finishes, and keeps the steps that were shown"
     with scenarios {
   with_server(() => {
