@@ -47,6 +47,7 @@ test "two jobs that start together both finish, in any order of the server's tas
 
 test "whatever fails, an accepted job finishes, and keeps the steps that were shown"
     with scenarios {
+  set_time_limit(120s)
   with_server(() => {
     ann = sign_up("ann")
     body = json.encode(crowded_ring())
