@@ -17,7 +17,7 @@ pub type Checked { pub readonly occupancy: Occupancy, pub readonly survey: Surve
 
 // Fails with 400 if the occupancy can't be a real ring's.
 pub fn check_occupancy(posted: Occupancy) -> Checked {
-  ring = ring_from(posted)
+  ring = Ring(posted) catch flaw { fail refusal(posted, flaw) }
 
   // Listing the same lightpaths in another order doesn't make it another ring.
   var occupancy = posted
@@ -31,22 +31,10 @@ pub fn check_occupancy(posted: Occupancy) -> Checked {
   Checked { occupancy, survey }
 }
 
-fn ring_from(posted: Occupancy) -> Ring {
-  // Plans name lightpaths by id, so a repeated id would send field staff to the wrong one.
-  var ids = Set<Text>()
-  for i, path in posted.lightpaths {
-    if ids.has(path.id) {
-      fail about(i, error.bad_request("an earlier lightpath has this id", code: "duplicate_id"))
-    }
-
-    ids.add(path.id)
-  }
-
-  Ring(posted) catch flaw { fail refusal(posted, flaw) }
-}
-
 fn refusal(posted: Occupancy, flaw: Flaw) -> error.Error {
   match flaw {
+    :duplicate_id(i) =>
+      about(i, error.bad_request("an earlier lightpath has this id", code: "duplicate_id"))
     :no_such_node(i) =>
       about(i, error.bad_request("the ring's nodes are 1 to {posted.nodes}", code: "no_such_node"))
     :same_endpoints(i) =>

@@ -30,6 +30,20 @@ pub spec fn has_no_clash(nodes: Int, paths: [Lightpath]) -> Bool {
   }
 }
 
+// Plans name lightpaths by id, so a repeated id would send field staff to the wrong one.
+pub spec fn has_distinct_ids(paths: [Lightpath]) -> Bool {
+  every i in 0..paths.size {
+    every j in 0..i { paths[i].id != paths[j].id }
+  }
+}
+
+// Whether this could be a real ring's occupancy.
+pub spec fn is_real(posted: Occupancy) -> Bool {
+  (every path in posted.lightpaths { fits(posted.nodes, posted.channels, path) })
+    and has_no_clash(posted.nodes, posted.lightpaths)
+    and has_distinct_ids(posted.lightpaths)
+}
+
 // The links from `first` clockwise, up to but not including `end`.
 pub data Arc { first: Node, end: Node }
 
@@ -65,6 +79,7 @@ proof fn shared_link_is_exact(nodes: Int, channels: Int, a: Lightpath, b: Lightp
 
 // Why an occupancy can't be a real ring's. Lightpaths are named by their place in its list.
 pub type Flaw =
+  | duplicate_id(path: Size)
   | no_such_node(path: Size)
   | same_endpoints(path: Size)
   | no_such_channel(path: Size)
@@ -77,11 +92,10 @@ pub type Ring {
 }
   claim every path in @lightpaths { fits(@nodes, @channels, path) }
   claim has_no_clash(@nodes, @lightpaths)
+  claim has_distinct_ids(@lightpaths)
 
 pub fn Ring.new(posted: Occupancy) -> Ring fails Flaw {
-  claim succeeds
-    == ((every path in posted.lightpaths { fits(posted.nodes, posted.channels, path) })
-      and has_no_clash(posted.nodes, posted.lightpaths))
+  claim succeeds == is_real(posted)
   claim if succeeds {
     result.nodes == posted.nodes
       and result.channels == posted.channels
@@ -89,6 +103,7 @@ pub fn Ring.new(posted: Occupancy) -> Ring fails Flaw {
   }
 
   Occupancy { nodes, channels, lightpaths } = posted
+  if first_repeated_id(lightpaths) is some(i) { fail Flaw.duplicate_id(i) }
   for i, path in lightpaths {
     if path.from > nodes or path.to > nodes { fail Flaw.no_such_node(i) }
     if path.from == path.to { fail Flaw.same_endpoints(i) }
@@ -102,6 +117,21 @@ pub fn Ring.new(posted: Occupancy) -> Ring fails Flaw {
   }
 
   Ring { nodes, channels, lightpaths }
+}
+
+fn first_repeated_id(paths: Lightpaths) -> Size? {
+  claim (result is none) == has_distinct_ids(paths)
+
+  var places = Map<Text, Size>()
+  for i, path in paths {
+    invariant every j in 0..i { places.get(paths[j].id) == j }
+    invariant every id, j in places { j < i and paths[j].id == id }
+
+    if places.has(path.id) { return i }
+    places[path.id] = i
+  }
+
+  none
 }
 
 // Returns one of `others` that holds `channel` somewhere on `path`'s arc, and the link.

@@ -29,3 +29,10 @@ test "a lightpath has to fit the ring" {
   expect ring_of([path("a", 3, 3, 1)]) fails :same_endpoints(0)
   expect ring_of([path("a", 1, 2, 5)]) fails :no_such_channel(0)
 }
+
+test "no two lightpaths may have the same id, however far apart they are" {
+  expect ring_of([path("a", 1, 2, 1), path("b", 2, 3, 1), path("a", 3, 4, 2)]) fails :duplicate_id(
+    2
+  )
+  expect ring_of([path("a", 1, 2, 1), path("A", 2, 3, 1)]).lightpaths.size == 2
+}
