@@ -60,3 +60,18 @@ pub fn Plan.followed_by(self, more: [Retune]) -> Plan fails Refusal {
   if end.channels_used() > @start.channels_used() { fail Refusal.more_channels }
   Plan { start: @start, steps, end }
 }
+
+// No plan, however it's found, ends on fewer channels than its ring's peak load.
+pub proof fn no_plan_beats_the_peak_load(plan: Plan, peak: Int) {
+  require ring.is_peak_load(plan.start.nodes, plan.start.lightpaths, peak)
+  claim peak <= distinct_channels(plan.end.lightpaths)
+
+  nodes = plan.start.nodes
+  prove every link in 1..=nodes {
+    ring.load(nodes, plan.start.lightpaths, link) <= distinct_channels(plan.end.lightpaths)
+  } by {
+    prove ring.load(nodes, plan.start.lightpaths, link)
+      == ring.load(nodes, plan.end.lightpaths, link)
+    ring.each_on_a_link_needs_a_channel(nodes, plan.end.lightpaths, link)
+  }
+}

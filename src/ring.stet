@@ -212,12 +212,53 @@ pub fn Ring.channels_used(self) -> Int {
   used
 }
 
-// How many lightpaths cross the busiest link. No plan can end on fewer channels than that.
+// How many lightpaths cross a link.
+pub spec fn load(nodes: Int, paths: [Lightpath], link: Int) -> Int {
+  paths.count(path => crosses(nodes, path, link))
+}
+
+// Whether `peak` is the load on the busiest link.
+pub spec fn is_peak_load(nodes: Int, paths: [Lightpath], peak: Int) -> Bool {
+  (every link in 1..=nodes { load(nodes, paths, link) <= peak })
+    and any link in 1..=nodes { load(nodes, paths, link) == peak }
+}
+
 pub fn Ring.peak_load(self) -> Int {
+  claim is_peak_load(@nodes, @lightpaths, result)
+
   var peak = 0
-  for link in 1..=@nodes {
+  for link in 1..@nodes + 1 {
+    invariant every earlier in 1..link { load(@nodes, @lightpaths, earlier) <= peak }
+    invariant if link == 1 {
+      peak == 0
+    } else {
+      any earlier in 1..link { load(@nodes, @lightpaths, earlier) == peak }
+    }
+
+    proof count_same(
+      @lightpaths,
+      path => arc_of(path).has(link),
+      path => crosses(@nodes, path, link),
+    )
     peak = max(peak, @lightpaths.count(path => arc_of(path).has(link)))
   }
 
   peak
+}
+
+// The lightpaths on one link all have different channels.
+pub proof fn each_on_a_link_needs_a_channel(nodes: Int, paths: [Lightpath], link: Int) {
+  require 1 <= link <= nodes, has_no_clash(nodes, paths)
+  claim load(nodes, paths, link) <= distinct_channels(paths)
+
+  on_link = paths.filter(path => crosses(nodes, path, link))
+  used =
+    range_list(1, max_channels + 1).filter(channel => any path in paths { path.channel == channel })
+  prove on_link.all_distinct(path => Int(path.channel))
+  prove every path in on_link { used.has(Int(path.channel)) } by {
+    prove range_list(1, max_channels + 1)[path.channel - 1] == path.channel
+    prove any other in paths { other.channel == path.channel }
+  }
+
+  pigeonhole(on_link, path => Int(path.channel), used)
 }
