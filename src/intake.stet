@@ -3,32 +3,52 @@ import error
 import json
 import sha256
 import ./occupancy { Occupancy }
-import ./ring { Flaw, Ring }
+import ./ring { Flaw, Ring, distinct_channels, is_in_id_order, is_peak_load, is_real, is_same_ring }
 
 // What's worked out from an occupancy before it's saved, so that other writers needn't wait for it.
 pub data Survey {
-  fingerprint: [u8; 32],  // Two occupancies have the same one just when they're the same.
+  fingerprint: [u8; 32],  // a hash, by which an earlier job for the same occupancy is found
   channels_used: Int,
   peak_load: Int,
 }
 
+pub spec fn Survey.describes(self, posted: Occupancy) -> Bool {
+  @fingerprint == fingerprint_of(posted)
+    and @channels_used == distinct_channels(posted.lightpaths)
+    and is_peak_load(posted.nodes, posted.lightpaths, @peak_load)
+}
+
+fn fingerprint_of(posted: Occupancy) -> [u8; 32] { sha256.sha256(json.encode(posted)) }
+
 // An occupancy that has passed its checks, with its lightpaths in order of id.
 pub type Checked { pub readonly occupancy: Occupancy, pub readonly survey: Survey }
+  claim is_real(@occupancy) and is_in_id_order(@occupancy.lightpaths)
+  claim @survey.describes(@occupancy)
 
 // Fails with 400 if the occupancy can't be a real ring's.
 pub fn check_occupancy(posted: Occupancy) -> Checked {
-  ring = Ring(posted) catch flaw { fail refusal(posted, flaw) }
+  claim succeeds == is_real(posted)
+  claim if succeeds { is_same_ring(result.occupancy, posted) }
 
-  // Listing the same lightpaths in another order doesn't make it another ring.
-  var occupancy = posted
-  occupancy.lightpaths.sort_by(path => path.id[..])
+  as_posted = Ring(posted) catch flaw { fail refusal(posted, flaw) }
+  ring = as_posted.in_id_order()
+  occupancy = ring.occupancy()
   survey = Survey {
-    fingerprint: sha256.sha256(json.encode(occupancy)),
+    fingerprint: fingerprint_of(occupancy),
     channels_used: ring.channels_used(),
     peak_load: ring.peak_load(),
   }
 
   Checked { occupancy, survey }
+}
+
+// So two posts are of the same ring just when their checked occupancies are equal.
+pub proof fn a_ring_has_one_checked_form(a: Checked, b: Checked) {
+  claim is_same_ring(a.occupancy, b.occupancy) == (a.occupancy == b.occupancy)
+
+  if is_same_ring(a.occupancy, b.occupancy) {
+    permutation_sorted(a.occupancy.lightpaths, b.occupancy.lightpaths, (x, y) => x.id < y.id)
+  }
 }
 
 fn refusal(posted: Occupancy, flaw: Flaw) -> error.Error {

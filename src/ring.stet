@@ -119,6 +119,25 @@ pub fn Ring.new(posted: Occupancy) -> Ring fails Flaw {
   Ring { nodes, channels, lightpaths }
 }
 
+pub fn Ring.occupancy(self) -> Occupancy {
+  Occupancy { nodes: @nodes, channels: @channels, lightpaths: @lightpaths }
+}
+
+// The order in which lightpaths are listed doesn't make it another ring.
+pub spec fn is_same_ring(a: Occupancy, b: Occupancy) -> Bool {
+  a.nodes == b.nodes and a.channels == b.channels and is_permutation(a.lightpaths, b.lightpaths)
+}
+
+pub spec fn is_in_id_order(paths: [Lightpath]) -> Bool { paths.sorted((a, b) => a.id < b.id) }
+
+pub fn Ring.in_id_order(self) -> Ring {
+  claim is_same_ring(result.occupancy(), @occupancy()) and is_in_id_order(result.lightpaths)
+
+  var lightpaths = @lightpaths
+  lightpaths.sort_by(path => path.id[..])
+  Ring { nodes: @nodes, channels: @channels, lightpaths }
+}
+
 fn first_repeated_id(paths: Lightpaths) -> Size? {
   claim (result is none) == has_distinct_ids(paths)
 
