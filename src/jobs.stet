@@ -146,8 +146,11 @@ pub fn begin(edit state: State, tx: Tx, id: Str) -> (Occupancy, List<Retune>) {
 // Saves `plan`'s steps after the first `known`, which have to be all that the job has. They may not
 // be, if a save that seemed to fail went through.
 pub fn add_steps(edit state: State, tx: Tx, id: Str, known: Size, plan: Plan) {
+  require known < plan.steps.size
+
   viewer = access.writer_for(tx)
   update(edit state, viewer, id, job => {
+    if job.status is not :searching { fail error.conflict("the job hasn't begun") }
     if job.step_count != known { fail error.conflict("the job has other steps") }
     job.step_count = plan.steps.size
     job.channels_used = plan.end.channels_used()
@@ -160,12 +163,20 @@ pub fn add_steps(edit state: State, tx: Tx, id: Str, known: Size, plan: Plan) {
 pub fn finish(edit state: State, tx: Tx, id: Str, outcome: Status) {
   require outcome.is_over
 
-  update(edit state, access.writer_for(tx), id, job => job.status = outcome)
+  update(edit state, access.writer_for(tx), id, job => {
+    if outcome is :done and job.status is not :searching {
+      fail error.conflict("the job hasn't begun")
+    }
+
+    job.status = outcome
+  })
 }
 
+// Fails with 409 if the job is over, as it may be if a save that seemed to fail went through.
 fn update<E>(edit state: State, viewer: Viewer, id: Str, change: fn(edit Job) fails E)
     fails E | error.Error {
   var job = get(state, viewer, id)
+  if job.status.is_over { fail error.conflict("the job is over") }
   change(edit job)
   state.jobs.put(viewer.key(id), Private(viewer.operator(), job))
 }

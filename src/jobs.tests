@@ -120,3 +120,11 @@ test "a failed job isn't reused" {
   second = post(edit state, edit tx, "north", posted)
   expect second != first and due(state, 4) == [("ann", second)]
 }
+
+test "a job that's over can't be begun or finished again" {
+  var state = State {}, tx = saved_state.fake_tx("ann", Moment.epoch())
+  id = post(edit state, edit tx, "north", intake.check_occupancy(crowded_ring()))
+  finish(edit state, tx, id, :failed)
+  expect begin(edit state, tx, id) fails error.Error { status: 409, .. }
+  expect finish(edit state, tx, id, :done) fails error.Error { status: 409, .. }
+}

@@ -4,6 +4,8 @@ import server/api_keys
 import server/private_rows { Private }
 import server/saved_state { Tx }
 import server/store
+import ./access
+import ./job_rules
 import ./jobs { Job, JobIndexes, Post, Round }
 import ./occupancy { Occupancy }
 
@@ -52,6 +54,8 @@ pub State is saved_state.Stored {
       and rounds.all_changes(before.rounds, (key, _, row) => is_own(tx, key.0, row))
       and current.all_changes(before.current, (key, _, row) => is_own(tx, key.0, row))
     tx.guard_rule("an operator changes only their own rows", only_own_rows)
+    if not only_own_rows { return }  // The other rules couldn't look inside those rows.
+    viewer = access.writer_for(tx)
 
     // A job's occupancy and steps go only when the job does.
     is_fixed = occupancies.all_changes(
@@ -63,6 +67,23 @@ pub State is saved_state.Stored {
         ((operator, id, _), was, _) => was is none or not jobs.has((operator, id)),
       )
     tx.guard_rule("a job's occupancy and saved steps never change", is_fixed)
+
+    tx.guard_rule(
+      "a job stays with its ring and its occupancy",
+      job_rules.jobs_keep_their_rings(before, after, viewer),
+    )
+    tx.guard_rule(
+      "steps are only added at a plan's end",
+      job_rules.steps_go_at_the_end(before, after, viewer),
+    )
+    tx.guard_rule(
+      "a job's counts follow its steps",
+      job_rules.counts_follow_steps(before, after, viewer),
+    )
+    tx.guard_rule(
+      "a job's status only moves forward",
+      job_rules.status_moves_forward(before, after, viewer),
+    )
 
     nothing_left = jobs.all_changes(before.jobs, (key, _, row) => {
       row is not none or (not occupancies.has(key) and rounds.count_under(key) == 0)
