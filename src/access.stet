@@ -30,6 +30,10 @@ pub fn Viewer.key(self, id: Str) -> (Text, Text) { (@operator(), id) }
 // Looks inside a row that was found by one of the viewer's keys.
 pub fn Viewer.open<T>(self, stored: Private<T>) -> read T {
   claim stored.owner == @reader.owner
+  claim identical(inside(stored), some(result))
 
   stored.read(@reader) else panic("a row is stored under another operator's key")
 }
+
+// What a row holds. Only claims can call this.
+pub spec fn inside<T>(stored: Private<T>) -> T? { stored.read(private_rows.read_as(stored.owner)) }

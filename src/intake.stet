@@ -12,9 +12,9 @@ pub data Survey {
   peak_load: Int,
 }
 
+// This leaves out the fingerprint, since a rule about stored rows can't call code that allocates.
 pub spec fn Survey.describes(self, posted: Occupancy) -> Bool {
-  @fingerprint == fingerprint_of(posted)
-    and @channels_used == distinct_channels(posted.lightpaths)
+  @channels_used == distinct_channels(posted.lightpaths)
     and is_peak_load(posted.nodes, posted.lightpaths, @peak_load)
 }
 
@@ -23,7 +23,7 @@ fn fingerprint_of(posted: Occupancy) -> [u8; 32] { sha256.sha256(json.encode(pos
 // An occupancy that has passed its checks, with its lightpaths in order of id.
 pub type Checked { pub readonly occupancy: Occupancy, pub readonly survey: Survey }
   claim is_real(@occupancy) and is_in_id_order(@occupancy.lightpaths)
-  claim @survey.describes(@occupancy)
+  claim @survey.describes(@occupancy) and @survey.fingerprint == fingerprint_of(@occupancy)
 
 // Fails with 400 if the occupancy can't be a real ring's.
 pub fn check_occupancy(posted: Occupancy) -> Checked {

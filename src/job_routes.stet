@@ -5,7 +5,7 @@ import server/verbs { Verbs }
 import ./access
 import ./field_staff
 import ./intake
-import ./jobs
+import ./jobs { StepCount }
 import ./live
 import ./occupancy { Name, Occupancy }
 import ./replies { PlanReply, Summary }
@@ -70,7 +70,6 @@ fn show(caller: SignedIn<Text>, request: Request, id: Str) -> Summary {
   database.read(request, state => replies.summary(state, viewer, id))
 }
 
-type StepCount = Int where it >= 0
 data Seen is http.Query { after: StepCount = 0 }
 
 fn show_plan(caller: SignedIn<Text>, request: Request, id: Str, seen: Seen) -> PlanReply {

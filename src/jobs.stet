@@ -8,6 +8,7 @@ import ./intake { Checked, Survey }
 import ./occupancy { Name, Occupancy }
 import ./plan { Plan }
 import ./ring { Retune }
+import ./soundness { is_sound, is_sound_at, saved_steps, steps_at }
 import ./state { JobKey, State }
 
 pub table Status | is_over: Bool {
@@ -42,6 +43,8 @@ pub JobIndexes is store.Indexes<JobKey, Private<Job>> {
   }
 }
 
+pub type StepCount = Int where it >= 0
+
 // The steps that one round of the search added.
 pub data Round { steps: List<Retune> }
 
@@ -69,12 +72,24 @@ pub fn is_current(state: State, viewer: Viewer, id: Str, job: Job) -> Bool {
 }
 
 // The job's steps so far, leaving out the first `after`.
-pub fn steps_of(state: State, viewer: Viewer, id: Str, after: Int = 0) -> List<Retune> {
-  var steps = List<Retune>()
-  for row in state.rounds.all().under(viewer.key(id)).after((viewer.operator(), id, after)) {
-    (_, _, last_step) = row.key()
-    stored = row.value()
-    steps.extend(viewer.open(stored).steps.last_items(last_step - after))
+pub fn steps_of(state: State, viewer: Viewer, id: Str, after: StepCount = 0) -> List<Retune> {
+  spec key = viewer.key(id)
+  spec saved = saved_steps(state, key)
+  claim if succeeds and is_sound_at(state, key) { result == saved[min(after, saved.size)..] }
+
+  // Each round's size leads to the one before it.
+  var steps = List<Retune>(), last = get(state, viewer, id).step_count
+  while last > after {
+    invariant if is_sound_at(state, key) {
+      0 <= last <= saved.size
+        and steps_at(state, key, last) == saved[..last]
+        and steps == saved[min(max(last, after), saved.size)..]
+    }
+
+    stored = state.rounds.get((viewer.operator(), id, last)) else panic("a job's round is missing")
+    round = viewer.open(stored).steps
+    steps = round.last_items(last - after) + steps
+    last -= round.size
   }
 
   steps
@@ -83,6 +98,8 @@ pub fn steps_of(state: State, viewer: Viewer, id: Str, after: Int = 0) -> List<R
 // Returns the id of the job for this occupancy of the ring, which is a new one unless it has been
 // posted before.
 pub fn post(edit state: State, edit tx: Tx, ring: Name, posted: Checked) -> Text {
+  claim if succeeds and is_sound(old state) { is_sound(state) }
+
   viewer = access.writer_for(tx)
   id = match state.jobs.find(
     it => it.reusable,
@@ -92,11 +109,15 @@ pub fn post(edit state: State, edit tx: Tx, ring: Name, posted: Checked) -> Text
     none => queue(edit state, edit tx, viewer, ring, posted)
   }
 
+  spec with_job = state
   state.current.put(viewer.key(ring), Private(viewer.operator(), Post { job: id, at: tx.now }))
+  proof soundness.no_changed_job(with_job, state)
   id
 }
 
 fn queue(edit state: State, edit tx: Tx, viewer: Viewer, ring: Name, posted: Checked) -> Text {
+  claim if is_sound(old state) { is_sound(state) }
+
   id = tx.new_id()
   job = Job {
     ring,
@@ -107,16 +128,21 @@ fn queue(edit state: State, edit tx: Tx, viewer: Viewer, ring: Name, posted: Che
 
   state.jobs.insert(viewer.key(id), Private(viewer.operator(), job))
   state.occupancies.insert(viewer.key(id), Private(viewer.operator(), posted.occupancy))
+  prove is_sound_at(state, viewer.key(id))
+  proof soundness.only_a_changed_job_matters(old state, state, viewer.key(id))
   id
 }
 
 pub fn delete(edit state: State, tx: Tx, id: Str) {
+  claim if succeeds and is_sound(old state) { is_sound(state) }
+
   viewer = access.writer_for(tx)
   job = get(state, viewer, id)
   if is_current(state, viewer, id, job) { state.current.remove(viewer.key(job.ring)) }
   state.jobs.remove(viewer.key(id))
   state.occupancies.remove(viewer.key(id))
   _ = state.rounds.remove_range(:under(viewer.key(id)))
+  proof soundness.no_changed_job(old state, state)
 }
 
 // The oldest few unfinished jobs of each operator.
@@ -138,38 +164,65 @@ pub fn is_unfinished(state: State, key: JobKey) -> Bool {
 
 // Marks the job as searching, and returns its occupancy and the steps that it already has.
 pub fn begin(edit state: State, tx: Tx, id: Str) -> (Occupancy, List<Retune>) {
+  claim if succeeds and is_sound(old state) { is_sound(state) }
+
   viewer = access.writer_for(tx)
-  update(edit state, viewer, id, job => job.status = :searching)
+  set_status(edit state, viewer, id, :searching)
   (occupancy_of(state, viewer, id), steps_of(state, viewer, id))
 }
 
-// Saves `plan`'s steps after the first `known`, which have to be all that the job has. They may not
-// be, if a save that seemed to fail went through.
-pub fn add_steps(edit state: State, tx: Tx, id: Str, known: Size, plan: Plan) {
-  require known < plan.steps.size
+// Saves the steps of `plan` that the job lacks. Fails with 409 unless it goes on from those that
+// the job has, which it may not if a save that seemed to fail went through.
+pub fn add_steps(edit state: State, tx: Tx, id: Str, plan: Plan) {
+  claim if succeeds and is_sound(old state) { is_sound(state) }
+  claim if succeeds and is_sound(old state) { saved_steps(state, (tx.user_id, id)) == plan.steps }
 
   viewer = access.writer_for(tx)
+  key = viewer.key(id)
+  saved = steps_of(state, viewer, id)
+  if not plan.continues(occupancy_of(state, viewer, id), saved) or plan.steps.size == saved.size {
+    fail error.conflict("the plan doesn't add to the job's steps")
+  }
+
   update(edit state, viewer, id, job => {
     if job.status is not :searching { fail error.conflict("the job hasn't begun") }
-    if job.step_count != known { fail error.conflict("the job has other steps") }
     job.step_count = plan.steps.size
     job.channels_used = plan.end.channels_used()
   })
 
-  round = Round { steps: copy plan.steps[known..] }
+  round = Round { steps: copy plan.steps[saved.size..] }
   state.rounds.insert((viewer.operator(), id, plan.steps.size), Private(viewer.operator(), round))
+  proof soundness.a_round_keeps_it_sound(old state, state, key, plan)
 }
 
 pub fn finish(edit state: State, tx: Tx, id: Str, outcome: Status) {
   require outcome.is_over
+  claim if succeeds and is_sound(old state) { is_sound(state) }
 
-  update(edit state, access.writer_for(tx), id, job => {
-    if outcome is :done and job.status is not :searching {
+  set_status(edit state, access.writer_for(tx), id, outcome)
+}
+
+fn set_status(edit state: State, viewer: Viewer, id: Str, status: Status) {
+  proved require status is not :queued
+  claim if succeeds and is_sound(old state) { is_sound(state) }
+
+  key = viewer.key(id)
+  update(edit state, viewer, id, job => {
+    if status is :done and job.status is not :searching {
       fail error.conflict("the job hasn't begun")
     }
 
-    job.status = outcome
+    job.status = status
   })
+
+  proof soundness.same_rounds_same_steps(
+    old state,
+    state,
+    key,
+    soundness.job_at(state, key)?.step_count else 0,
+  )
+  prove if is_sound_at(old state, key) { is_sound_at(state, key) }
+  proof soundness.only_a_changed_job_matters(old state, state, key)
 }
 
 // Fails with 409 if the job is over, as it may be if a save that seemed to fail went through.

@@ -128,3 +128,24 @@ test "a job that's over can't be begun or finished again" {
   expect begin(edit state, tx, id) fails error.Error { status: 409, .. }
   expect finish(edit state, tx, id, :done) fails error.Error { status: 409, .. }
 }
+
+test "a job takes only a plan for its own occupancy, which adds to the steps that it has" {
+  var state = State {}, tx = saved_state.fake_tx("ann", Moment.epoch())
+  small = json.decode<Occupancy>(small_ring)
+  id = post(edit state, edit tx, "north", intake.check_occupancy(small))
+  _ = begin(edit state, tx, id)
+  (b_down, c_down) =
+    (Retune { path: 1, light: 2, release: 5 }, Retune { path: 2, light: 1, release: 8 })
+  first = Plan(ring.Ring(small)).followed_by([b_down])
+  add_steps(edit state, tx, id, first)
+
+  wrong = each(
+    first,
+    Plan(first.start),
+    Plan(first.start).followed_by([c_down, b_down]),
+    Plan(ring.Ring(Occupancy { ..small, nodes: 5 })).followed_by([b_down, c_down]),
+  )
+  expect add_steps(edit state, tx, id, wrong) fails error.Error { status: 409, .. }
+  add_steps(edit state, tx, id, first.followed_by([c_down]))
+  expect steps_of(state, access.writer_for(tx), id) == [b_down, c_down]
+}

@@ -1,23 +1,23 @@
 // A sequence of retunes that's safe to carry out. The search only proposes retunes, and nothing is
 // saved or shown until it's part of a Plan.
-import ./occupancy { Lightpath }
+import ./occupancy { Lightpath, Occupancy }
 import ./ring { Retune, Ring, after, distinct_channels, during, has_no_clash, is_hitless }
 
 // What's lit once these steps have been carried out.
-spec fn replay(paths: [Lightpath], steps: [Retune]) -> [Lightpath] {
+pub spec fn replay(paths: [Lightpath], steps: [Retune]) -> [Lightpath] {
   last = steps.last() else return paths
   after(replay(paths, steps[..steps.size - 1]), last)
 }
 
 // Each step is hitless on the ring as the earlier ones left it, and nothing clashes while its
 // lightpath holds both channels, or afterward.
-spec fn is_safe(start: Ring, steps: [Retune]) -> Bool {
+spec fn is_safe(start: Occupancy, steps: [Retune]) -> Bool {
   every k in 0..steps.size {
     is_safe_step(start, replay(start.lightpaths, steps[..k]), steps[k])
   }
 }
 
-spec fn is_safe_step(start: Ring, paths: [Lightpath], step: Retune) -> Bool {
+spec fn is_safe_step(start: Occupancy, paths: [Lightpath], step: Retune) -> Bool {
   is_hitless(start.nodes, start.channels, paths, step)
     and has_no_clash(start.nodes, during(paths, step))
     and has_no_clash(start.nodes, after(paths, step))
@@ -32,12 +32,19 @@ spec fn has_same_routes(a: [Lightpath], b: [Lightpath]) -> Bool {
   }
 }
 
+// All that the specification asks of a plan for this occupancy.
+pub spec fn is_safe_plan(start: Occupancy, steps: [Retune]) -> Bool {
+  opaque
+  end = replay(start.lightpaths, steps)
+  is_safe(start, steps)
+    and has_same_routes(start.lightpaths, end)
+    and distinct_channels(end) <= distinct_channels(start.lightpaths)
+}
+
 pub type Plan { pub readonly start: Ring, pub readonly steps: List<Retune>, pub readonly end: Ring }
   claim @end.nodes == @start.nodes and @end.channels == @start.channels
   claim @end.lightpaths == replay(@start.lightpaths, @steps)
-  claim is_safe(@start, @steps)
-  claim has_same_routes(@start.lightpaths, @end.lightpaths)
-  claim distinct_channels(@end.lightpaths) <= distinct_channels(@start.lightpaths)
+  claim is_safe_plan(@start.occupancy(), @steps)
 
 pub fn Plan.new(start: Ring) -> Plan {
   claim result.start == start and result.steps.is_empty()
@@ -53,12 +60,22 @@ pub fn Plan.followed_by(self, more: [Retune]) -> Plan fails Refusal {
 
   var steps = @steps, end = @end
   for step in more {
+    invariant end.lightpaths == replay(@start.lightpaths, steps)
+      and is_safe(@start.occupancy(), steps)
+
     if not end.retune(step) { fail Refusal.not_hitless }
     steps.push(step)
   }
 
   if end.channels_used() > @start.channels_used() { fail Refusal.more_channels }
   Plan { start: @start, steps, end }
+}
+
+// Whether this plan is for that occupancy, and begins with those steps.
+pub fn Plan.continues(self, posted: Occupancy, saved: [Retune]) -> Bool {
+  claim result == (@start.occupancy() == posted and saved.is_prefix_of(@steps))
+
+  @start.occupancy() == posted and saved.size <= @steps.size and @steps[..saved.size] == saved
 }
 
 // No plan, however it's found, ends on fewer channels than its ring's peak load.

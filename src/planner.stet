@@ -133,8 +133,7 @@ fn search_to_end(authority: Authority, key: JobKey) {
     }
 
     longer = next else return
-    known = plan.steps.size
-    save(authority, key, (state, tx) => jobs.add_steps(edit state, tx, key.1, known, longer))
+    save(authority, key, (state, tx) => jobs.add_steps(edit state, tx, key.1, longer))
     plan = longer
   }
 }

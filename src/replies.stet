@@ -2,7 +2,7 @@
 // one of those isn't sent by accident.
 import json { Json }
 import ./access { Viewer }
-import ./jobs { Status }
+import ./jobs { Status, StepCount }
 import ./occupancy { Channel }
 import ./ring { Retune }
 import ./state { State }
@@ -40,7 +40,7 @@ pub data Step is Json { step: Int, lightpath: Text, light: Channel, release: Cha
 pub data PlanReply is Json { job: Summary, steps: List<Step> }
 
 // Leaves out the first `after` steps.
-pub fn plan(state: State, viewer: Viewer, id: Str, after: Int = 0) -> PlanReply {
+pub fn plan(state: State, viewer: Viewer, id: Str, after: StepCount = 0) -> PlanReply {
   lightpaths = jobs.occupancy_of(state, viewer, id).lightpaths
   var steps = List<Step>()
   for i, retune in jobs.steps_of(state, viewer, id, after) {

@@ -8,6 +8,7 @@ import ./access
 import ./job_rules
 import ./jobs { Job, JobIndexes, Post, Round }
 import ./occupancy { Occupancy }
+import ./soundness { is_sound }
 
 const max_jobs = 1000  // for each operator
 
@@ -32,12 +33,15 @@ pub const database = saved_state.Database<State>.new()
 
 // Deletes a removed operator's rows and keys. The library calls it as that operator.
 pub fn State.remove_member(edit self, edit tx: Tx, member_id: Str) {
+  claim if is_sound(old self) { is_sound(self) }
+
   // A new table won't compile until it's listed here.
   State { jobs: _, occupancies: _, rounds: _, current: _ } = self
   _ = @jobs.remove_range(:under(tx.user_id))
   _ = @occupancies.remove_range(:under(tx.user_id))
   _ = @rounds.remove_range(:under(tx.user_id))
   _ = @current.remove_range(:under(tx.user_id))
+  proof soundness.no_changed_job(old self, self)
   api_keys.revoke_team_keys(edit tx, member_id)
 }
 
@@ -48,6 +52,11 @@ pub State is saved_state.Stored {
   fn rules(before: State, after: State, edit tx: Tx) {
     // A new table won't compile until it's listed here.
     State { jobs, occupancies, rounds, current } = after
+
+    // Only the tests that break a rule on purpose skip this.
+    if not tx.skips_proof {
+      proved require if is_sound(before) { is_sound(after) }
+    }
 
     only_own_rows = jobs.all_changes(before.jobs, (key, _, row) => is_own(tx, key.0, row))
       and occupancies.all_changes(before.occupancies, (key, _, row) => is_own(tx, key.0, row))
