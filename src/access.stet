@@ -25,7 +25,11 @@ pub fn writer_for(tx: Tx) -> Viewer {
 pub fn Viewer.operator(self) -> Str { @reader.owner }
 
 // The key of one of the operator's rows.
-pub fn Viewer.key(self, id: Str) -> (Text, Text) { (@operator(), id) }
+pub fn Viewer.key(self, id: Str) -> (Text, Text) {
+  claim result.0 == @reader.owner and result.1 == id
+
+  (@operator(), id)
+}
 
 // Looks inside a row that was found by one of the viewer's keys.
 pub fn Viewer.open<T>(self, stored: Private<T>) -> read T {

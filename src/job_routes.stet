@@ -73,6 +73,12 @@ fn show(caller: SignedIn<Text>, request: Request, id: Str) -> Summary {
 data Seen is http.Query { after: StepCount = 0 }
 
 fn show_plan(caller: SignedIn<Text>, request: Request, id: Str, seen: Seen) -> PlanReply {
+  claim if succeeds {
+    any replies.plan(_, _, asked, after) returned reply {
+      asked == id and after == seen.after and reply == result
+    }
+  }
+
   viewer = access.viewer_for(caller, database.members())
   database.read(request, state => replies.plan(state, viewer, id, seen.after))
 }

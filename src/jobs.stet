@@ -8,7 +8,7 @@ import ./intake { Checked, Survey }
 import ./occupancy { Name, Occupancy }
 import ./plan { Plan }
 import ./ring { Retune }
-import ./soundness { is_sound, is_sound_at, saved_steps, steps_at }
+import ./soundness { is_sound, is_sound_at, occupancy_at, saved_steps, steps_at }
 import ./state { JobKey, State }
 
 pub table Status | is_over: Bool {
@@ -57,6 +57,9 @@ pub fn get(state: State, viewer: Viewer, id: Str) -> Job {
 }
 
 pub fn occupancy_of(state: State, viewer: Viewer, id: Str) -> Occupancy {
+  claim succeeds == state.occupancies.has(viewer.key(id))
+  claim if succeeds { occupancy_at(state, viewer.key(id)) == result }
+
   viewer.open(error.found(state.occupancies.get(viewer.key(id))))
 }
 

@@ -3,8 +3,10 @@
 import json { Json }
 import ./access { Viewer }
 import ./jobs { Status, StepCount }
-import ./occupancy { Channel }
-import ./ring { Retune }
+import ./occupancy { Channel, Lightpath, Occupancy }
+import ./plan { is_safe_plan, replay }
+import ./ring { Retune, distinct_channels, has_distinct_ids, is_peak_load }
+import ./soundness { is_sound, is_sound_at, job_at, occupancy_at, saved_steps }
 import ./state { State }
 
 pub data Summary is Json {
@@ -19,7 +21,28 @@ pub data Summary is Json {
   step_count: Int,
 }
 
+// Whether the summary's figures are true of this occupancy and these steps.
+pub spec fn Summary.describes(self, posted: Occupancy, steps: [Retune]) -> Bool {
+  @step_count == steps.size
+    and @channels_before == distinct_channels(posted.lightpaths)
+    and @channels_after == distinct_channels(replay(posted.lightpaths, steps))
+    and is_peak_load(posted.nodes, posted.lightpaths, @peak_load)
+}
+
 pub fn summary(state: State, viewer: Viewer, id: Str) -> Summary {
+  spec key = viewer.key(id)
+  claim succeeds == state.jobs.has(key)
+  claim if succeeds {
+    result.id == id
+      and job_at(state, key) is some(job)
+      and result.ring == job.ring
+      and result.status == job.status
+  }
+
+  claim if succeeds and is_sound(state) {
+    occupancy_at(state, key) is some(posted) and result.describes(posted, saved_steps(state, key))
+  }
+
   job = jobs.get(state, viewer, id)
   Summary {
     id,
@@ -37,16 +60,55 @@ pub fn summary(state: State, viewer: Viewer, id: Str) -> Summary {
 // Steps are numbered from 1. Light one channel, and only then release the other.
 pub data Step is Json { step: Int, lightpath: Text, light: Channel, release: Channel }
 
+// Whether the step tells field staff to make this retune. Its id fits that lightpath and no other.
+pub spec fn Step.orders(self, retune: Retune, paths: [Lightpath]) -> Bool {
+  @light == retune.light
+    and @release == retune.release
+    and retune.path < paths.size
+    and every i in 0..paths.size { (paths[i].id == @lightpath) == (i == retune.path) }
+}
+
+// Whether `sent` is all of these retunes but the first `after`, in order and numbered.
+pub spec fn lists(sent: [Step], retunes: [Retune], after: StepCount, paths: [Lightpath]) -> Bool {
+  sent.size == max(retunes.size - after, 0) and every i in 0..sent.size {
+    sent[i].step == after + i + 1 and sent[i].orders(retunes[after + i], paths)
+  }
+}
+
 pub data PlanReply is Json { job: Summary, steps: List<Step> }
 
 // Leaves out the first `after` steps.
 pub fn plan(state: State, viewer: Viewer, id: Str, after: StepCount = 0) -> PlanReply {
-  lightpaths = jobs.occupancy_of(state, viewer, id).lightpaths
-  var steps = List<Step>()
-  for i, retune in jobs.steps_of(state, viewer, id, after) {
-    Retune { path, light, release } = retune
-    steps.push(Step { step: after + i + 1, lightpath: lightpaths[path].id, light, release })
+  spec key = viewer.key(id)
+  spec saved = saved_steps(state, key)
+  claim if is_sound(state) { succeeds == state.jobs.has(key) }
+  claim if succeeds { result.job == summary(state, viewer, id) }
+  claim if succeeds and is_sound(state) {
+    occupancy_at(state, key) is some(posted)
+      and is_safe_plan(posted, saved)
+      and lists(result.steps, saved, after, posted.lightpaths)
   }
 
-  PlanReply { job: summary(state, viewer, id), steps }
+  job = summary(state, viewer, id)
+  lightpaths = jobs.occupancy_of(state, viewer, id).lightpaths
+  retunes = jobs.steps_of(state, viewer, id, after)
+  prove if is_sound(state) { is_sound_at(state, key) and has_distinct_ids(lightpaths) }
+  PlanReply { job, steps: numbered(retunes, after, lightpaths) }
+}
+
+fn numbered(retunes: [Retune], after: StepCount, paths: [Lightpath]) -> List<Step> {
+  claim result.size == retunes.size
+  claim if has_distinct_ids(paths) {
+    every i in 0..result.size {
+      result[i].step == after + i + 1 and result[i].orders(retunes[i], paths)
+    }
+  }
+
+  var steps = List<Step>()
+  for i, retune in retunes {
+    Retune { path, light, release } = retune
+    steps.push(Step { step: after + i + 1, lightpath: paths[path].id, light, release })
+  }
+
+  steps
 }
