@@ -45,6 +45,7 @@ pub fn check_occupancy(posted: Occupancy) -> Checked {
 // So two posts are of the same ring just when their checked occupancies are equal.
 pub proof fn a_ring_has_one_checked_form(a: Checked, b: Checked) {
   claim is_same_ring(a.occupancy, b.occupancy) == (a.occupancy == b.occupancy)
+  claim if is_same_ring(a.occupancy, b.occupancy) { a.survey.fingerprint == b.survey.fingerprint }
 
   if is_same_ring(a.occupancy, b.occupancy) {
     permutation_sorted(a.occupancy.lightpaths, b.occupancy.lightpaths, (x, y) => x.id < y.id)

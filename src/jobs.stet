@@ -8,7 +8,7 @@ import ./intake { Checked, Survey }
 import ./occupancy { Name, Occupancy }
 import ./plan { Plan }
 import ./ring { Retune }
-import ./soundness { is_sound, is_sound_at, occupancy_at, saved_steps, steps_at }
+import ./soundness { is_sound, is_sound_at, job_at, occupancy_at, saved_steps, steps_at }
 import ./state { JobKey, State }
 
 pub table Status | is_over: Bool {
@@ -98,28 +98,64 @@ pub fn steps_of(state: State, viewer: Viewer, id: Str, after: StepCount = 0) -> 
   steps
 }
 
+// Whether the job hasn't failed, and was posted under this name and this fingerprint.
+pub spec fn is_reusable(state: State, key: JobKey, ring: Str, posted: Checked) -> Bool {
+  job_at(state, key) is some(job)
+    and job.status is not :failed
+    and job.ring == ring
+    and job.start.fingerprint == posted.survey.fingerprint
+}
+
 // Returns the id of the job for this occupancy of the ring, which is a new one unless it has been
 // posted before.
 pub fn post(edit state: State, edit tx: Tx, ring: Name, posted: Checked) -> Text {
-  claim if succeeds and is_sound(old state) { is_sound(state) }
+  spec operator = old tx.user_id
+  claim if is_sound(old state) { succeeds and is_sound(state) }
 
-  viewer = access.writer_for(tx)
-  id = match state.jobs.find(
-    it => it.reusable,
-    (viewer.operator(), ring, posted.survey.fingerprint),
-  ) {
-    some(((_, earlier), _)) => earlier
-    none => queue(edit state, edit tx, viewer, ring, posted)
+  // A changed ring never gets an earlier plan.
+  claim if succeeds {
+    is_reusable(state, (operator, result), ring, posted)
+      and occupancy_at(state, (operator, result)) == posted.occupancy
   }
 
+  // An unchanged one does, and that job is left as it was.
+  claim every earlier: Text {
+    if succeeds and is_reusable(old state, (operator, earlier), ring, posted) {
+      result == earlier and identical(state, State { ..old state, current: state.current })
+    }
+  }
+
+  viewer = access.writer_for(tx)
+  id = earlier_job(state, viewer, ring, posted)
+    else queue(edit state, edit tx, viewer, ring, posted)
   spec with_job = state
   state.current.put(viewer.key(ring), Private(viewer.operator(), Post { job: id, at: tx.now }))
   proof soundness.no_changed_job(with_job, state)
   id
 }
 
+fn earlier_job(state: State, viewer: Viewer, ring: Name, posted: Checked) -> Text? {
+  claim if is_sound(state) { succeeds }
+  claim if succeeds and result is some(id) {
+    is_reusable(state, viewer.key(id), ring, posted)
+      and occupancy_at(state, viewer.key(id)) == posted.occupancy
+  }
+
+  claim every id: Text {
+    if succeeds and is_reusable(state, viewer.key(id), ring, posted) { result == id }
+  }
+
+  ((_, id), _) =
+    try state.jobs.find(it => it.reusable, (viewer.operator(), ring, posted.survey.fingerprint))
+  prove if is_sound(state) { is_sound_at(state, viewer.key(id)) }
+  if occupancy_of(state, viewer, id) != posted.occupancy { panic("two rings have one fingerprint") }
+  id
+}
+
 fn queue(edit state: State, edit tx: Tx, viewer: Viewer, ring: Name, posted: Checked) -> Text {
   claim if is_sound(old state) { is_sound(state) }
+  claim is_reusable(state, viewer.key(result), ring, posted)
+    and occupancy_at(state, viewer.key(result)) == posted.occupancy
 
   id = tx.new_id()
   job = Job {

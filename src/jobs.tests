@@ -1,4 +1,5 @@
 import json
+import sim
 import tasks
 import server/saved_state
 import server/scenarios { day, kill, start, stored_rows, wait }
@@ -148,4 +149,18 @@ test "a job takes only a plan for its own occupancy, which adds to the steps tha
   expect add_steps(edit state, tx, id, wrong) fails error.Error { status: 409, .. }
   add_steps(edit state, tx, id, first.followed_by([c_down]))
   expect steps_of(state, access.writer_for(tx), id) == [b_down, c_down]
+}
+
+test "a fingerprint alone never gets a ring another's plan" {
+  var state = State {}, tx = saved_state.fake_tx("ann", Moment.epoch())
+  posted = intake.check_occupancy(crowded_ring())
+  id = post(edit state, edit tx, "north", posted)
+
+  sim.allow_panics(1)
+
+  // As if another ring had the same hash.
+  state.occupancies.put(("ann", id), Private("ann", json.decode<Occupancy>(small_ring)))
+  expect tasks.isolated(
+    () => earlier_job(state, access.writer_for(tx), "north", posted)
+  ) fails tasks.StopReport { .. }
 }
