@@ -57,3 +57,32 @@ pub fn jobs_keep_their_rings(before: State, after: State, viewer: Viewer) -> Boo
       now.ring == was.ring and now.start == was.start
     })
 }
+
+// A ring's current job is one of that ring's. It's set by a change that leaves every earlier job
+// alone, as a post does, and it's cleared only when that job is deleted.
+pub fn only_posts_set_the_current_job(before: State, after: State, viewer: Viewer) -> Bool {
+  after.current.all_changes(
+    before.current,
+    ((operator, ring), earlier, stored) => match (earlier, stored) {
+      (_, some(post)) => after.jobs.get((operator, viewer.open(post).job)) is some(job)
+        and viewer.open(job).ring == ring
+        and after.jobs.all_old_rows(before.jobs, _ => false)
+      (some(post), none) => not after.jobs.has((operator, viewer.open(post).job))
+      (none, none) => true
+    },
+  )
+}
+
+// A new job outdates its ring's other plans, and a deleted one is no longer current.
+pub fn current_follows_jobs(before: State, after: State, viewer: Viewer) -> Bool {
+  after.jobs.all_changes(before.jobs, ((_, id), earlier, stored) => match (earlier, stored) {
+    (none, some(job)) => names(after, viewer, viewer.open(job).ring, id)
+    (some(job), none) => not names(after, viewer, viewer.open(job).ring, id)
+    else => true
+  })
+}
+
+// Whether the ring's last post names this job.
+fn names(state: State, viewer: Viewer, ring: Str, id: Str) -> Bool {
+  state.current.get(viewer.key(ring)) is some(post) and viewer.open(post).job == id
+}

@@ -8,7 +8,9 @@ import ./intake { Checked, Survey }
 import ./occupancy { Name, Occupancy }
 import ./plan { Plan }
 import ./ring { Retune }
-import ./soundness { is_sound, is_sound_at, job_at, occupancy_at, saved_steps, steps_at }
+import ./soundness {
+  current_job, is_sound, is_sound_at, job_at, occupancy_at, saved_steps, steps_at,
+}
 import ./state { JobKey, State }
 
 pub table Status | is_over: Bool {
@@ -71,6 +73,8 @@ pub fn last_post(state: State, viewer: Viewer, ring: Str) -> Post? {
 // Whether the job is for the occupancy that was last posted for its ring. If it isn't, the ring has
 // changed, and the plan may no longer be safe to carry out.
 pub fn is_current(state: State, viewer: Viewer, id: Str, job: Job) -> Bool {
+  claim result == (current_job(state, viewer.operator(), job.ring) == id)
+
   last_post(state, viewer, job.ring)?.job == id
 }
 
@@ -125,6 +129,12 @@ pub fn post(edit state: State, edit tx: Tx, ring: Name, posted: Checked) -> Text
     }
   }
 
+  // That job is now the ring's current one, and other rings keep theirs.
+  claim if succeeds {
+    current_job(state, operator, ring) == result
+      and state.current.differs_only_at((old state).current, (operator, ring))
+  }
+
   viewer = access.writer_for(tx)
   id = earlier_job(state, viewer, ring, posted)
     else queue(edit state, edit tx, viewer, ring, posted)
@@ -154,6 +164,7 @@ fn earlier_job(state: State, viewer: Viewer, ring: Name, posted: Checked) -> Tex
 
 fn queue(edit state: State, edit tx: Tx, viewer: Viewer, ring: Name, posted: Checked) -> Text {
   claim if is_sound(old state) { is_sound(state) }
+  claim identical(state.current, (old state).current)
   claim is_reusable(state, viewer.key(result), ring, posted)
     and occupancy_at(state, viewer.key(result)) == posted.occupancy
 

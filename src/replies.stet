@@ -6,7 +6,7 @@ import ./jobs { Status, StepCount }
 import ./occupancy { Channel, Lightpath, Occupancy }
 import ./plan { is_safe_plan, replay }
 import ./ring { Retune, distinct_channels, has_distinct_ids, is_peak_load }
-import ./soundness { is_sound, is_sound_at, job_at, occupancy_at, saved_steps }
+import ./soundness { current_job, is_sound, is_sound_at, job_at, occupancy_at, saved_steps }
 import ./state { State }
 
 pub data Summary is Json {
@@ -37,6 +37,7 @@ pub fn summary(state: State, viewer: Viewer, id: Str) -> Summary {
       and job_at(state, key) is some(job)
       and result.ring == job.ring
       and result.status == job.status
+      and result.is_current == (current_job(state, key.0, job.ring) == id)
   }
 
   claim if succeeds and is_sound(state) {

@@ -12,6 +12,12 @@ pub spec fn occupancy_at(state: State, key: JobKey) -> Occupancy? {
   inside(try state.occupancies.row(key))
 }
 
+// The id of the job for the occupancy that an operator last posted for a ring.
+pub spec fn current_job(state: State, operator: Str, ring: Str) -> Text? {
+  post = try inside(try state.current.row((operator, ring)))
+  post.job
+}
+
 // The steps of a job's round that ends with step `last`, or no steps if there's no such round.
 pub spec fn round_at(state: State, key: JobKey, last: Int) -> [Retune] {
   stored = state.rounds.row((key.0, key.1, last)) else return []

@@ -94,6 +94,15 @@ pub State is saved_state.Stored {
       job_rules.status_moves_forward(before, after, viewer),
     )
 
+    tx.guard_rule(
+      "only a post sets a ring's current job",
+      job_rules.only_posts_set_the_current_job(before, after, viewer),
+    )
+    tx.guard_rule(
+      "a new job is current, and a deleted one isn't",
+      job_rules.current_follows_jobs(before, after, viewer),
+    )
+
     nothing_left = jobs.all_changes(before.jobs, (key, _, row) => {
       row is not none or (not occupancies.has(key) and rounds.count_under(key) == 0)
     })

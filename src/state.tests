@@ -146,6 +146,38 @@ test "a job's status only moves forward" {
   expect if now is :queued { as_new is none } else { as_new == rule }
 }
 
+fn make_current(edit state: State, ring: Str, job: Str) {
+  state.current.put(("ann", ring), Private("ann", Post { job, at: Moment.epoch() + 1s }))
+}
+
+test "only a post sets a ring's current job" {
+  rule = "only a post sets a ring's current job"
+  expect is_allowed("ann", state => make_current(edit state, "0", job: "0"))
+  expect broken_rule("ann", state => make_current(edit state, "0", job: "no such job")) == rule
+  expect broken_rule("ann", state => make_current(edit state, "another ring", job: "0")) == rule
+  expect broken_rule("ann", state => state.current.remove(("ann", "0"))) == rule
+
+  // A job mustn't become current by finishing.
+  expect broken_rule("ann", state => {
+    put_job(edit state, Job { ..searching_job(), status: :done })
+    make_current(edit state, "0", job: "0")
+  }) == rule
+}
+
+test "a new job is current, and a deleted one isn't" {
+  rule = "a new job is current, and a deleted one isn't"
+  expect broken_rule("ann", state => {
+    put_job(edit state, job_for("0"), id: "1")
+    state.occupancies.put(("ann", "1"), Private("ann", empty_ring))
+  }) == rule
+
+  expect broken_rule("ann", state => {
+    posts = copy state.current
+    remove_job(edit state)
+    state.current = posts
+  }) == rule
+}
+
 test "a deleted job leaves nothing behind" {
   leaves_steps = each(true, false)
   expect broken_rule("ann", state => {
