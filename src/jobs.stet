@@ -110,6 +110,16 @@ pub spec fn is_reusable(state: State, key: JobKey, ring: Str, posted: Checked) -
     and job.start.fingerprint == posted.survey.fingerprint
 }
 
+// Whether the only change to the jobs is a new one, which has no steps yet.
+spec fn has_queued(was: State, now: State, key: JobKey) -> Bool {
+  was.jobs.row(key) is none
+    and now.jobs.differs_only_at(was.jobs, key)
+    and job_at(now, key) is some(job)
+    and job.status is :queued
+    and job.step_count == 0
+    and job.channels_used == job.start.channels_used
+}
+
 // Returns the id of the job for this occupancy of the ring, which is a new one unless it has been
 // posted before.
 pub fn post(edit state: State, edit tx: Tx, ring: Name, posted: Checked) -> Text {
@@ -127,6 +137,10 @@ pub fn post(edit state: State, edit tx: Tx, ring: Name, posted: Checked) -> Text
     if succeeds and is_reusable(old state, (operator, earlier), ring, posted) {
       result == earlier and identical(state, State { ..old state, current: state.current })
     }
+  }
+
+  claim if succeeds {
+    identical(state.jobs, (old state).jobs) or has_queued(old state, state, (operator, result))
   }
 
   // That job is now the ring's current one, and other rings keep theirs.
@@ -165,6 +179,7 @@ fn earlier_job(state: State, viewer: Viewer, ring: Name, posted: Checked) -> Tex
 fn queue(edit state: State, edit tx: Tx, viewer: Viewer, ring: Name, posted: Checked) -> Text {
   claim if is_sound(old state) { is_sound(state) }
   claim identical(state.current, (old state).current)
+  claim has_queued(old state, state, viewer.key(result))
   claim is_reusable(state, viewer.key(result), ring, posted)
     and occupancy_at(state, viewer.key(result)) == posted.occupancy
 
@@ -221,11 +236,28 @@ pub fn begin(edit state: State, tx: Tx, id: Str) -> (Occupancy, List<Retune>) {
   (occupancy_of(state, viewer, id), steps_of(state, viewer, id))
 }
 
+// Whether the only change is that a job has one more round, which ends with step `last`.
+spec fn has_added_round(was: State, now: State, key: JobKey, last: Int) -> Bool {
+  identical(now, State { ..was, jobs: now.jobs, rounds: now.rounds })
+    and now.jobs.differs_only_at(was.jobs, key)
+    and now.rounds.differs_only_at(was.rounds, (key.0, key.1, last))
+    and job_at(was, key) is some(earlier)
+    and job_at(now, key) is some(job)
+    and earlier.status is :searching
+    and job == Job { ..earlier, step_count: job.step_count, channels_used: job.channels_used }
+    and earlier.step_count < last
+    and job.step_count == last
+    and soundness.round_at(now, key, last).size == last - earlier.step_count
+}
+
 // Saves the steps of `plan` that the job lacks. Fails with 409 unless it goes on from those that
 // the job has, which it may not if a save that seemed to fail went through.
 pub fn add_steps(edit state: State, tx: Tx, id: Str, plan: Plan) {
   claim if succeeds and is_sound(old state) { is_sound(state) }
   claim if succeeds and is_sound(old state) { saved_steps(state, (tx.user_id, id)) == plan.steps }
+  claim if succeeds {
+    has_added_round(old state, state, (tx.user_id, id), plan.steps.size)
+  }
 
   viewer = access.writer_for(tx)
   key = viewer.key(id)
@@ -235,6 +267,7 @@ pub fn add_steps(edit state: State, tx: Tx, id: Str, plan: Plan) {
   }
 
   update(edit state, viewer, id, job => {
+    if job.step_count != saved.size { panic("a job's rounds don't add up to its steps") }
     if job.status is not :searching { fail error.conflict("the job hasn't begun") }
     job.step_count = plan.steps.size
     job.channels_used = plan.end.channels_used()

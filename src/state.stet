@@ -62,7 +62,8 @@ pub State is saved_state.Stored {
       and occupancies.all_changes(before.occupancies, (key, _, row) => is_own(tx, key.0, row))
       and rounds.all_changes(before.rounds, (key, _, row) => is_own(tx, key.0, row))
       and current.all_changes(before.current, (key, _, row) => is_own(tx, key.0, row))
-    tx.guard_rule("an operator changes only their own rows", only_own_rows)
+    kept_only_own_rows = tx.keeps_rule("an operator changes only their own rows", only_own_rows)
+    proved require kept_only_own_rows
     if not only_own_rows { return }  // The other rules couldn't look inside those rows.
     viewer = access.writer_for(tx)
 
@@ -75,39 +76,51 @@ pub State is saved_state.Stored {
         before.rounds,
         ((operator, id, _), was, _) => was is none or not jobs.has((operator, id)),
       )
-    tx.guard_rule("a job's occupancy and saved steps never change", is_fixed)
+    kept_fixed = tx.keeps_rule("a job's occupancy and saved steps never change", is_fixed)
+    proved require kept_fixed
 
-    tx.guard_rule(
+    kept_rings = tx.keeps_rule(
       "a job stays with its ring and its occupancy",
       job_rules.jobs_keep_their_rings(before, after, viewer),
     )
-    tx.guard_rule(
+    proved require kept_rings
+
+    kept_order = tx.keeps_rule(
       "steps are only added at a plan's end",
       job_rules.steps_go_at_the_end(before, after, viewer),
     )
-    tx.guard_rule(
+    proved require kept_order
+
+    kept_counts = tx.keeps_rule(
       "a job's counts follow its steps",
       job_rules.counts_follow_steps(before, after, viewer),
     )
-    tx.guard_rule(
+    proved require kept_counts
+
+    kept_status = tx.keeps_rule(
       "a job's status only moves forward",
       job_rules.status_moves_forward(before, after, viewer),
     )
+    proved require kept_status
 
-    tx.guard_rule(
+    kept_posts = tx.keeps_rule(
       "only a post sets a ring's current job",
       job_rules.only_posts_set_the_current_job(before, after, viewer),
     )
-    tx.guard_rule(
+    proved require kept_posts
+
+    kept_current = tx.keeps_rule(
       "a new job is current, and a deleted one isn't",
       job_rules.current_follows_jobs(before, after, viewer),
     )
+    proved require kept_current
 
     nothing_left = jobs.all_changes(before.jobs, (key, _, row) => {
       row is not none or (not occupancies.has(key) and rounds.count_under(key) == 0)
     })
 
-    tx.guard_rule("a deleted job leaves nothing behind", nothing_left)
+    kept_nothing_left = tx.keeps_rule("a deleted job leaves nothing behind", nothing_left)
+    proved require kept_nothing_left
 
     has_room = jobs.count_under(tx.user_id) <= max_jobs
     tx.guard_rule(
