@@ -6,7 +6,7 @@ import server/store
 import ./access { Viewer }
 import ./intake { Checked, Survey }
 import ./occupancy { Name, Occupancy }
-import ./plan { Plan }
+import ./plan { Complete, Plan }
 import ./ring { Retune }
 import ./soundness {
   current_job, is_sound, is_sound_at, job_at, occupancy_at, saved_steps, steps_at,
@@ -278,18 +278,39 @@ pub fn add_steps(edit state: State, tx: Tx, id: Str, plan: Plan) {
   proof soundness.a_round_keeps_it_sound(old state, state, key, plan)
 }
 
-pub fn finish(edit state: State, tx: Tx, id: Str, outcome: Status) {
-  require outcome.is_over
+// Marks the job as done. Fails with 409 unless it has saved just the steps of this plan.
+pub fn finish(edit state: State, tx: Tx, id: Str, complete: Complete) {
   claim if succeeds and is_sound(old state) { is_sound(state) }
 
-  set_status(edit state, access.writer_for(tx), id, outcome)
+  viewer = access.writer_for(tx)
+  saved = steps_of(state, viewer, id)
+  if not complete.plan.continues(occupancy_of(state, viewer, id), saved)
+      or complete.plan.steps.size != saved.size {
+    fail error.conflict("the plan isn't the job's")
+  }
+
+  prove if is_sound(state) {
+    is_sound_at(state, viewer.key(id)) and saved_steps(state, viewer.key(id)) == complete.plan.steps
+  }
+
+  set_status(edit state, viewer, id, :done)
+}
+
+// Marks the job as failed. It keeps the steps that it has.
+pub fn give_up(edit state: State, tx: Tx, id: Str) {
+  claim if succeeds and is_sound(old state) { is_sound(state) }
+
+  set_status(edit state, access.writer_for(tx), id, :failed)
 }
 
 fn set_status(edit state: State, viewer: Viewer, id: Str, status: Status) {
   proved require status is not :queued
+  proved require if status is :done and is_sound(state) {
+    soundness.ends_packed(state, viewer.key(id))
+  }
+
   claim if succeeds and is_sound(old state) { is_sound(state) }
 
-  key = viewer.key(id)
   update(edit state, viewer, id, job => {
     if status is :done and job.status is not :searching {
       fail error.conflict("the job hasn't begun")
@@ -298,14 +319,7 @@ fn set_status(edit state: State, viewer: Viewer, id: Str, status: Status) {
     job.status = status
   })
 
-  proof soundness.same_rounds_same_steps(
-    old state,
-    state,
-    key,
-    soundness.job_at(state, key)?.step_count else 0,
-  )
-  prove if is_sound_at(old state, key) { is_sound_at(state, key) }
-  proof soundness.only_a_changed_job_matters(old state, state, key)
+  proof soundness.a_new_status_keeps_it_sound(old state, state, viewer.key(id), status)
 }
 
 // Fails with 409 if the job is over, as it may be if a save that seemed to fail went through.

@@ -117,17 +117,17 @@ test "a failed job isn't reused" {
   var state = State {}, tx = saved_state.fake_tx("ann", Moment.epoch())
   posted = intake.check_occupancy(crowded_ring())
   first = post(edit state, edit tx, "north", posted)
-  finish(edit state, tx, first, :failed)
+  give_up(edit state, tx, first)
   second = post(edit state, edit tx, "north", posted)
   expect second != first and due(state, 4) == [("ann", second)]
 }
 
-test "a job that's over can't be begun or finished again" {
+test "a job that's over can't be begun or ended again" {
   var state = State {}, tx = saved_state.fake_tx("ann", Moment.epoch())
   id = post(edit state, edit tx, "north", intake.check_occupancy(crowded_ring()))
-  finish(edit state, tx, id, :failed)
+  give_up(edit state, tx, id)
   expect begin(edit state, tx, id) fails error.Error { status: 409, .. }
-  expect finish(edit state, tx, id, :done) fails error.Error { status: 409, .. }
+  expect give_up(edit state, tx, id) fails error.Error { status: 409, .. }
 }
 
 test "a job takes only a plan for its own occupancy, which adds to the steps that it has" {
@@ -163,4 +163,21 @@ test "a fingerprint alone never gets a ring another's plan" {
   expect tasks.isolated(
     () => earlier_job(state, access.writer_for(tx), "north", posted)
   ) fails tasks.StopReport { .. }
+}
+
+test "a job is done only once it has saved every step of a complete plan" {
+  var state = State {}, tx = saved_state.fake_tx("ann", Moment.epoch())
+  small = json.decode<Occupancy>(small_ring)
+  id = post(edit state, edit tx, "north", intake.check_occupancy(small))
+  _ = begin(edit state, tx, id)
+  halfway = Plan(ring.Ring(small)).followed_by([Retune { path: 1, light: 2, release: 5 }])
+  expect halfway.as_complete() is none
+  complete = try halfway.followed_by([Retune { path: 2, light: 1, release: 8 }]).as_complete()
+
+  add_steps(edit state, tx, id, halfway)
+  expect finish(edit state, tx, id, complete) fails error.Error { status: 409, .. }
+  add_steps(edit state, tx, id, complete.plan)
+  finish(edit state, tx, id, complete)
+  expect get(state, access.writer_for(tx), id).status is :done
+  expect give_up(edit state, tx, id) fails error.Error { status: 409, .. }
 }

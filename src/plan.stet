@@ -1,7 +1,9 @@
 // A sequence of retunes that's safe to carry out. The search only proposes retunes, and nothing is
 // saved or shown until it's part of a Plan.
 import ./occupancy { Lightpath, Occupancy }
-import ./ring { Retune, Ring, after, distinct_channels, during, has_no_clash, is_hitless }
+import ./ring {
+  Retune, Ring, after, distinct_channels, during, has_no_clash, is_hitless, is_packed,
+}
 
 // What's lit once these steps have been carried out.
 pub spec fn replay(paths: [Lightpath], steps: [Retune]) -> [Lightpath] {
@@ -76,6 +78,16 @@ pub fn Plan.continues(self, posted: Occupancy, saved: [Retune]) -> Bool {
   claim result == (@start.occupancy() == posted and saved.is_prefix_of(@steps))
 
   @start.occupancy() == posted and saved.size <= @steps.size and @steps[..saved.size] == saved
+}
+
+// A plan that leaves every lightpath on the lowest channel that's free on its arc.
+pub type Complete { pub readonly plan: Plan }
+  claim is_packed(@plan.end.nodes, @plan.end.lightpaths)
+
+pub fn Plan.as_complete(self) -> Complete? {
+  claim result?.plan == if is_packed(@end.nodes, @end.lightpaths) { some(self) } else { none }
+
+  if @end.has_room_below() { none } else { Complete { plan: self } }
 }
 
 // No plan, however it's found, ends on fewer channels than its ring's peak load.

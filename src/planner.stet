@@ -13,7 +13,7 @@ import server/saved_state
 import server/work_queue
 import ./jobs
 import ./occupancy { Occupancy }
-import ./plan { Plan }
+import ./plan { Complete, Plan }
 import ./ring { Retune, Ring }
 import ./search
 import ./state { JobKey, State, database }
@@ -32,8 +32,9 @@ const max_running = 4096
 const retry_delay = 5s
 const max_crashes = 3
 
-// A worker is given a plan, and returns it with one more round, or none if it's complete.
-locked port Rounds = work_queue.Queue<Frozen<Plan>, Frozen<Plan>?>
+// A worker is given a plan, and returns it with one more round, unless it's complete.
+type Progress = longer(Frozen<Plan>) | complete(Frozen<Complete>)
+locked port Rounds = work_queue.Queue<Frozen<Plan>, Progress>
 
 pub fn add_to(edit router: http.Router<Text>) {
   database.background(edit router, authority => {
@@ -46,8 +47,15 @@ pub fn add_to(edit router: http.Router<Text>) {
   })
 }
 
-fn search_round(plan: Frozen<Plan>) -> Frozen<Plan>? {
-  cores.compute(() => search.advance(plan).map(longer => Frozen.of(longer))) else fail interrupted()
+fn search_round(plan: Frozen<Plan>) -> Progress {
+  cores.compute(() => progress_from(plan)) else fail interrupted()
+}
+
+fn progress_from(plan: Plan) -> Progress {
+  if search.advance(plan) is some(longer) { return :longer(Frozen.of(longer)) }
+  :complete(
+    Frozen.of(plan.as_complete() else panic("the search stopped before the ring was packed"))
+  )
 }
 
 fn interrupted() -> error.Error { error.unavailable("the search was interrupted") }
@@ -99,10 +107,12 @@ fn run_job(authority: Authority, key: JobKey) {
 fn keep_trying(authority: Authority, key: JobKey) {
   var crashes = 0
   while jobs.is_unfinished(database.state(), key) {
-    outcome: jobs.Status = if crashes < max_crashes { :done } else { :failed }
     tasks.isolated(() => {
-      if outcome is :done { search_to_end(authority, key) }
-      save(authority, key, (state, tx) => jobs.finish(edit state, tx, key.1, outcome))
+      if crashes < max_crashes {
+        search_to_end(authority, key)
+      } else {
+        save(authority, key, (state, tx) => jobs.give_up(edit state, tx, key.1))
+      }
     }) catch e {
       if tasks.is_canceled() or not jobs.is_unfinished(database.state(), key) { return }
       match e {
@@ -132,9 +142,14 @@ fn search_to_end(authority: Authority, key: JobKey) {
       fail WorkerCrashed {}
     }
 
-    longer = next else return
-    save(authority, key, (state, tx) => jobs.add_steps(edit state, tx, key.1, longer))
-    plan = longer
+    match next {
+      :longer(longer) => {
+        save(authority, key, (state, tx) => jobs.add_steps(edit state, tx, key.1, longer))
+        plan = longer
+      }
+      :complete(complete) =>
+        return save(authority, key, (state, tx) => jobs.finish(edit state, tx, key.1, complete))
+    }
   }
 }
 

@@ -6,7 +6,9 @@ import ./jobs { Status, StepCount }
 import ./occupancy { Channel, Lightpath, Occupancy }
 import ./plan { is_safe_plan, replay }
 import ./ring { Retune, distinct_channels, has_distinct_ids, is_peak_load }
-import ./soundness { current_job, is_sound, is_sound_at, job_at, occupancy_at, saved_steps }
+import ./soundness {
+  current_job, ends_packed, is_sound, is_sound_at, job_at, occupancy_at, saved_steps,
+}
 import ./state { State }
 
 pub data Summary is Json {
@@ -83,6 +85,7 @@ pub fn plan(state: State, viewer: Viewer, id: Str, after: StepCount = 0) -> Plan
   spec key = viewer.key(id)
   spec saved = saved_steps(state, key)
   claim if is_sound(state) { succeeds == state.jobs.has(key) }
+  claim if succeeds and is_sound(state) and result.job.status is :done { ends_packed(state, key) }
   claim if succeeds { result.job == summary(state, viewer, id) }
   claim if succeeds and is_sound(state) {
     occupancy_at(state, key) is some(posted)

@@ -231,6 +231,71 @@ pub fn Ring.channels_used(self) -> Int {
   used
 }
 
+// No lightpath has a lower channel free on its arc.
+pub spec fn is_packed(nodes: Int, paths: [Lightpath]) -> Bool {
+  every path in paths { is_on_lowest_channel(nodes, paths, path) }
+}
+
+spec fn is_on_lowest_channel(nodes: Int, paths: [Lightpath], path: Lightpath) -> Bool {
+  every lower in 1..path.channel { not is_free(nodes, paths, path, lower) }
+}
+
+pub fn Ring.has_room_below(self) -> Bool {
+  claim result == not is_packed(@nodes, @lightpaths)
+
+  for i, path in @lightpaths {
+    invariant every j in 0..i { is_on_lowest_channel(@nodes, @lightpaths, @lightpaths[j]) }
+
+    if @could_move_down(path) { return true }
+  }
+
+  false
+}
+
+fn Ring.could_move_down(self, path: Lightpath) -> Bool {
+  proved require fits(@nodes, @channels, path)
+  claim result == not is_on_lowest_channel(@nodes, @lightpaths, path)
+
+  var is_held = List.filled(path.channel, false)
+  for i, other in @lightpaths {
+    invariant is_held.size == path.channel
+    invariant every lower in 1..path.channel {
+      is_held[lower] == not is_free(@nodes, @lightpaths[..i], path, lower)
+    }
+
+    proof shared_link_is_exact(@nodes, @channels, path, other)
+    if other.channel < path.channel and shared_link(path, other) is not none {
+      is_held[other.channel] = true
+    }
+  }
+
+  for lower in 1..path.channel {
+    if not is_held[lower] { return true }
+  }
+
+  false
+}
+
+// So the channels above those that are in use are free all the way round.
+pub proof fn a_packed_ring_has_no_gaps(nodes: Int, paths: [Lightpath], path: Lightpath) {
+  require is_packed(nodes, paths), paths.has(path)
+  claim path.channel <= distinct_channels(paths)
+
+  prove every channel in 1..=path.channel {
+    any other in paths { other.channel == channel }
+  }
+
+  range_list_join(1, path.channel + 1, max_channels + 1)
+  prove range_list(1, path.channel + 1)
+      .count(channel => any other in paths { other.channel == channel })
+    == path.channel
+  count_join(
+    range_list(1, path.channel + 1),
+    range_list(path.channel + 1, max_channels + 1),
+    channel => any other in paths { other.channel == channel },
+  )
+}
+
 // How many lightpaths cross a link.
 pub spec fn load(nodes: Int, paths: [Lightpath], link: Int) -> Int {
   paths.count(path => crosses(nodes, path, link))

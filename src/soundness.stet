@@ -1,9 +1,9 @@
 // What's true of every stored job. `State.rules` proves that each change keeps it so.
 import ./access { inside }
-import ./jobs { Job }
+import ./jobs { Job, Status }
 import ./occupancy { Occupancy }
 import ./plan { Plan, is_safe_plan, replay }
-import ./ring { Retune, distinct_channels, is_in_id_order, is_real }
+import ./ring { Retune, distinct_channels, is_in_id_order, is_packed, is_real }
 import ./state { JobKey, State }
 
 pub spec fn job_at(state: State, key: JobKey) -> Job? { inside(try state.jobs.row(key)) }
@@ -49,6 +49,12 @@ pub spec fn is_sound_job(job: Job, posted: Occupancy, steps: [Retune]) -> Bool {
     and job.step_count == steps.size
     and job.channels_used == distinct_channels(replay(posted.lightpaths, steps))
     and (job.status is not :queued or steps.size == 0)
+    and (job.status is not :done or is_packed(posted.nodes, replay(posted.lightpaths, steps)))
+}
+
+pub spec fn ends_packed(state: State, key: JobKey) -> Bool {
+  occupancy_at(state, key) is some(posted)
+    and is_packed(posted.nodes, replay(posted.lightpaths, saved_steps(state, key)))
 }
 
 pub spec fn is_sound_at(state: State, key: JobKey) -> Bool {
@@ -133,4 +139,22 @@ pub proof fn a_round_keeps_it_sound(was: State, now: State, key: JobKey, plan: P
     prove is_sound_at(now, key)
     only_a_changed_job_matters(was, now, key)
   }
+}
+
+pub proof fn a_new_status_keeps_it_sound(was: State, now: State, key: JobKey, status: Status) {
+  require identical(now, State { ..was, jobs: now.jobs }), now.jobs.differs_only_at(was.jobs, key)
+  require job_at(was, key) is some(earlier) and job_at(now, key) == Job { ..earlier, status }
+  require status is not :queued, if status is :done and is_sound(was) { ends_packed(was, key) }
+  claim if is_sound(was) { is_sound(now) }
+
+  if is_sound(was)
+      and job_at(was, key) is some(earlier)
+      and occupancy_at(was, key) is some(posted) {
+    same_rounds_same_steps(was, now, key, earlier.step_count)
+    prove is_sound_job(earlier, posted, saved_steps(was, key))
+    prove is_sound_job(Job { ..earlier, status }, posted, saved_steps(was, key))
+    prove is_sound_at(now, key)
+  }
+
+  only_a_changed_job_matters(was, now, key)
 }
