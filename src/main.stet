@@ -19,11 +19,13 @@ import ./state { database }
 // A saved row can only be read through access.stet, whose claims say for whom.
 claim never uses private_rows.read_as except [access.viewer_for, access.writer_for]
 
-fn add_routes(edit router: http.Router<Text>) {
+fn add_routes(edit router: http.Router<Text>, work: planner.Work) {
+  from work
+
   accounts.add_routes(edit router)
   field_staff.add_routes(edit router)
   job_routes.add_routes(edit router)
-  planner.add_to(edit router)
+  planner.add_to(edit router, work)
   router.health("/healthz", () => true)
 }
 
@@ -31,8 +33,10 @@ fn sign_in(request: http.SignInRequest) -> auth.SignIn<Text> {
   members.identify_caller(request, database.members())
 }
 
+fn main() { serve(planner.search_round) }
+
 // HOSTS lists the names that the server answers to, and DATA is the folder for its data.
-fn main() {
+pub fn serve(work: planner.Work) {
   system.private_file_modes()  // so that this machine's other users can't read what it saves
   host = settings.host("HOST") else "127.0.0.1"
   port = settings.port("PORT") else 8080
@@ -54,7 +58,7 @@ fn main() {
         http_config,
         sign_in,
         http.coded_errors,
-        add_routes,
+        router => add_routes(edit router, work),
         store: database.upkeep(),
       )
     })

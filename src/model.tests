@@ -54,9 +54,13 @@ pub fn Fiber.retune(edit self, edit lightpath: Lightpath, light: Channel, releas
 }
 
 // Carries out a plan, whose steps are a lightpath's id, the channel to light and the one to
-// release. Fails the test unless it's hitless and packs the ring. Returns how many channels it ends
-// on.
-pub fn carry_out(posted: Occupancy, steps: [(Text, Channel, Channel)]) -> Int {
+// release. Fails the test unless it's hitless and, if it's complete, packs the ring. Returns how
+// many channels it ends on.
+pub fn carry_out(
+  posted: Occupancy,
+  steps: [(Text, Channel, Channel)],
+  is_complete: Bool = true,
+) -> Int {
   var fiber = Fiber(posted.nodes), by_id = Map.of(posted.lightpaths, each => (each.id, each))
   for lightpath in posted.lightpaths { expect fiber.light(lightpath, lightpath.channel) }
   for (id, light, release) in steps {
@@ -65,8 +69,10 @@ pub fn carry_out(posted: Occupancy, steps: [(Text, Channel, Channel)]) -> Int {
     fiber.retune(edit lightpath, light, release)
   }
 
-  for _, lightpath in by_id {
-    for lower in 1..lightpath.channel { expect not fiber.is_free(lightpath, lower) }
+  if is_complete {
+    for _, lightpath in by_id {
+      for lower in 1..lightpath.channel { expect not fiber.is_free(lightpath, lower) }
+    }
   }
 
   used = Set.of(by_id.map((_, lightpath) => lightpath.channel)).size

@@ -33,21 +33,26 @@ const retry_delay = 5s
 const max_crashes = 3
 
 // A worker is given a plan, and returns it with one more round, unless it's complete.
-type Progress = longer(Frozen<Plan>) | complete(Frozen<Complete>)
+pub type Progress = longer(Frozen<Plan>) | complete(Frozen<Complete>)
 locked port Rounds = work_queue.Queue<Frozen<Plan>, Progress>
 
-pub fn add_to(edit router: http.Router<Text>) {
+// What a worker does with a plan. That's `search_round`, unless a test slows it or makes it crash.
+pub type Work = concurrent fn(Frozen<Plan>) -> Progress fails error.Error
+
+pub fn add_to(edit router: http.Router<Text>, work: Work) {
+  from work
+
   database.background(edit router, authority => {
     with Rounds = work_queue.new(max_running, reserve: 0) {
       _ = tasks.all(
         () => run_jobs(authority),
-        () => tasks.each_index(workers, _ => work_queue.worker(Rounds, search_round)),
+        () => tasks.each_index(workers, _ => work_queue.worker(Rounds, work)),
       )
     }
   })
 }
 
-fn search_round(plan: Frozen<Plan>) -> Progress {
+pub fn search_round(plan: Frozen<Plan>) -> Progress {
   cores.compute(() => progress_from(plan)) else fail interrupted()
 }
 

@@ -1,5 +1,7 @@
 import json
+import sim
 import server/scenarios { becomes_true, kill, set_disk_fault, start, stored_rows, wait }
+import ./main as server
 import ./model
 import ./scenes {
   checked_plan, crowded_ring, plan_now, queue_job, sign_up, small_ring, with_server,
@@ -87,6 +89,60 @@ test "a job whose task crashes once, as it saves, is tried again" with scenarios
     })
 
     _ = checked_plan(ann, id, crowded_ring())
+  })
+}
+
+type Countdown { left: Int }
+locked port Crashes = Countdown { take_one }
+
+fn Countdown.take_one(edit self) -> Bool {
+  if @left == 0 { return false }
+  @left -= 1
+  true
+}
+
+// The server, with a search that takes a second for each round, and may crash after the first. It
+// has to be named `main`, or a scene couldn't restart its background work.
+fn main() {
+  server.serve(plan => {
+    _ = tasks.sleep(1s)
+    if not plan.steps.is_empty() and Crashes.take_one() { panic("a planted crash") }
+    search_round(plan)
+  })
+}
+
+fn with_slow_search(crashes: Int, scenario: fn()) {
+  sim.allow_panics(crashes)
+  with Crashes = Countdown { left: crashes } { scenarios.run(main, scenario) }
+}
+
+test "a job whose search crashes twice still gets its plan" with scenarios {
+  with_slow_search(crashes: 2, () => {
+    ann = sign_up("ann")
+    _ = checked_plan(ann, queue_job(ann, "north", crowded_ring()), crowded_ring())
+  })
+}
+
+test "a job whose search crashes three times fails for good, and keeps its safe steps"
+    with scenarios {
+  with_slow_search(crashes: 3, () => {
+    ann = sign_up("ann")
+    id = queue_job(ann, "north", crowded_ring())
+    expect becomes_true(1m, () => plan_now(ann, id).job.status.is_over)
+    failed = plan_now(ann, id)
+    expect failed.job.status is :failed and failed.steps.size == failed.job.step_count > 0
+    steps = failed.steps.map(step => (step.lightpath, step.light, step.release))
+    expect model.carry_out(crowded_ring(), steps, is_complete: false) == failed.job.channels_after
+
+    kill()
+    start([])
+    wait(1m)
+    expect plan_now(ann, id) == failed
+
+    // The same ring then gets a new job, which takes the failed one's place.
+    again = checked_plan(ann, queue_job(ann, "north", crowded_ring()), crowded_ring())
+    expect again.job.id != id and again.steps[..steps.size] == failed.steps
+    expect again.job.is_current and not plan_now(ann, id).job.is_current
   })
 }
 
