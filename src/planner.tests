@@ -185,3 +185,20 @@ test "one operator's backlog doesn't hold up another's job" with scenarios {
     expect backlog.count(id => plan_now(ann, id).job.status is :queued) >= 4
   })
 }
+
+test "the workers are shared by operator, and not by job" with scenarios {
+  with_slow_search(crashes: 0, () => {
+    (busy, di) = (["ann", "bo", "cy"].map(name => sign_up(name)), sign_up("di"))
+    backlog = tasks.map_index(24, i => queue_job(busy[i % 3], "r{i}", crowded_ring()))
+    wait(500ms)
+
+    // Di's job takes four turns, each of which waits at most a second for the next free worker. If
+    // it took turns with the twelve running jobs, it would need over twelve seconds.
+    id = queue_job(di, "north", crowded_ring())
+    wait(8s)
+    expect plan_now(di, id).job.status is :done
+
+    // Nor are the others starved.
+    for i, other in backlog { _ = checked_plan(busy[i % 3], other, crowded_ring()) }
+  })
+}
