@@ -66,6 +66,10 @@ fn list(caller: SignedIn<Text>, request: Request, wanted: Wanted) -> JobList {
 }
 
 fn show(caller: SignedIn<Text>, request: Request, id: Str) -> Summary {
+  claim if succeeds {
+    any replies.summary(_, _, asked) returned reply { asked == id and reply == result }
+  }
+
   viewer = access.viewer_for(caller, database.members())
   database.read(request, state => replies.summary(state, viewer, id))
 }
@@ -84,6 +88,10 @@ fn show_plan(caller: SignedIn<Text>, request: Request, id: Str, seen: Seen) -> P
 }
 
 fn show_occupancy(caller: SignedIn<Text>, request: Request, id: Str) -> Occupancy {
+  claim if succeeds {
+    any jobs.occupancy_of(_, _, asked) returned reply { asked == id and reply == result }
+  }
+
   viewer = access.viewer_for(caller, database.members())
   database.read(request, state => jobs.occupancy_of(state, viewer, id))
 }

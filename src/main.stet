@@ -14,6 +14,7 @@ import ./accounts
 import ./field_staff
 import ./job_routes
 import ./planner
+import ./privacy
 import ./state { database }
 
 // A saved row can only be read through access.stet, whose claims say for whom.
