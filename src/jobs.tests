@@ -181,3 +181,90 @@ test "a job is done only once it has saved every step of a complete plan" {
   expect get(state, access.writer_for(tx), id).status is :done
   expect give_up(edit state, tx, id) fails error.Error { status: 409, .. }
 }
+
+type Operator = ann | bo
+type RingName = north | south
+type Variant = plain | reordered | retuned
+type Action = post(Operator, RingName, Variant) | delete(u8) | pause | crash
+type Actions = List<Action> where it.size <= 12
+
+data ModelJob { id: Text, operator: Operator, ring: RingName, is_retuned: Bool, is_current: Bool }
+
+fn Variant.occupancy(self) -> Occupancy {
+  var posted = json.decode<Occupancy>(small_ring)
+  if self is :reordered { posted.lightpaths.reverse() }
+  if self is :retuned { posted.lightpaths[1].channel = 6 }
+  posted
+}
+
+test "the server agrees with a plain list about which jobs are reused and current" (
+  actions: Actions,
+) with scenarios {
+  with_server(() => {
+    clients = [sign_up("ann"), sign_up("bo")]
+    var listed = List<ModelJob>()
+    for action in actions {
+      match action {
+        :post(operator, ring, variant) => {
+          id = queue_job(clients[Int(operator)], ring.name, variant.occupancy())
+          is_retuned = variant is :retuned
+          for edit job in listed {
+            if job.operator == operator and job.ring == ring {
+              job.is_current = job.is_retuned == is_retuned
+            }
+
+            expect (job.id == id)
+              == ((job.operator, job.ring, job.is_retuned) == (operator, ring, is_retuned))
+          }
+
+          if not listed.any(job => job.id == id) {
+            listed.push(ModelJob { id, operator, ring, is_retuned, is_current: true })
+          }
+        }
+        :delete(n) => if not listed.is_empty() {
+          job = listed.remove(n % listed.size)
+          expect clients[Int(job.operator)].delete("/jobs/{job.id}").status() == 204
+        }
+        :pause => wait(1s)
+        :crash => {
+          kill()
+          start([])
+        }
+      }
+
+      for job in listed {
+        expect plan_now(clients[Int(job.operator)], job.id).job.is_current == job.is_current
+      }
+    }
+
+    for job in listed {
+      variant: Variant = if job.is_retuned { :retuned } else { :plain }
+      _ = checked_plan(clients[Int(job.operator)], job.id, variant.occupancy())
+    }
+
+    expect stored_rows("jobs").size == listed.size
+  })
+}
+
+test "of two occupancies that are posted at once, just one ends up current" with scenarios {
+  with_server(() => {
+    ann = sign_up("ann")
+    rings = [Variant.plain.occupancy(), Variant.retuned.occupancy()]
+    ids = simulate(only: [], () => tasks.map(rings, posted => queue_job(ann, "north", posted)))
+    expect ids.count(id => plan_now(ann, id).job.is_current) == 1
+  })
+}
+
+test "a repeated request doesn't make an outdated plan current again" with scenarios {
+  with_server(() => {
+    ann = sign_up("ann")
+    with_key = ann.with_header("idempotency-key", "k")
+    first = with_key.post("/rings/north/jobs", small_ring)
+    latest = queue_job(ann, "north", crowded_ring())
+
+    // It gets its first reply, which is out of date.
+    expect with_key.post("/rings/north/jobs", small_ring).body == first.body
+    expect not plan_now(ann, first.text_at("job.id")).job.is_current
+    expect plan_now(ann, latest).job.is_current
+  })
+}
