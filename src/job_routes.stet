@@ -30,6 +30,12 @@ pub fn add_routes(edit router: http.Router<Text>) {
 
 // Replies with the plan so far: 200 if it's complete, and otherwise 202.
 fn post(caller: SignedIn<Text>, request: Request, ring: Name, posted: Occupancy) -> Response {
+  claim before jobs.post(_, _, name, saved) {
+    name == ring and any intake.check_occupancy(given) returned made {
+      given == posted and identical(made, saved)
+    }
+  }
+
   checked = request.compute(() => intake.check_occupancy(posted))
   database.write(request, caller, (state, tx) => {
     id = jobs.post(edit state, edit tx, ring, checked)
