@@ -47,6 +47,7 @@ pub proof fn a_ring_has_one_checked_form(a: Checked, b: Checked) {
   claim is_same_ring(a.occupancy, b.occupancy) == (a.occupancy == b.occupancy)
   claim if is_same_ring(a.occupancy, b.occupancy) { a.survey.fingerprint == b.survey.fingerprint }
 
+  // Ids never tie, so there's only one sorted order.
   if is_same_ring(a.occupancy, b.occupancy) {
     permutation_sorted(a.occupancy.lightpaths, b.occupancy.lightpaths, (x, y) => x.id < y.id)
   }

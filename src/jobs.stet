@@ -152,9 +152,7 @@ pub fn post(edit state: State, edit tx: Tx, ring: Name, posted: Checked) -> Text
   viewer = access.writer_for(tx)
   id = earlier_job(state, viewer, ring, posted)
     else queue(edit state, edit tx, viewer, ring, posted)
-  spec with_job = state
   state.current.put(viewer.key(ring), Private(viewer.operator(), Post { job: id, at: tx.now }))
-  proof soundness.no_changed_job(with_job, state)
   id
 }
 
@@ -194,7 +192,6 @@ fn queue(edit state: State, edit tx: Tx, viewer: Viewer, ring: Name, posted: Che
   state.jobs.insert(viewer.key(id), Private(viewer.operator(), job))
   state.occupancies.insert(viewer.key(id), Private(viewer.operator(), posted.occupancy))
   prove is_sound_at(state, viewer.key(id))
-  proof soundness.only_a_changed_job_matters(old state, state, viewer.key(id))
   id
 }
 

@@ -99,8 +99,6 @@ pub proof fn no_plan_beats_the_peak_load(plan: Plan, peak: Int) {
   prove every link in 1..=nodes {
     ring.load(nodes, plan.start.lightpaths, link) <= distinct_channels(plan.end.lightpaths)
   } by {
-    prove ring.load(nodes, plan.start.lightpaths, link)
-      == ring.load(nodes, plan.end.lightpaths, link)
     ring.each_on_a_link_needs_a_channel(nodes, plan.end.lightpaths, link)
   }
 }

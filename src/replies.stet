@@ -96,7 +96,6 @@ pub fn plan(state: State, viewer: Viewer, id: Str, after: StepCount = 0) -> Plan
   job = summary(state, viewer, id)
   lightpaths = jobs.occupancy_of(state, viewer, id).lightpaths
   retunes = jobs.steps_of(state, viewer, id, after)
-  prove if is_sound(state) { is_sound_at(state, key) and has_distinct_ids(lightpaths) }
   PlanReply { job, steps: numbered(retunes, after, lightpaths) }
 }
 

@@ -243,9 +243,7 @@ spec fn is_on_lowest_channel(nodes: Int, paths: [Lightpath], path: Lightpath) ->
 pub fn Ring.has_room_below(self) -> Bool {
   claim result == not is_packed(@nodes, @lightpaths)
 
-  for i, path in @lightpaths {
-    invariant every j in 0..i { is_on_lowest_channel(@nodes, @lightpaths, @lightpaths[j]) }
-
+  for path in @lightpaths {
     if @could_move_down(path) { return true }
   }
 
@@ -258,7 +256,6 @@ fn Ring.could_move_down(self, path: Lightpath) -> Bool {
 
   var is_held = List.filled(path.channel, false)
   for i, other in @lightpaths {
-    invariant is_held.size == path.channel
     invariant every lower in 1..path.channel {
       is_held[lower] == not is_free(@nodes, @lightpaths[..i], path, lower)
     }
@@ -285,15 +282,9 @@ pub proof fn a_packed_ring_has_no_gaps(nodes: Int, paths: [Lightpath], path: Lig
     any other in paths { other.channel == channel }
   }
 
-  range_list_join(1, path.channel + 1, max_channels + 1)
   prove range_list(1, path.channel + 1)
       .count(channel => any other in paths { other.channel == channel })
     == path.channel
-  count_join(
-    range_list(1, path.channel + 1),
-    range_list(path.channel + 1, max_channels + 1),
-    channel => any other in paths { other.channel == channel },
-  )
 }
 
 // How many lightpaths cross a link.
@@ -319,11 +310,6 @@ pub fn Ring.peak_load(self) -> Int {
       any earlier in 1..link { load(@nodes, @lightpaths, earlier) == peak }
     }
 
-    proof count_same(
-      @lightpaths,
-      path => arc_of(path).has(link),
-      path => crosses(@nodes, path, link),
-    )
     peak = max(peak, @lightpaths.count(path => arc_of(path).has(link)))
   }
 
@@ -338,10 +324,8 @@ pub proof fn each_on_a_link_needs_a_channel(nodes: Int, paths: [Lightpath], link
   on_link = paths.filter(path => crosses(nodes, path, link))
   used =
     range_list(1, max_channels + 1).filter(channel => any path in paths { path.channel == channel })
-  prove on_link.all_distinct(path => Int(path.channel))
   prove every path in on_link { used.has(Int(path.channel)) } by {
     prove range_list(1, max_channels + 1)[path.channel - 1] == path.channel
-    prove any other in paths { other.channel == path.channel }
   }
 
   pigeonhole(on_link, path => Int(path.channel), used)

@@ -27,6 +27,7 @@ pub proof fn only_a_changed_job_matters(was: State, now: State, changed: JobKey)
   prove every key: JobKey {
     if key != changed and is_sound_at(was, key) { is_sound_at(now, key) }
   } by {
+    // A job's steps depend only on its own rounds.
     if job_at(now, key) is some(job) { same_rounds_same_steps(was, now, key, job.step_count) }
   }
 }
@@ -38,6 +39,7 @@ pub proof fn no_changed_job(was: State, now: State) {
   prove every key: JobKey {
     if is_sound_at(was, key) { is_sound_at(now, key) }
   } by {
+    // A job's steps depend only on its own rounds.
     if job_at(now, key) is some(job) { same_rounds_same_steps(was, now, key, job.step_count) }
   }
 }
@@ -63,14 +65,7 @@ pub proof fn a_round_keeps_it_sound(was: State, now: State, key: JobKey, plan: P
 
   claim if is_sound(was) { is_sound(now) and saved_steps(now, key) == plan.steps }
 
-  if is_sound(was) {
-    prove is_sound_at(was, key)
-    prove job_at(was, key)?.step_count == saved_steps(was, key).size
-    same_rounds_same_steps(was, now, key, saved_steps(was, key).size)
-    prove saved_steps(now, key) == plan.steps
-    prove is_sound_at(now, key)
-    only_a_changed_job_matters(was, now, key)
-  }
+  if is_sound(was) { only_a_changed_job_matters(was, now, key) }
 }
 
 pub proof fn a_new_status_keeps_it_sound(was: State, now: State, key: JobKey, status: Status) {
@@ -78,15 +73,4 @@ pub proof fn a_new_status_keeps_it_sound(was: State, now: State, key: JobKey, st
   require job_at(was, key) is some(earlier) and job_at(now, key) == Job { ..earlier, status }
   require status is not :queued, if status is :done and is_sound(was) { ends_packed(was, key) }
   claim if is_sound(was) { is_sound(now) }
-
-  if is_sound(was)
-      and job_at(was, key) is some(earlier)
-      and occupancy_at(was, key) is some(posted) {
-    same_rounds_same_steps(was, now, key, earlier.step_count)
-    prove is_sound_job(earlier, posted, saved_steps(was, key))
-    prove is_sound_job(Job { ..earlier, status }, posted, saved_steps(was, key))
-    prove is_sound_at(now, key)
-  }
-
-  only_a_changed_job_matters(was, now, key)
 }
