@@ -17,6 +17,8 @@
    finishes, even after a crash.
 6. An unchanged ring gets its earlier plan back, and a changed ring never does.
 7. Only I can change my jobs, and only I and my field staff can see them.
+8. A step names one lightpath, and a job's counts and status are true of its steps.
+9. A plan is marked as current only if it's for the occupancy that I last posted for that ring.
 
 ## Other rules
 - When a job is done, the channels in use are 1 to `channels_after`, and no lightpath has a lower
@@ -34,6 +36,9 @@
   take turns about every second.
 - Steps arrive in batches, one for each turn. Most rings need only one.
 - A job's event stream stays open after it's done, and also fires when its ring is posted again.
-- A job fails only if it crashes three times. The steps that it already has are still safe.
+- A job fails only if it crashes three times with no restart of the server between them. The steps
+  that it already has are still safe. A job that's done or failed stays so.
+- A post that repeats an `idempotency-key` gets its first reply and changes nothing, so that reply's
+  `is_current` may be out of date. `GET /jobs/:id` has the present one.
 - A job past the limit of 1,000 gets 409. Jobs are kept until they're deleted.
 - Deleting an account deletes its jobs, and ends its field staff's keys.
