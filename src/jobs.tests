@@ -262,9 +262,29 @@ test "a repeated request doesn't make an outdated plan current again" with scena
     first = with_key.post("/rings/north/jobs", small_ring)
     latest = queue_job(ann, "north", crowded_ring())
 
-    // It gets its first reply, which is out of date.
-    expect with_key.post("/rings/north/jobs", small_ring).body == first.body
+    again = json.decode<PlanReply>(with_key.post("/rings/north/jobs", small_ring).body)
+    expect again.job.id == first.text_at("job.id") and not again.job.is_current
     expect not plan_now(ann, first.text_at("job.id")).job.is_current
     expect plan_now(ann, latest).job.is_current
+  })
+}
+
+test "an idempotency key can't be used for another occupancy" with scenarios {
+  with_server(() => {
+    ann = sign_up("ann").with_header("idempotency-key", "k")
+    _ = queue_job(ann, "north", crowded_ring())
+    refused = ann.post("/rings/north/jobs", small_ring)
+    expect refused.status() == 409 and refused.text_at("error") == "key_reused"
+  })
+}
+
+test "a post with an idempotency key stores no copy of the plan" with scenarios {
+  with_server(() => {
+    ann = sign_up("ann")
+    _ = checked_plan(ann, queue_job(ann, "north", crowded_ring()), crowded_ring())
+    stored = stored_rows().sum(row => row.value.size)
+    reply = ann.with_header("idempotency-key", "k")
+      .post("/rings/north/jobs", json.encode(crowded_ring()))
+    expect stored_rows().sum(row => row.value.size) - stored < reply.body.size / 2
   })
 }

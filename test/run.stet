@@ -119,6 +119,16 @@ fn main() {
     plan = finished(ann, id)
     carry_out(rings[i], plan)
     if post(ann, "r{i}", rings[i]) != plan { panic("the earlier plan wasn't returned") }
+
+    // This plan is larger than any reply that the library would keep for a repeat.
+    body = json.encode(rings[i])
+    call = web.Request { method: "POST", headers: [("idempotency-key", id)], body: :json(body) }
+    for _ in 0..2 {
+      if ann.request("/rings/r{i}/jobs", call).parse_json<Plan>() != plan {
+        panic("a repeated post got another plan")
+      }
+    }
+
     if ann.get_json<Occupancy>("/jobs/{id}/occupancy") != rings[i] { panic("the ring is lost") }
     _ = ann.request("/jobs/{id}", web.Request { method: "DELETE" })
   }
