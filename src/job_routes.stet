@@ -36,6 +36,13 @@ fn post(caller: SignedIn<Text>, request: Request, ring: Name, posted: Occupancy)
     }
   }
 
+  // Even for a repeated request, the reply is the whole plan as this call found it.
+  claim if succeeds {
+    any replies.plan(_, _, _, after) returned found {
+      after == 0 and http.json_of<PlanReply>(_, found) returned _
+    }
+  }
+
   checked = request.compute(() => intake.check_occupancy(posted))
   database.write(request, caller, (state, tx) => {
     id = jobs.post(edit state, edit tx, ring, checked)

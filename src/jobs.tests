@@ -2,7 +2,7 @@ import json
 import sim
 import tasks
 import server/saved_state
-import server/scenarios { day, kill, start, stored_rows, wait }
+import server/scenarios { Reply, TestClient, day, kill, start, stored_rows, wait }
 import ./replies { PlanReply }
 import ./scenes {
   checked_plan, crowded_ring, plan_now, queue_job, sign_up, small_ring, with_server,
@@ -185,10 +185,11 @@ test "a job is done only once it has saved every step of a complete plan" {
 type Operator = ann | bo
 type RingName = north | south
 type Variant = plain | reordered | retuned
-type Action = post(Operator, RingName, Variant) | delete(u8) | pause | crash
+type Action = post(Operator, RingName, Variant) | repeat(u8) | delete(u8) | pause | crash
 type Actions = List<Action> where it.size <= 12
 
 data ModelJob { id: Text, operator: Operator, ring: RingName, is_retuned: Bool, is_current: Bool }
+data SentPost { key: Text, operator: Operator, ring: RingName, variant: Variant, job: Text }
 
 fn Variant.occupancy(self) -> Occupancy {
   var posted = json.decode<Occupancy>(small_ring)
@@ -197,16 +198,26 @@ fn Variant.occupancy(self) -> Occupancy {
   posted
 }
 
+fn SentPost.send(self, clients: [TestClient]) -> Reply {
+  clients[Int(@operator)].with_header("idempotency-key", @key)
+    .post("/rings/{@ring.name}/jobs", json.encode(@variant.occupancy()))
+}
+
 test "the server agrees with a plain list about which jobs are reused and current" (
   actions: Actions,
 ) with scenarios {
   with_server(() => {
     clients = [sign_up("ann"), sign_up("bo")]
-    var listed = List<ModelJob>()
+    var listed = List<ModelJob>(), sent = List<SentPost>()
     for action in actions {
       match action {
         :post(operator, ring, variant) => {
-          id = queue_job(clients[Int(operator)], ring.name, variant.occupancy())
+          new = SentPost { key: "k{sent.size}", operator, ring, variant, job: "" }
+          reply = json.decode<PlanReply>(new.send(clients).body)
+          id = reply.job.id
+          expect reply.job.is_current
+          sent.push(SentPost { ..new, job: id })
+
           is_retuned = variant is :retuned
           for edit job in listed {
             if job.operator == operator and job.ring == ring {
@@ -219,6 +230,19 @@ test "the server agrees with a plain list about which jobs are reused and curren
 
           if not listed.any(job => job.id == id) {
             listed.push(ModelJob { id, operator, ring, is_retuned, is_current: true })
+          }
+        }
+        // This changes nothing, and its reply is true of the job as it is now.
+        :repeat(n) => if not sent.is_empty() {
+          earlier = sent[n % sent.size]
+          wait(1s)
+          reply = earlier.send(clients)
+          if listed.any(job => job.id == earlier.job) {
+            expect reply.status() == 200 and reply.header("x-already-done") != ""
+            expect json.decode<PlanReply>(reply.body)
+              == plan_now(clients[Int(earlier.operator)], earlier.job)
+          } else {
+            expect reply.status() == 409 and reply.text_at("error") == "job_deleted"
           }
         }
         :delete(n) => if not listed.is_empty() {
@@ -283,8 +307,8 @@ test "a post with an idempotency key stores no copy of the plan" with scenarios 
     ann = sign_up("ann")
     _ = checked_plan(ann, queue_job(ann, "north", crowded_ring()), crowded_ring())
     stored = stored_rows().sum(row => row.value.size)
-    reply = ann.with_header("idempotency-key", "k")
-      .post("/rings/north/jobs", json.encode(crowded_ring()))
+    reply =
+      ann.with_header("idempotency-key", "k").post("/rings/north/jobs", json.encode(crowded_ring()))
     expect stored_rows().sum(row => row.value.size) - stored < reply.body.size / 2
   })
 }
