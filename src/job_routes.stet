@@ -1,4 +1,5 @@
 // The routes for an operator's defragmentation jobs.
+import error
 import json { Json }
 import server/http { Request, Response, SignedIn }
 import server/verbs { Verbs }
@@ -44,11 +45,32 @@ fn post(caller: SignedIn<Text>, request: Request, ring: Name, posted: Occupancy)
   }
 
   checked = request.compute(() => intake.check_occupancy(posted))
-  database.write(request, caller, (state, tx) => {
-    id = jobs.post(edit state, edit tx, ring, checked)
-    plan = replies.plan(state, access.writer_for(tx), id)
-    http.json_of(if plan.job.status is :done { 200 } else { 202 }, plan)
+  written = database.write(request, caller, (state, tx) => {
+    http.json_of(202, Receipt { job: JobId { id: jobs.post(edit state, edit tx, ring, checked) } })
   })
+
+  viewer = access.viewer_for(caller, database.members())
+  plan = replies.plan(
+    database.state(),
+    viewer,
+    job_id_in(written),
+  ) catch error.Error { status: 404, .. } {
+    fail error.conflict("this post's job has since been deleted", code: "job_deleted")
+  }
+
+  reply = http.json_of(if plan.job.status is :done { 200 } else { 202 }, plan)
+  if written.is_repeat { reply.as_repeat() } else { reply }
+}
+
+// What's stored for a post's idempotency key, since a plan is large and goes out of date. Earlier
+// releases stored a whole PlanReply, which can also be read as this.
+data Receipt is Json { job: JobId }
+data JobId is Json { id: Text }
+
+fn job_id_in(written: Response) -> Text {
+  body = written.bytes() else panic("a receipt holds no secret")
+  receipt = json.decode<Receipt>(body) catch _ { panic("a post's receipt can't be read") }
+  receipt.job.id
 }
 
 fn delete(caller: SignedIn<Text>, request: Request, id: Str) -> Response {
