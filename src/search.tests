@@ -58,6 +58,20 @@ test "a lightpath is moved out of the way to free a channel" {
   expect channels_after(Occupancy { nodes: 6, channels: 3, lightpaths }) == 2
 }
 
+// Nothing can move down, and "g" has nowhere to go. But "a" fits on channel 2, and "b" on 5.
+test "a low channel is emptied upward to make room for the highest" {
+  lightpaths = [
+    path("a", 2, 3, 1),
+    path("b", 3, 4, 1),
+    path("c", 3, 2, 2),
+    path("d", 2, 4, 3),
+    path("e", 2, 4, 4),
+    path("f", 4, 3, 5),
+    path("g", 1, 4, 6),
+  ]
+  expect channels_after(Occupancy { nodes: 4, channels: 6, lightpaths }) == 5
+}
+
 test "on tiny rings, no sequence of retunes does better" {
   posted = model.fragmented(each(0..300), nodes: 6, channels: 4, tries: 10, longest: 4)
   expect channels_after(posted) == model.fewest_reachable(posted)
