@@ -304,6 +304,7 @@ fn set_status(edit state: State, viewer: Viewer, id: Str, status: Status) {
   proved require status is not :queued
   proved require if status is :done and is_sound(state) {
     soundness.ends_packed(state, viewer.key(id))
+      and soundness.ends_with_no_needless_channel(state, viewer.key(id))
   }
 
   claim if succeeds and is_sound(old state) { is_sound(state) }

@@ -73,6 +73,12 @@ pub fn carry_out(
     for _, lightpath in by_id {
       for lower in 1..lightpath.channel { expect not fiber.is_free(lightpath, lower) }
     }
+
+    // Each channel has a lightpath that none of the others has room for.
+    by_channel = by_id.values().group_by(lightpath => lightpath.channel)
+    for _, holders in by_channel {
+      expect holders.any(holder => by_channel.all((other, _) => not fiber.is_free(holder, other)))
+    }
   }
 
   used = Set.of(by_id.map((_, lightpath) => lightpath.channel)).size
@@ -133,4 +139,34 @@ pub fn fragmented(
   }
 
   Occupancy { nodes, channels, lightpaths }
+}
+
+// Returns a ring that's lit all the way round on every channel, except that each lightpath on
+// channel 1 has a gap that just fits it on another.
+pub fn full_but_for_gaps(seed: Int, nodes: NodeCount, channels: Channel) -> Occupancy {
+  var rng = random.new(seed), lightpaths = List<Lightpath>()
+  lodgers = tiling(edit rng, nodes, from: 1, to: 1)
+  for (from, to) in lodgers { lightpaths.push(path("p{lightpaths.size}", from, to, 1)) }
+  for channel in 2..=channels {
+    start = rng.between(1, nodes)
+    (gap_from, gap_to) = lodgers.get(channel - 2) else (start, start)
+    for (from, to) in tiling(edit rng, nodes, from: gap_to, to: gap_from) {
+      lightpaths.push(path("p{lightpaths.size}", from, to, channel))
+    }
+  }
+
+  Occupancy { nodes, channels, lightpaths }
+}
+
+// Cuts the way clockwise between two nodes, or all the way round, into random arcs.
+fn tiling(edit rng: random.Rng, nodes: NodeCount, from: Node, to: Node) -> List<(Node, Node)> {
+  var arcs = List<(Node, Node)>(), at = from
+  while arcs.is_empty() or at != to {
+    left = if at == to { nodes - 1 } else { (to - at).floor_mod(nodes) }
+    next = (at - 1 + rng.between(1, left)) % nodes + 1
+    arcs.push((at, next))
+    at = next
+  }
+
+  arcs
 }

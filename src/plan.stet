@@ -2,7 +2,8 @@
 // saved or shown until it's part of a Plan.
 import ./occupancy { Lightpath, Occupancy }
 import ./ring {
-  Retune, Ring, after, distinct_channels, during, has_no_clash, is_hitless, is_packed,
+  Retune, Ring, after, distinct_channels, during, has_needless_channel, has_no_clash, is_hitless,
+  is_packed,
 }
 
 // What's lit once these steps have been carried out.
@@ -80,9 +81,11 @@ pub fn Plan.continues(self, posted: Occupancy, saved: [Retune]) -> Bool {
   @start.occupancy() == posted and saved.size <= @steps.size and @steps[..saved.size] == saved
 }
 
-// A plan that leaves every lightpath on the lowest channel that's free on its arc.
+// A plan that leaves every lightpath on the lowest channel that's free on its arc, and no channel
+// whose lightpaths would all fit on the others.
 pub type Complete { pub readonly plan: Plan }
   claim is_packed(@plan.end.nodes, @plan.end.lightpaths)
+  claim not has_needless_channel(@plan.end.nodes, @plan.end.lightpaths)
 
 pub fn Plan.as_complete(self) -> Complete? {
   claim result?.plan == if is_packed(@end.nodes, @end.lightpaths) { some(self) } else { none }

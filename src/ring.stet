@@ -287,6 +287,20 @@ pub proof fn a_packed_ring_has_no_gaps(nodes: Int, paths: [Lightpath], path: Lig
     == path.channel
 }
 
+// Whether some channel could be emptied just by moving its lightpaths to others that are in use.
+// They share no link, so they'd never be in each other's way.
+pub spec fn has_needless_channel(nodes: Int, paths: [Lightpath]) -> Bool {
+  any holder in paths {
+    every path in paths {
+      if path.channel == holder.channel { fits_on_a_used_channel(nodes, paths, path) }
+    }
+  }
+}
+
+spec fn fits_on_a_used_channel(nodes: Int, paths: [Lightpath], path: Lightpath) -> Bool {
+  any other in paths { is_free(nodes, paths, path, other.channel) }
+}
+
 // How many lightpaths cross a link.
 pub spec fn load(nodes: Int, paths: [Lightpath], link: Int) -> Int {
   paths.count(path => crosses(nodes, path, link))

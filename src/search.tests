@@ -72,6 +72,10 @@ test "a low channel is emptied upward to make room for the highest" {
   expect channels_after(Occupancy { nodes: 4, channels: 6, lightpaths }) == 5
 }
 
+test "a ring that's full but for one channel's worth of gaps ends on one fewer" (seed: u32) {
+  expect channels_after(model.full_but_for_gaps(seed, nodes: 12, channels: 24)) == 23
+}
+
 test "on tiny rings, no sequence of retunes does better" {
   posted = model.fragmented(each(0..300), nodes: 6, channels: 4, tries: 10, longest: 4)
   expect channels_after(posted) == model.fewest_reachable(posted)

@@ -5,7 +5,9 @@ import ./access { inside }
 import ./jobs { Job, Status }
 import ./occupancy { Occupancy }
 import ./plan { Plan, is_safe_plan, replay }
-import ./ring { Retune, distinct_channels, is_in_id_order, is_packed, is_real }
+import ./ring {
+  Retune, distinct_channels, has_needless_channel, is_in_id_order, is_packed, is_real,
+}
 import ./state { JobKey, State }
 
 pub spec fn job_at(state: State, key: JobKey) -> Job? { inside(try state.jobs.row(key)) }
@@ -57,6 +59,12 @@ pub spec fn is_sound_job(job: Job, posted: Occupancy, steps: [Retune]) -> Bool {
 pub spec fn ends_packed(state: State, key: JobKey) -> Bool {
   occupancy_at(state, key) is some(posted)
     and is_packed(posted.nodes, replay(posted.lightpaths, saved_steps(state, key)))
+}
+
+// This isn't part of `is_sound`, since jobs that earlier releases finished may not meet it.
+pub spec fn ends_with_no_needless_channel(state: State, key: JobKey) -> Bool {
+  occupancy_at(state, key) is some(posted)
+    and not has_needless_channel(posted.nodes, replay(posted.lightpaths, saved_steps(state, key)))
 }
 
 pub spec fn is_sound_at(state: State, key: JobKey) -> Bool {
