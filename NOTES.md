@@ -22,7 +22,7 @@
 
 ## Other rules
 - When a job is done, the channels in use are 1 to `channels_after`, and no lightpath has a lower
-  channel free on its arc.
+  channel free on its arc. Nor could any channel be emptied just by moving its lightpaths to the others.
 - Partway through a plan, a lightpath may be parked on a higher or an unused channel, so it may be
   retuned more than once. It's safe to stop after any step, but the ring may then be on more channels.
 - A ring is unchanged if its operator, name, nodes, channels and lightpaths are the same as in a job

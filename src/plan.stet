@@ -88,9 +88,11 @@ pub type Complete { pub readonly plan: Plan }
   claim not has_needless_channel(@plan.end.nodes, @plan.end.lightpaths)
 
 pub fn Plan.as_complete(self) -> Complete? {
-  claim result?.plan == if is_packed(@end.nodes, @end.lightpaths) { some(self) } else { none }
+  spec is_complete =
+    is_packed(@end.nodes, @end.lightpaths) and not has_needless_channel(@end.nodes, @end.lightpaths)
+  claim result?.plan == if is_complete { some(self) } else { none }
 
-  if @end.has_room_below() { none } else { Complete { plan: self } }
+  if @end.has_room_below() or @end.could_free_a_channel() { none } else { Complete { plan: self } }
 }
 
 // No plan, however it's found, ends on fewer channels than its ring's peak load.

@@ -68,6 +68,27 @@ fn cheapest_channel(
   rng.choice(cheapest)
 }
 
+// Returns retunes that empty some channel, by moving each of its lightpaths straight to another
+// that's in use. Those lightpaths share no link, so they're never in each other's way.
+pub fn drain_a_channel(layout: Layout) -> List<Retune>? {
+  var used = List<Channel>()
+  for channel in 1..=layout.channels {
+    if not layout.is_empty(channel) { used.push(channel) }
+  }
+
+  for channel in reverse used {
+    holders = layout.holders_of(channel)
+    steps = holders.filter_map(path => {
+      light = try used.first_where(other => layout.is_free(path, other))
+      Retune { path, light, release: channel }
+    })
+
+    if steps.size == holders.size { return steps }
+  }
+
+  none
+}
+
 // Moves each lightpath to the lowest channel that's free on its arc, and returns those retunes.
 // Call it only when no channel below the highest is empty, or it may spread the ring over more of
 // them.

@@ -254,23 +254,35 @@ fn Ring.could_move_down(self, path: Lightpath) -> Bool {
   proved require fits(@nodes, @channels, path)
   claim result == not is_on_lowest_channel(@nodes, @lightpaths, path)
 
-  var is_held = List.filled(path.channel, false)
-  for i, other in @lightpaths {
-    invariant every lower in 1..path.channel {
-      is_held[lower] == not is_free(@nodes, @lightpaths[..i], path, lower)
-    }
-
-    proof shared_link_is_exact(@nodes, @channels, path, other)
-    if other.channel < path.channel and shared_link(path, other) is not none {
-      is_held[other.channel] = true
-    }
-  }
-
+  is_held = @held_on_arc(path, up_to: path.channel)
   for lower in 1..path.channel {
     if not is_held[lower] { return true }
   }
 
   false
+}
+
+// By channel, whether it's held anywhere on `path`'s arc.
+fn Ring.held_on_arc(self, path: Lightpath, up_to: Channel) -> List<Bool> {
+  proved require fits(@nodes, @channels, path)
+  claim result.size == up_to + 1
+  claim every channel in 1..=up_to {
+    result[channel] == not is_free(@nodes, @lightpaths, path, channel)
+  }
+
+  var is_held = List.filled(up_to + 1, false)
+  for i, other in @lightpaths {
+    invariant every channel in 1..=up_to {
+      is_held[channel] == not is_free(@nodes, @lightpaths[..i], path, channel)
+    }
+
+    proof shared_link_is_exact(@nodes, @channels, path, other)
+    if other.channel <= up_to and shared_link(path, other) is not none {
+      is_held[other.channel] = true
+    }
+  }
+
+  is_held
 }
 
 // So the channels above those that are in use are free all the way round.
@@ -290,15 +302,43 @@ pub proof fn a_packed_ring_has_no_gaps(nodes: Int, paths: [Lightpath], path: Lig
 // Whether some channel could be emptied just by moving its lightpaths to others that are in use.
 // They share no link, so they'd never be in each other's way.
 pub spec fn has_needless_channel(nodes: Int, paths: [Lightpath]) -> Bool {
-  any holder in paths {
-    every path in paths {
-      if path.channel == holder.channel { fits_on_a_used_channel(nodes, paths, path) }
-    }
+  any holder in paths { can_be_emptied(nodes, paths, holder.channel) }
+}
+
+spec fn can_be_emptied(nodes: Int, paths: [Lightpath], channel: Int) -> Bool {
+  every path in paths {
+    if path.channel == channel { fits_on_a_used_channel(nodes, paths, path) }
   }
 }
 
 spec fn fits_on_a_used_channel(nodes: Int, paths: [Lightpath], path: Lightpath) -> Bool {
   any other in paths { is_free(nodes, paths, path, other.channel) }
+}
+
+pub fn Ring.could_free_a_channel(self) -> Bool {
+  claim result == has_needless_channel(@nodes, @lightpaths)
+
+  for channel in 1..@channels + 1 {
+    invariant every path in @lightpaths {
+      if path.channel < channel { not can_be_emptied(@nodes, @lightpaths, path.channel) }
+    }
+
+    if @lightpaths.any(path => path.channel == channel) and @could_empty(channel) { return true }
+  }
+
+  false
+}
+
+fn Ring.could_empty(self, channel: Channel) -> Bool {
+  claim result == can_be_emptied(@nodes, @lightpaths, channel)
+
+  for path in @lightpaths {
+    if path.channel != channel { continue }
+    is_held = @held_on_arc(path, up_to: @channels)
+    if @lightpaths.all(other => is_held[other.channel]) { return false }
+  }
+
+  true
 }
 
 // How many lightpaths cross a link.

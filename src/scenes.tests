@@ -34,7 +34,7 @@ pub const small_ring = """
 
 // This one is so full that its search takes three rounds.
 pub fn crowded_ring() -> Occupancy {
-  model.fragmented(4348, nodes: 10, channels: 10, tries: 120, longest: 7)
+  model.fragmented(5212, nodes: 10, channels: 10, tries: 120, longest: 7)
 }
 
 // Returns the job's id.

@@ -17,7 +17,7 @@ const moves_per_round = 30_000
 const tries = 4
 
 // Returns the plan with its next round of retunes, or none if the search is over. It ends because
-// each round empties the highest channel in use, or else only moves lightpaths down.
+// each round empties the highest channel in use, or frees another, or only moves lightpaths down.
 pub fn advance(plan: Plan, lookahead: Int = moves_per_round) -> Plan? {
   round = next_round(plan.end, lookahead)
   if round.is_empty() { return none }
@@ -29,6 +29,7 @@ fn next_round(ring: Ring, lookahead: Int) -> List<Retune> {
   var rng = random.new(0)  // The seed is fixed, so that a ring always gets the same plan.
   for _ in 0..tries {
     goals = tighter_packings(copy layout, ring.peak_load(), lookahead, edit rng)
+    if goals.is_empty() { break }
 
     // Going straight to the tightest saves retuning a lightpath once for each packing on the way.
     var reach = goals.size
@@ -38,12 +39,16 @@ fn next_round(ring: Ring, lookahead: Int) -> List<Retune> {
     }
   }
 
+  // The highest channel is stuck, but if another can be emptied, the next round moves it there.
+  if repack.drain_a_channel(layout) is some(steps) { return steps }
+
   // An empty channel below the highest can always be reached, so there's none.
   var settled = layout
   repack.settle(edit settled)
 }
 
-// Returns at least one packing, as a channel for each lightpath. Each is tighter than the last.
+// Returns packings, as a channel for each lightpath. Each is tighter than the last, and there are
+// none unless the highest channel can be emptied.
 fn tighter_packings(
   take layout: Layout,
   peak_load: Int,
@@ -59,6 +64,7 @@ fn tighter_packings(
     if moves >= lookahead { return packings }
   }
 
+  if packings.is_empty() { return packings }
   _ = repack.settle(edit layout)
   packings.push(layout.channel_of)
   packings
