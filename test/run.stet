@@ -19,9 +19,15 @@ data Plan is Json { job: Job, steps: List<Step> }
 const empty_ring = Occupancy { nodes: 2, channels: 1, lightpaths: [] }
 
 // Starts the server, and waits until it says that it's ready.
-fn start() -> exec.Child {
+fn start(variables: List<exec.EnvVar> = []) -> exec.Child {
   program = settings.program("PROGRAM") else panic("PROGRAM isn't set")
-  options = exec.Start { output: :pipe, error: :inherit, overrides: exec.any_environment() }
+  options = exec.Start {
+    output: :pipe,
+    error: :inherit,
+    settings: variables,
+    overrides: exec.any_environment(),
+  }
+
   :started(server) = exec.start(program, options) else panic("the server didn't start")
   if Exec.stream(server, :output)?.next() is none { panic("the server didn't start") }
   server
@@ -101,6 +107,38 @@ fn carry_out(posted: Occupancy, plan: Plan) {
   if used > plan.job.peak_load * 103 / 100 { panic("{used} channels is a loose packing") }
 }
 
+// A ring with as many lightpaths as any, which needs no retunes.
+fn packed_ring() -> Occupancy {
+  lightpaths = List.filled_by(max_lightpaths, i => Lightpath {
+    id: i.zero_pad(64),
+    from: i % max_nodes + 1,
+    to: (i + 1) % max_nodes + 1,
+    direction: :clockwise,
+    channel: i / max_nodes + 1,
+  })
+
+  Occupancy { nodes: max_nodes, channels: max_channels, lightpaths }
+}
+
+// Di's jobs leave no memory for the searches of Cy's, until she deletes her account.
+fn outlast_a_shortage(rings: [Occupancy]) {
+  own_store = exec.EnvVar { name: "DATA", value: "crowded" }
+  var server = start([own_store])
+  (cy, di, filler) = (join("cy"), join("di"), packed_ring())
+  for id in List.filled_by(80, i => post(di, "r{i}", filler).job.id) { _ = finished(di, id) }
+  ids = List.filled_by(rings.size, i => post(cy, "r{i}", rings[i]).job.id)
+  _ = exec.stop(server, :kill, 0s)
+
+  // Those rows take about 45 MB.
+  server = start([own_store, exec.EnvVar { name: "STET_MEMORY", value: "60M" }])
+  _ = tasks.sleep(12s)  // That's time for three tries.
+  if cy.get_json<Job>("/jobs/{ids[0]}").status == "done" { panic("memory wasn't short") }
+
+  _ = di.request("/me", web.Request { method: "DELETE" })
+  for i, id in ids { carry_out(rings[i], finished(cy, id)) }
+  _ = exec.stop(server, :kill, 0s)
+}
+
 fn main() {
   var server = start()
   (ann, bo) = (join("ann"), join("bo"))
@@ -150,4 +188,6 @@ fn main() {
   if stopped is not :exited(0) and Process.system() is not :windows {
     panic("the server didn't stop cleanly")
   }
+
+  outlast_a_shortage(rings[..2])
 }
