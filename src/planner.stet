@@ -32,8 +32,9 @@ const max_running = 4096
 const retry_delay = 5s
 const max_crashes = 3
 
-// A worker is given a plan, and returns it with one more round, unless it's complete.
-pub type Progress = longer(Frozen<Plan>) | complete(Frozen<Complete>)
+// A worker is given a plan, and returns it with one more round, unless it's complete or the
+// search panicked or ran out of memory.
+pub type Progress = longer(Frozen<Plan>) | complete(Frozen<Complete>) | stopped(tasks.StopReport)
 locked port Rounds = work_queue.Queue<Frozen<Plan>, Progress>
 
 // What a worker does with a plan. That's `search_round`, unless a test slows it or makes it crash.
@@ -46,10 +47,18 @@ pub fn add_to(edit router: http.Router<Text>, work: Work) {
     with Rounds = work_queue.new(max_running, reserve: 0) {
       _ = tasks.all(
         () => run_jobs(authority),
-        () => tasks.each_index(workers, _ => work_queue.worker(Rounds, work)),
+        () => tasks.each_index(
+          workers,
+          _ => work_queue.worker(Rounds, plan => try_round(work, plan)),
+        ),
       )
     }
   })
+}
+
+// The queue would outlast a stop by itself, but wouldn't say what caused it.
+fn try_round(work: Work, plan: Frozen<Plan>) -> Progress {
+  tasks.isolated(() => work(plan)) catch tasks.StopReport(stop) { :stopped(stop) }
 }
 
 pub fn search_round(plan: Frozen<Plan>) -> Progress {
@@ -121,7 +130,7 @@ fn keep_trying(authority: Authority, key: JobKey) {
     }) catch e {
       if tasks.is_canceled() or not jobs.is_unfinished(database.state(), key) { return }
       match e {
-        tasks.StopReport(_) | WorkerCrashed(_) => {
+        tasks.StopReport(_) | WorkerStopped(_) => {
           crashes += 1
           Log.line("job {key.1} crashed")
         }
@@ -136,24 +145,20 @@ fn keep_trying(authority: Authority, key: JobKey) {
 // The workers' queue knows an operator by a number, which mustn't be 0.
 fn tenant_number(operator: Str) -> Int { 1 + Int(sha256.sha256(operator).load_le64(0) >> 2) }
 
-// The search panicked, or ran out of memory.
-type WorkerCrashed {}
+type WorkerStopped { stop: tasks.StopReport }
 
 fn search_to_end(authority: Authority, key: JobKey) {
   (posted, saved) = save(authority, key, (state, tx) => jobs.begin(edit state, tx, key.1))
   var plan = cores.compute(() => Frozen.of(resume(posted, saved))) else fail interrupted()
   loop {
-    next = work_queue.call(Rounds, plan) catch error.Error { status: 500, .. } {
-      fail WorkerCrashed {}
-    }
-
-    match next {
+    match work_queue.call(Rounds, plan) {
       :longer(longer) => {
         save(authority, key, (state, tx) => jobs.add_steps(edit state, tx, key.1, longer))
         plan = longer
       }
       :complete(complete) =>
         return save(authority, key, (state, tx) => jobs.finish(edit state, tx, key.1, complete))
+      :stopped(stop) => fail WorkerStopped { stop }
     }
   }
 }

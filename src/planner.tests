@@ -92,32 +92,71 @@ test "a job whose task crashes once, as it saves, is tried again" with scenarios
   })
 }
 
-type Countdown { left: Int }
-locked port Crashes = Countdown { take_one }
-
-fn Countdown.take_one(edit self) -> Bool {
-  if @left == 0 { return false }
-  @left -= 1
-  true
+// What can cut a round short.
+table Setback           | is_own_fault: Bool {
+  crash                 | true
+  too_much_memory       | true
+  memory_held_by_others | false
+  canceled              | false
+  unavailable           | false
 }
 
-// The server, with a search that takes a second for each round, and may crash after the first. It
-// has to be named `main`, or a scene couldn't restart its background work.
+fn stopped(reason: tasks.StopReason, out_of_shared_memory: Bool = false) -> Progress {
+  :stopped(tasks.StopReport {
+    reason,
+    out_of_shared_memory,
+    had_side_effect: false,
+    code: none,
+    in_change: false,
+    progress: 0,
+  })
+}
+
+type Planted { setbacks: List<Setback> }
+locked port Setbacks = Planted { next }
+
+fn Planted.next(edit self) -> Setback? { @setbacks.pop() }
+
+// The server, with a search that takes a second for each round, and may be set back after the
+// first. It has to be named `main`, or a scene couldn't restart its background work.
 fn main() {
   server.serve(plan => {
     _ = tasks.sleep(1s)
-    if not plan.steps.is_empty() and Crashes.take_one() { panic("a planted crash") }
+    if not plan.steps.is_empty() and Setbacks.next() is some(setback) {
+      match setback {
+        :crash => panic("a planted crash")
+        :too_much_memory => return stopped(:memory)
+        :memory_held_by_others => return stopped(:memory, out_of_shared_memory: true)
+        :canceled => return stopped(:canceled)
+        :unavailable => fail interrupted()
+      }
+    }
+
     search_round(plan)
   })
 }
 
-fn with_slow_search(crashes: Int, scenario: fn()) {
-  sim.allow_panics(crashes)
-  with Crashes = Countdown { left: crashes } { scenarios.run(main, scenario) }
+fn with_slow_search(setbacks: [Setback], scenario: fn()) {
+  sim.allow_panics(setbacks.count(setback => setback is :crash))
+  with Setbacks = Planted { setbacks: setbacks.reversed() } { scenarios.run(main, scenario) }
+}
+
+type FewSetbacks = List<Setback> where it.size <= 8
+
+test "a job fails just when three of its setbacks are its search's own fault" (
+  setbacks: FewSetbacks,
+) with scenarios {
+  with_slow_search(setbacks, () => {
+    ann = sign_up("ann")
+    id = queue_job(ann, "north", crowded_ring())
+    wait(1m)
+    has_failed = setbacks.count(setback => setback.is_own_fault) >= 3
+    expect plan_now(ann, id).job.status == if has_failed { :failed } else { :done }
+  })
 }
 
 test "a job whose search crashes twice still gets its plan" with scenarios {
-  with_slow_search(crashes: 2, () => {
+  with_slow_search([:crash, :crash], () => {
     ann = sign_up("ann")
     _ = checked_plan(ann, queue_job(ann, "north", crowded_ring()), crowded_ring())
   })
@@ -125,7 +164,7 @@ test "a job whose search crashes twice still gets its plan" with scenarios {
 
 test "a job whose search crashes three times fails for good, and keeps its safe steps"
     with scenarios {
-  with_slow_search(crashes: 3, () => {
+  with_slow_search([:crash, :crash, :crash], () => {
     ann = sign_up("ann")
     id = queue_job(ann, "north", crowded_ring())
     expect becomes_true(1m, () => plan_now(ann, id).job.status.is_over)
@@ -187,7 +226,7 @@ test "one operator's backlog doesn't hold up another's job" with scenarios {
 }
 
 test "the workers are shared by operator, and not by job" with scenarios {
-  with_slow_search(crashes: 0, () => {
+  with_slow_search([], () => {
     (busy, di) = (["ann", "bo", "cy"].map(name => sign_up(name)), sign_up("di"))
     backlog = tasks.map_index(24, i => queue_job(busy[i % 3], "r{i}", crowded_ring()))
     wait(500ms)
