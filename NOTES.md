@@ -38,6 +38,7 @@
 - A job's event stream stays open after it's done, and also fires when its ring is posted again.
 - A job fails only if it crashes three times with no restart of the server between them. The steps
   that it already has are still safe. A job that's done or failed stays so.
+- While the disk is full, or others' data leaves no memory, a job waits and is tried every 5 seconds.
 - A post that repeats an `idempotency-key` within a day changes nothing. It gets the first post's job
   as it is now, which may no longer be current, or 409 if that job has been deleted.
 - A job past the limit of 1,000 gets 409. Jobs are kept until they're deleted.

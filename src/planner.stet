@@ -117,7 +117,7 @@ fn run_job(authority: Authority, key: JobKey) {
   )
 }
 
-// A failure of the store is tried again for as long as it lasts, but a crash only a few times.
+// A job waits out a failure of the store or a shortage of memory, but only a few crashes.
 fn keep_trying(authority: Authority, key: JobKey) {
   var crashes = 0
   while jobs.is_unfinished(database.state(), key) {
@@ -130,15 +130,26 @@ fn keep_trying(authority: Authority, key: JobKey) {
     }) catch e {
       if tasks.is_canceled() or not jobs.is_unfinished(database.state(), key) { return }
       match e {
-        tasks.StopReport(_) | WorkerStopped(_) => {
+        tasks.StopReport(stop) | WorkerStopped { stop } => if is_crash(stop) {
           crashes += 1
           Log.line("job {key.1} crashed")
+        } else {
+          Log.line("job {key.1} will be tried again: {stop}")
         }
         error.Error(failure) => Log.line("job {key.1} will be tried again: {failure}")
       }
 
       if tasks.sleep(retry_delay) is not :woke { return }
     }
+  }
+}
+
+// Whether the job itself was at fault.
+fn is_crash(stop: tasks.StopReport) -> Bool {
+  match stop.reason {
+    :panic | :cpu => true
+    :memory => not stop.out_of_shared_memory
+    :canceled | :shutdown => false
   }
 }
 
