@@ -120,7 +120,7 @@ fn packed_ring() -> Occupancy {
   Occupancy { nodes: max_nodes, channels: max_channels, lightpaths }
 }
 
-// Di's jobs leave no memory for the searches of Cy's, until she deletes her account.
+// Di's jobs leave no memory for the searches of Cy's, which wait until there's more.
 fn outlast_a_shortage(rings: [Occupancy]) {
   own_store = exec.EnvVar { name: "DATA", value: "crowded" }
   var server = start([own_store])
@@ -129,12 +129,16 @@ fn outlast_a_shortage(rings: [Occupancy]) {
   ids = List.filled_by(rings.size, i => post(cy, "r{i}", rings[i]).job.id)
   _ = exec.stop(server, :kill, 0s)
 
-  // Those rows take about 45 MB.
-  server = start([own_store, exec.EnvVar { name: "STET_MEMORY", value: "60M" }])
-  _ = tasks.sleep(12s)  // That's time for three tries.
-  if cy.get_json<Job>("/jobs/{ids[0]}").status == "done" { panic("memory wasn't short") }
+  // Those rows take about 41 MB, and large tasks are stopped from three quarters of the limit.
+  server = start([own_store, exec.EnvVar { name: "STET_MEMORY", value: "56M" }])
+  _ = tasks.sleep(17s)  // That's time for three tries, and to give up.
+  for id in ids {
+    status = cy.get_json<Job>("/jobs/{id}").status
+    if status == "done" or status == "failed" { panic("a job that has no memory is {status}") }
+  }
 
-  _ = di.request("/me", web.Request { method: "DELETE" })
+  _ = exec.stop(server, :kill, 0s)
+  server = start([own_store])
   for i, id in ids { carry_out(rings[i], finished(cy, id)) }
   _ = exec.stop(server, :kill, 0s)
 }
