@@ -43,3 +43,17 @@ test "a key needs the operator's password, and ends with their account" with sce
     expect staff.get("/jobs").status() == 401
   })
 }
+
+test "a key reads nothing once the account is deleted, though its rows take a while to go"
+    with scenarios {
+  with_server(() => {
+    ann = sign_up("ann")
+    (staff, _) = hire(ann, "sam")
+    id = queue_job(ann, "north", crowded_ring())
+    set_disk_fault(:slow(2s))
+    expect ann.delete("/me").status() == 204
+    for path in ["", "/{id}", "/{id}/plan", "/{id}/occupancy", "/{id}/events"] {
+      expect staff.get("/jobs{path}").status() == 401
+    }
+  })
+}
