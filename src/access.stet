@@ -12,6 +12,9 @@ pub check Viewer { reader: Reader }
 pub fn viewer_for(caller: http.SignedIn<Text>, everyone: Members) -> Viewer {
   claim result.reader.owner == (api_keys.team_of(everyone, caller) else caller.id)
 
+  // Nobody reads the rows of an account that has been deleted.
+  claim everyone.get(result.reader.owner) is not none
+
   Viewer { reader: private_rows.read_as(api_keys.team_of(everyone, caller) else caller.id) }
 }
 
