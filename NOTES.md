@@ -42,4 +42,4 @@
 - A post that repeats an `idempotency-key` within a day changes nothing. It gets the first post's job
   as it is now, which may no longer be current, or 409 if that job has been deleted.
 - A job past the limit of 1,000 gets 409. Jobs are kept until they're deleted.
-- Deleting an account deletes its jobs, and ends its field staff's keys.
+- Deleting an account deletes its jobs, and its field staff's keys get 401 from then on.

@@ -1,4 +1,5 @@
 // Who may see what. Other modules look inside rows only through a Viewer.
+import error
 import server/api_keys
 import server/http
 import server/members { Members }
@@ -10,12 +11,17 @@ pub check Viewer { reader: Reader }
 
 // An operator sees their own rows, and field staff see those of the operator who issued their key.
 pub fn viewer_for(caller: http.SignedIn<Text>, everyone: Members) -> Viewer {
-  claim result.reader.owner == (api_keys.team_of(everyone, caller) else caller.id)
+  claim if succeeds {
+    result.reader.owner == (api_keys.team_of(everyone, caller) else caller.id)
+  }
 
   // Nobody reads the rows of an account that has been deleted.
-  claim everyone.get(result.reader.owner) is not none
+  claim if succeeds { everyone.get(result.reader.owner) is not none }
 
-  Viewer { reader: private_rows.read_as(api_keys.team_of(everyone, caller) else caller.id) }
+  // An operator's keys outlive their account until the background task has removed its rows.
+  operator = api_keys.team_of(everyone, caller) else caller.id
+  if everyone.get(operator) is none { fail error.new(401, "the account or the key is gone") }
+  Viewer { reader: private_rows.read_as(operator) }
 }
 
 // The operator whom a change is for, which a handler can't set.
