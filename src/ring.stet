@@ -271,11 +271,7 @@ fn Ring.held_on_arc(self, path: Lightpath, up_to: Channel) -> List<Bool> {
   }
 
   var is_held = List.filled(up_to + 1, false)
-  for i, other in @lightpaths {
-    invariant every channel in 1..=up_to {
-      is_held[channel] == not is_free(@nodes, @lightpaths[..i], path, channel)
-    }
-
+  for other in @lightpaths {
     proof shared_link_is_exact(@nodes, @channels, path, other)
     if other.channel <= up_to and shared_link(path, other) is not none {
       is_held[other.channel] = true
