@@ -185,6 +185,18 @@ test "a job whose search crashes three times fails for good, and keeps its safe 
   })
 }
 
+test "a restart gives a job that has crashed twice three more tries" with scenarios {
+  with_slow_search([:crash, :crash, :crash, :crash], () => {
+    ann = sign_up("ann")
+    id = queue_job(ann, "north", crowded_ring())
+    expect becomes_true(1m, () => sim.panic_count() == 2)
+    kill()
+    start([])
+    _ = checked_plan(ann, id, crowded_ring())
+    expect sim.panic_count() == 4
+  })
+}
+
 test "a job that's stopped between rounds goes on from its last step" with scenarios {
   with_server(() => {
     (ann, bo) = (sign_up("ann"), sign_up("bo"))
