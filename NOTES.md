@@ -1,12 +1,18 @@
 # Notes
 
 ## Open questions
+- **Should a refused post outdate a ring's plan?** A post that gets 400, 409 or 507 changes nothing.
+  So if an operator at the limit of 1,000 jobs posts a changed ring, its old plan stays current for
+  their field staff. It could be outdated instead, but then a mistyped post would stop work too.
+- **How much may one operator store?** The only limit is 1,000 jobs, which can take 650 MB of memory,
+  and anyone may sign up. Once memory is full, everyone's posts are refused and their jobs wait. A
+  quota in bytes, closed sign-up or tables on disk would prevent that.
 - **Who is an operator, and who are their field staff?** The spec doesn't say. Anyone who can reach
   the server may sign up as an operator, and field staff use read-only keys that their operator issues.
 - **Does each direction round the ring have a fiber of its own?** The spec says that no two
   lightpaths share a channel on any link, so two that cross a link in opposite directions clash too.
 - **What is a freed channel worth, in retunes?** The spec gives no price, so the search frees every
-  channel that it can, even if the last one takes many retunes.
+  channel that it finds a way to, even if the last one takes many retunes.
 
 ## Rules that must always hold
 1. No two lightpaths ever share a channel on a link, even while one of them holds two channels.
@@ -18,11 +24,11 @@
 6. An unchanged ring gets its earlier plan back, and a changed ring never does.
 7. Only I can change my jobs, and only I and my field staff can see them.
 8. A step names one lightpath, and a job's counts and status are true of its steps.
-9. A plan is marked as current only if it's for the occupancy that I last posted for that ring.
+9. A plan is marked as current only if it's for the last occupancy that was accepted for that ring.
 
 ## Other rules
 - When a job is done, the channels in use are 1 to `channels_after`, and no lightpath has a lower
-  channel free on its arc. Nor could any channel be emptied just by moving its lightpaths to the others.
+  channel free on its arc. Nor could a channel be emptied just by moving its lightpaths to the others.
 - Partway through a plan, a lightpath may be parked on a higher or an unused channel, so it may be
   retuned more than once. It's safe to stop after any step, but the ring may then be on more channels.
 - A ring is unchanged if its operator, name, nodes, channels and lightpaths are the same as in a job
@@ -32,8 +38,10 @@
   Deleting a ring's current job leaves it with none.
 - An occupancy is refused with 400 if two lightpaths clash or have the same id, or if one starts where
   it ends, or names a node or a channel that the ring lacks. An id or a ring's name has 1 to 64 bytes.
+- A ring's name is part of a path. One that's too long gets 404, and one that's `.` or `..`, or has a
+  slash or a control character, gets 400.
 - There are four workers. Up to four of an operator's jobs run at once, oldest first, and operators
-  take turns about every second.
+  take turns. A turn takes about a second on the largest rings, and several on some very full ones.
 - Steps arrive in batches, one for each turn. Most rings need only one.
 - A job's event stream stays open after it's done, and also fires when its ring is posted again.
 - A job fails only if it crashes three times with no restart of the server between them. The steps

@@ -8,8 +8,8 @@ import ./repack
 import ./ring { Retune, Ring }
 import ./sequence { sequence }
 
-// A round looks this many moves ahead, which takes about a second on the largest ring. Looking
-// further makes for fewer retunes, but holds a worker for longer.
+// A round looks this many moves ahead, which takes about a second a try on the largest ring.
+// Looking further makes for fewer retunes, but holds a worker for longer.
 const moves_per_round = 30_000
 
 // How often a round starts afresh, if hitless retunes can't reach any of the packings that it

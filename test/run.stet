@@ -1,6 +1,6 @@
 // Runs the largest rings through the built server, for what a simulation can't show: real sockets,
-// files and threads, and the limits on CPU time. It's given the program's path in PROGRAM, a free
-// port in PORT, and its address in URL.
+// files and threads, and the limits on CPU time and memory. It's given the program's path in
+// PROGRAM, a free port in PORT, and its address in URL.
 import exec
 import json { Json }
 import random
