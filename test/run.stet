@@ -1,46 +1,15 @@
 // Runs the largest rings through the built server, for what a simulation can't show: real sockets,
-// files and threads, and the limits on CPU time and memory. It's given the program's path in
-// PROGRAM, a free port in PORT, and its address in URL.
+// files and threads, and the limits on CPU time and memory.
 import exec
-import json { Json }
+import json
 import random
-import settings
 import tasks
 import unix
 import web
 import /src/occupancy { Lightpath, Occupancy, max_channels, max_lightpaths, max_nodes }
-
-data Login is Json { name: Text, password: Text }
-data Joined is Json { token: Text }
-data Job is Json { id: Text, status: Text, channels_after: Int, peak_load: Int }
-data Step is Json { lightpath: Text, light: Int, release: Int }
-data Plan is Json { job: Job, steps: List<Step> }
+import ./built_server { Job, Plan, finished, join, packed_ring, post, start }
 
 const empty_ring = Occupancy { nodes: 2, channels: 1, lightpaths: [] }
-
-// Starts the server, and waits until it says that it's ready.
-fn start(variables: List<exec.EnvVar> = []) -> exec.Child {
-  program = settings.program("PROGRAM") else panic("PROGRAM isn't set")
-  options = exec.Start {
-    output: :pipe,
-    error: :inherit,
-    settings: variables,
-    overrides: exec.any_environment(),
-  }
-
-  :started(server) = exec.start(program, options) else panic("the server didn't start")
-  if Exec.stream(server, :output)?.next() is none { panic("the server didn't start") }
-  server
-}
-
-fn join(name: Str) -> web.Client {
-  url = settings.url("URL") else panic("URL isn't set")
-  var api = web.Client { site: web.site(url) }
-  login = Login { name, password: "a long password" }
-  api.auth =
-    web.bearer_from_secret(copy api.post_json<Joined>("/join", json.encode(login)).token, url)
-  api
-}
 
 // A bit for each link of a clockwise lightpath on the largest ring.
 fn links_of(path: Lightpath) -> u64 {
@@ -71,22 +40,6 @@ fn largest_ring(seed: Int) -> Occupancy {
   Occupancy { nodes: max_nodes, channels: max_channels, lightpaths }
 }
 
-fn post(api: web.Client, ring: Str, posted: Occupancy) -> Plan {
-  api.post_json<Plan>("/rings/{ring}/jobs", json.encode(posted))
-}
-
-// Waits for the job to be done, and returns its plan.
-fn finished(api: web.Client, id: Str) -> Plan {
-  for _ in 0..3000 {
-    status = api.get_json<Job>("/jobs/{id}").status
-    if status == "done" { return api.get_json<Plan>("/jobs/{id}/plan") }
-    if status == "failed" { panic("the job failed") }
-    _ = tasks.sleep(100ms)
-  }
-
-  panic("the job took over five minutes")
-}
-
 fn carry_out(posted: Occupancy, plan: Plan) {
   var lit = List.filled(max_channels + 1, u64(0))
   var paths = Map.of(posted.lightpaths, path => (path.id, path))
@@ -105,19 +58,6 @@ fn carry_out(posted: Occupancy, plan: Plan) {
   used = lit.count(links => links != 0)
   if used != plan.job.channels_after { panic("the job miscounts its channels") }
   if used > plan.job.peak_load * 103 / 100 { panic("{used} channels is a loose packing") }
-}
-
-// A ring with as many lightpaths as any, which needs no retunes.
-fn packed_ring() -> Occupancy {
-  lightpaths = List.filled_by(max_lightpaths, i => Lightpath {
-    id: i.zero_pad(64),
-    from: i % max_nodes + 1,
-    to: (i + 1) % max_nodes + 1,
-    direction: :clockwise,
-    channel: i / max_nodes + 1,
-  })
-
-  Occupancy { nodes: max_nodes, channels: max_channels, lightpaths }
 }
 
 // Di's jobs leave no memory for the searches of Cy's, which wait until there's more.

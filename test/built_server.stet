@@ -1,0 +1,67 @@
+// Helpers for the scripts that run the built server. A script is given the program's path in
+// PROGRAM, a free port in PORT, and its address in URL.
+import exec
+import json { Json }
+import settings
+import tasks
+import web
+import /src/occupancy { Lightpath, Occupancy, max_channels, max_lightpaths, max_nodes }
+
+data Login is Json { name: Text, password: Text }
+data Joined is Json { token: Text }
+pub data Job is Json { id: Text, status: Text, channels_after: Int, peak_load: Int }
+pub data Step is Json { lightpath: Text, light: Int, release: Int }
+pub data Plan is Json { job: Job, steps: List<Step> }
+
+// Starts the server, and waits until it says that it's ready.
+pub fn start(variables: List<exec.EnvVar> = []) -> exec.Child {
+  program = settings.program("PROGRAM") else panic("PROGRAM isn't set")
+  options = exec.Start {
+    output: :pipe,
+    error: :inherit,
+    settings: variables,
+    overrides: exec.any_environment(),
+  }
+
+  :started(server) = exec.start(program, options) else panic("the server didn't start")
+  if Exec.stream(server, :output)?.next() is none { panic("the server didn't start") }
+  server
+}
+
+pub fn join(name: Str) -> web.Client {
+  url = settings.url("URL") else panic("URL isn't set")
+  var api = web.Client { site: web.site(url) }
+  login = Login { name, password: "a long password" }
+  api.auth =
+    web.bearer_from_secret(copy api.post_json<Joined>("/join", json.encode(login)).token, url)
+  api
+}
+
+pub fn post(api: web.Client, ring: Str, posted: Occupancy) -> Plan {
+  api.post_json<Plan>("/rings/{ring}/jobs", json.encode(posted))
+}
+
+// Waits for the job to be done, and returns its plan.
+pub fn finished(api: web.Client, id: Str) -> Plan {
+  for _ in 0..3000 {
+    status = api.get_json<Job>("/jobs/{id}").status
+    if status == "done" { return api.get_json<Plan>("/jobs/{id}/plan") }
+    if status == "failed" { panic("the job failed") }
+    _ = tasks.sleep(100ms)
+  }
+
+  panic("the job took over five minutes")
+}
+
+// A ring with as many lightpaths as any, which needs no retunes.
+pub fn packed_ring() -> Occupancy {
+  lightpaths = List.filled_by(max_lightpaths, i => Lightpath {
+    id: i.zero_pad(64),
+    from: i % max_nodes + 1,
+    to: (i + 1) % max_nodes + 1,
+    direction: :clockwise,
+    channel: i / max_nodes + 1,
+  })
+
+  Occupancy { nodes: max_nodes, channels: max_channels, lightpaths }
+}
