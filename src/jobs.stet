@@ -7,6 +7,7 @@ import ./access { Viewer }
 import ./intake { Checked, Survey }
 import ./occupancy { Name, Occupancy }
 import ./plan { Complete, Plan }
+import ./quota
 import ./ring { Retune }
 import ./soundness {
   current_job, is_sound, is_sound_at, job_at, occupancy_at, saved_steps, steps_at,
@@ -125,6 +126,11 @@ spec fn has_queued(was: State, now: State, key: JobKey) -> Bool {
 pub fn post(edit state: State, edit tx: Tx, ring: Name, posted: Checked) -> Text {
   spec operator = old tx.user_id
   claim if is_sound(old state) { succeeds and is_sound(state) }
+
+  // No job is added unless the operator has room for it.
+  claim if succeeds and not identical(state.jobs, (old state).jobs) {
+    quota.held_by(old state, operator) + posted.occupancy.lightpaths.size <= quota.limit
+  }
 
   // A changed ring never gets an earlier plan.
   claim if succeeds {

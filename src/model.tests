@@ -115,6 +115,12 @@ pub fn peak_load(posted: Occupancy) -> Int {
   links.map(link => links.count(other => other == link)).max() else 0
 }
 
+// Returns a ring with this many lightpaths, each on one link, which needs no retunes.
+pub fn ring_of(size: Size) -> Occupancy {
+  lightpaths = List.filled_by(size, i => path("p{i}", i % 64 + 1, (i + 1) % 64 + 1, i / 64 + 1))
+  Occupancy { nodes: 64, channels: 512, lightpaths }
+}
+
 // Returns a ring that has fragmented: each of `tries` random lightpaths gets a random channel, and
 // is left out if that's taken. No arc is longer than `longest` links.
 pub fn fragmented(

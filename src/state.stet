@@ -8,6 +8,7 @@ import ./access
 import ./job_rules
 import ./jobs { Job, JobIndexes, Post, Round }
 import ./occupancy { Occupancy }
+import ./quota { OccupancyIndexes }
 import ./soundness { is_sound }
 
 const max_jobs = 1000  // for each operator
@@ -18,7 +19,8 @@ pub type JobKey = (Text, Text)
 // Every key starts with the operator's id, and rows can only be read through access.stet.
 pub type State {
   pub jobs: store.Table<JobKey, Private<Job>, store.InMemory, JobIndexes> = store.Table(),
-  pub occupancies: store.Table<JobKey, Private<Occupancy>> = store.Table(),
+  pub occupancies: store.Table<JobKey, Private<Occupancy>, store.InMemory, OccupancyIndexes> =
+    store.Table(),
 
   // By job, and then by the number of the round's last step.
   pub rounds: store.Table<(Text, Text, Int), Private<Round>> = store.Table(),
@@ -121,6 +123,13 @@ pub State is saved_state.Stored {
 
     kept_nothing_left = tx.keeps_rule("a deleted job leaves nothing behind", nothing_left)
     proved require kept_nothing_left
+
+    // An operator who is already over their quota can still do all but add a job.
+    adds_no_job = jobs.all_changes(before.jobs, (_, was, _) => was is not none)
+    tx.guard_rule(
+      "a new job fits its operator's quota",
+      adds_no_job or quota.held_by(after, tx.user_id) <= quota.limit,
+    )
 
     has_room = jobs.count_under(tx.user_id) <= max_jobs
     tx.guard_rule(

@@ -3,6 +3,7 @@
 
 import ./intake
 import ./jobs { Status }
+import ./model
 import ./ring
 
 const empty_ring = Occupancy { nodes: 4, channels: 8, lightpaths: [] }
@@ -33,10 +34,10 @@ fn searching_job(step_count: Int = 2) -> Job {
   Job { ..job_for("0"), status: :searching, step_count }
 }
 
-fn add_job(edit state: State, owner: Str, id: Str) {
+fn add_job(edit state: State, owner: Str, id: Str, posted: Occupancy = empty_ring) {
   state.jobs.put((owner, id), Private(owner, job_for(id)))
   state.current.put((owner, id), Private(owner, Post { job: id, at: Moment.epoch() }))
-  state.occupancies.put((owner, id), Private(owner, empty_ring))
+  state.occupancies.put((owner, id), Private(owner, posted))
 }
 
 fn put_job(edit state: State, job: Job, id: Str = "0") {
@@ -194,6 +195,20 @@ test "a deleted job leaves nothing behind" {
 test "an operator has at most 1,000 jobs" {
   expect is_allowed("ann", state => for i in 1..1000 { add_job(edit state, "ann", "{i}") })
   expect not is_allowed("ann", state => for i in 1..1001 { add_job(edit state, "ann", "{i}") })
+}
+
+test "a new job fits its operator's quota" {
+  (largest, last_size) = (model.ring_of(4096), each(992, 993))  // 992 makes 300,000.
+  broken = broken_rule("ann", state => {
+    for i in 1..=73 { add_job(edit state, "ann", "{i}", largest) }
+    add_job(edit state, "ann", "last", model.ring_of(last_size))
+  })
+
+  expect if last_size == 992 {
+    broken is none
+  } else {
+    broken == "a new job fits its operator's quota"
+  }
 }
 
 test "a removed operator's rows are deleted, and nobody else's are" {
