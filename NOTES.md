@@ -1,12 +1,6 @@
 # Notes
 
 ## Open questions
-- **Should a refused post outdate a ring's plan?** A post that gets 400, 409 or 507 changes nothing.
-  So if an operator at the limit of 1,000 jobs posts a changed ring, its old plan stays current for
-  their field staff. It could be outdated instead, but then a mistyped post would stop work too.
-- **How much may one operator store?** The only limit is 1,000 jobs, which can take 650 MB of memory,
-  and anyone may sign up. Once memory is full, everyone's posts are refused and their jobs wait. A
-  quota in bytes, closed sign-up or tables on disk would prevent that.
 - **Who is an operator, and who are their field staff?** The spec doesn't say. Anyone who can reach
   the server may sign up as an operator, and field staff use read-only keys that their operator issues.
 - **Does each direction round the ring have a fiber of its own?** The spec says that no two
@@ -25,6 +19,9 @@
 7. Only I can change my jobs, and only I and my field staff can see them.
 8. A step names one lightpath, and a job's counts and status are true of its steps.
 9. A plan is marked as current only if it's for the last occupancy that was accepted for that ring.
+10. No post ever takes my jobs over my quota, and other operators' jobs never count against it.
+11. The quota never stops a job that was accepted, or keeps an unchanged ring from getting its
+    earlier plan.
 
 ## Other rules
 - When a job is done, the channels in use are 1 to `channels_after`, and no lightpath has a lower
@@ -49,5 +46,8 @@
 - While the disk is full, or others' data leaves no memory, a job waits and is tried every 5 seconds.
 - A post that repeats an `idempotency-key` within a day changes nothing. It gets the first post's job
   as it is now, which may no longer be current, or 409 if that job has been deleted.
-- A job past the limit of 1,000 gets 409. Jobs are kept until they're deleted.
+- A job past the limit of 1,000 gets 409, or `over_quota` if it's past the quota too. Jobs are kept
+  until they're deleted.
+- An operator who is over their quota gets no new job, even for a ring with no lightpaths. A ring
+  whose job failed needs a new one, and the failed job counts until it's deleted.
 - Deleting an account deletes its jobs, and its field staff's keys get 401 from then on.

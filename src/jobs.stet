@@ -122,14 +122,21 @@ spec fn has_queued(was: State, now: State, key: JobKey) -> Bool {
 }
 
 // Returns the id of the job for this occupancy of the ring, which is a new one unless it has been
-// posted before.
+// posted before. Fails with 409 if a new one would take the operator over their quota.
 pub fn post(edit state: State, edit tx: Tx, ring: Name, posted: Checked) -> Text {
   spec operator = old tx.user_id
-  claim if is_sound(old state) { succeeds and is_sound(state) }
+  spec has_room = quota.has_room(old state, operator, posted.occupancy)
+  claim if is_sound(old state) { is_sound(state) }
 
   // No job is added unless the operator has room for it.
-  claim if succeeds and not identical(state.jobs, (old state).jobs) {
-    quota.held_by(old state, operator) + posted.occupancy.lightpaths.size <= quota.limit
+  claim has_room or identical(state.jobs, (old state).jobs)
+
+  // A post is only refused if it needs a job that there's no room for, and then it changes nothing.
+  claim if fails { identical(state, old state) }
+  claim if fails and is_sound(old state) {
+    not has_room and every earlier: Text {
+      not is_reusable(old state, (operator, earlier), ring, posted)
+    }
   }
 
   // A changed ring never gets an earlier plan.
@@ -156,8 +163,9 @@ pub fn post(edit state: State, edit tx: Tx, ring: Name, posted: Checked) -> Text
   }
 
   viewer = access.writer_for(tx)
-  id = earlier_job(state, viewer, ring, posted)
-    else queue(edit state, edit tx, viewer, ring, posted)
+  earlier = earlier_job(state, viewer, ring, posted)
+  if earlier is none { quota.check_room(state, viewer.operator(), posted.occupancy) }
+  id = earlier else queue(edit state, edit tx, viewer, ring, posted)
   state.current.put(viewer.key(ring), Private(viewer.operator(), Post { job: id, at: tx.now }))
   id
 }

@@ -60,12 +60,16 @@ fn carry_out(posted: Occupancy, plan: Plan) {
   if used > plan.job.peak_load * 103 / 100 { panic("{used} channels is a loose packing") }
 }
 
-// Di's jobs leave no memory for the searches of Cy's, which wait until there's more.
+// Di's and Ed's jobs leave no memory for the searches of Cy's, which wait until there's more.
 fn outlast_a_shortage(rings: [Occupancy]) {
   own_store = exec.EnvVar { name: "DATA", value: "crowded" }
   var server = start([own_store])
-  (cy, di, filler) = (join("cy"), join("di"), packed_ring())
-  for id in List.filled_by(80, i => post(di, "r{i}", filler).job.id) { _ = finished(di, id) }
+  (cy, filler) = (join("cy"), packed_ring())
+  for name in ["di", "ed"] {
+    api = join(name)
+    for id in List.filled_by(40, i => post(api, "r{i}", filler).job.id) { _ = finished(api, id) }
+  }
+
   ids = List.filled_by(rings.size, i => post(cy, "r{i}", rings[i]).job.id)
   _ = exec.stop(server, :kill, 0s)
 
