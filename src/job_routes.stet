@@ -9,6 +9,7 @@ import ./intake
 import ./jobs { StepCount }
 import ./live
 import ./occupancy { Name, Occupancy }
+import ./quota
 import ./replies { PlanReply, Summary }
 import ./state { database }
 
@@ -31,7 +32,7 @@ pub fn add_routes(edit router: http.Router<Text>) {
 
 // Replies with the plan so far: 200 if it's complete, and otherwise 202.
 fn post(caller: SignedIn<Text>, request: Request, ring: Name, posted: Occupancy) -> Response {
-  claim before jobs.post(_, _, name, saved) {
+  claim before jobs.post(_, _, name, saved, _) {
     name == ring and any intake.check_occupancy(given) returned made {
       given == posted and identical(made, saved)
     }
@@ -46,7 +47,8 @@ fn post(caller: SignedIn<Text>, request: Request, ring: Name, posted: Occupancy)
 
   checked = request.compute(() => intake.check_occupancy(posted))
   written = database.write(request, caller, (state, tx) => {
-    http.json_of(202, Receipt { job: JobId { id: jobs.post(edit state, edit tx, ring, checked) } })
+    id = jobs.post(edit state, edit tx, ring, checked, quota.in_force())
+    http.json_of(202, Receipt { job: JobId { id } })
   })
 
   viewer = access.viewer_for(caller, database.members())

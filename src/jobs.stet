@@ -7,7 +7,7 @@ import ./access { Viewer }
 import ./intake { Checked, Survey }
 import ./occupancy { Name, Occupancy }
 import ./plan { Complete, Plan }
-import ./quota
+import ./quota { Quota }
 import ./ring { Retune }
 import ./soundness {
   current_job, is_sound, is_sound_at, job_at, occupancy_at, saved_steps, steps_at,
@@ -123,9 +123,9 @@ spec fn has_queued(was: State, now: State, key: JobKey) -> Bool {
 
 // Returns the id of the job for this occupancy of the ring, which is a new one unless it has been
 // posted before. Fails with 409 if a new one would take the operator over their quota.
-pub fn post(edit state: State, edit tx: Tx, ring: Name, posted: Checked) -> Text {
+pub fn post(edit state: State, edit tx: Tx, ring: Name, posted: Checked, allowed: Quota) -> Text {
   spec operator = old tx.user_id
-  spec has_room = quota.has_room(old state, operator, posted.occupancy)
+  spec has_room = allowed.has_room(old state, operator, posted.occupancy)
   claim if is_sound(old state) { is_sound(state) }
 
   // No job is added unless the operator has room for it.
@@ -164,7 +164,10 @@ pub fn post(edit state: State, edit tx: Tx, ring: Name, posted: Checked) -> Text
 
   viewer = access.writer_for(tx)
   earlier = earlier_job(state, viewer, ring, posted)
-  if earlier is none { quota.check_room(state, viewer.operator(), posted.occupancy) }
+  if earlier is none {
+    allowed.check_room(state, viewer.operator(), posted.occupancy)
+  }
+
   id = earlier else queue(edit state, edit tx, viewer, ring, posted)
   state.current.put(viewer.key(ring), Private(viewer.operator(), Post { job: id, at: tx.now }))
   id

@@ -116,15 +116,15 @@ test "deleting an outdated job leaves the current one current" with scenarios {
 test "a failed job isn't reused" {
   var state = State {}, tx = saved_state.fake_tx("ann", Moment.epoch())
   posted = intake.check_occupancy(crowded_ring())
-  first = post(edit state, edit tx, "north", posted)
+  first = post(edit state, edit tx, "north", posted, Quota {})
   give_up(edit state, tx, first)
-  second = post(edit state, edit tx, "north", posted)
+  second = post(edit state, edit tx, "north", posted, Quota {})
   expect second != first and due(state, 4) == [("ann", second)]
 }
 
 test "a job that's over can't be begun or ended again" {
   var state = State {}, tx = saved_state.fake_tx("ann", Moment.epoch())
-  id = post(edit state, edit tx, "north", intake.check_occupancy(crowded_ring()))
+  id = post(edit state, edit tx, "north", intake.check_occupancy(crowded_ring()), Quota {})
   give_up(edit state, tx, id)
   expect begin(edit state, tx, id) fails error.Error { status: 409, .. }
   expect give_up(edit state, tx, id) fails error.Error { status: 409, .. }
@@ -133,7 +133,7 @@ test "a job that's over can't be begun or ended again" {
 test "a job takes only a plan for its own occupancy, which adds to the steps that it has" {
   var state = State {}, tx = saved_state.fake_tx("ann", Moment.epoch())
   small = json.decode<Occupancy>(small_ring)
-  id = post(edit state, edit tx, "north", intake.check_occupancy(small))
+  id = post(edit state, edit tx, "north", intake.check_occupancy(small), Quota {})
   _ = begin(edit state, tx, id)
   (b_down, c_down) =
     (Retune { path: 1, light: 2, release: 5 }, Retune { path: 2, light: 1, release: 8 })
@@ -154,7 +154,7 @@ test "a job takes only a plan for its own occupancy, which adds to the steps tha
 test "a fingerprint alone never gets a ring another's plan" {
   var state = State {}, tx = saved_state.fake_tx("ann", Moment.epoch())
   posted = intake.check_occupancy(crowded_ring())
-  id = post(edit state, edit tx, "north", posted)
+  id = post(edit state, edit tx, "north", posted, Quota {})
 
   sim.allow_panics(1)
 
@@ -168,7 +168,7 @@ test "a fingerprint alone never gets a ring another's plan" {
 test "a job is done only once it has saved every step of a complete plan" {
   var state = State {}, tx = saved_state.fake_tx("ann", Moment.epoch())
   small = json.decode<Occupancy>(small_ring)
-  id = post(edit state, edit tx, "north", intake.check_occupancy(small))
+  id = post(edit state, edit tx, "north", intake.check_occupancy(small), Quota {})
   _ = begin(edit state, tx, id)
   halfway = Plan(ring.Ring(small)).followed_by([Retune { path: 1, light: 2, release: 5 }])
   expect halfway.as_complete() is none

@@ -15,6 +15,7 @@ import ./field_staff
 import ./job_routes
 import ./planner
 import ./privacy
+import ./quota
 import ./state { database }
 
 // A saved row can only be read through access.stet, whose claims say for whom.
@@ -41,6 +42,7 @@ pub fn serve(work: planner.Work) {
   system.private_file_modes()  // so that this machine's other users can't read what it saves
   host = settings.host("HOST") else "127.0.0.1"
   port = settings.port("PORT") else 8080
+  allowed = quota.from_settings()
 
   http_config = http.Config {
     max_body: 65_536,
@@ -49,7 +51,7 @@ pub fn serve(work: planner.Work) {
 
   // Check the settings first, since opening the data may upgrade it, and that can't be undone.
   http_config.validate(host)
-  with saved_state.Store = database.open() {
+  with settings.Given = settings.give(allowed), saved_state.Store = database.open() {
     // Up to four cores serve requests. They share what's provided above, and each has its own
     // copy of anything that's created inside this call.
     cores.each(config.core_count(port), _ => {

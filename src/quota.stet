@@ -1,11 +1,26 @@
 // How many lightpaths an operator's jobs hold in all, and how many they may.
 import error
+import settings
 import server/private_rows { Private }
 import server/store
-import ./occupancy { Occupancy }
+import ./occupancy { Occupancy, max_lightpaths }
 import ./state { JobKey, State }
 
-pub const limit = 300_000
+// The most lightpaths that each operator's jobs may hold.
+pub data Quota { lightpaths: Int = 300_000 }
+
+// A setting can't be so low that the largest ring would never fit.
+pub fn from_settings() -> Quota {
+  given = Env.get("LIGHTPATH_QUOTA") else return Quota {}
+  if given.to_int() is some(lightpaths) and lightpaths >= max_lightpaths {
+    return Quota { lightpaths }
+  }
+
+  fail settings.invalid("LIGHTPATH_QUOTA", "has to be a whole number of at least {max_lightpaths}")
+}
+
+// The quota that the server was started with.
+pub fn in_force() -> Quota { settings.Given<Quota>.get() }
 
 // The store works these totals out from the rows, so they also count an earlier release's jobs.
 pub data OccupancyIndexes { lightpaths: store.Index<Text> }  // by operator
@@ -22,16 +37,16 @@ pub fn held_by(state: State, operator: Str) -> Size {
 }
 
 // Whether the operator's jobs would be within the quota with one more, for this occupancy.
-pub spec fn has_room(state: State, operator: Str, posted: Occupancy) -> Bool {
-  held_by(state, operator) + posted.lightpaths.size <= limit
+pub spec fn Quota.has_room(self, state: State, operator: Str, posted: Occupancy) -> Bool {
+  held_by(state, operator) + posted.lightpaths.size <= @lightpaths
 }
 
 // Fails with 409 if the operator has no room for another job with this occupancy.
-pub fn check_room(state: State, operator: Str, posted: Occupancy) {
+pub fn Quota.check_room(self, state: State, operator: Str, posted: Occupancy) {
   held = held_by(state, operator)
-  if held + posted.lightpaths.size > limit {
+  if held + posted.lightpaths.size > @lightpaths {
     fail error.conflict(
-      "your jobs hold {held} lightpaths, and this one would take them over your quota of {limit}",
+      "your jobs hold {held} lightpaths, and this ring would exceed your quota of {@lightpaths}",
       code: "over_quota",
     )
   }

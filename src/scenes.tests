@@ -8,6 +8,19 @@ import ./replies { PlanReply }
 
 pub fn with_server(scenario: fn()) { scenarios.run(main.main, scenario) }
 
+// Each setting is written as "NAME=value".
+pub fn with_settings(settings: [Str], scenario: fn()) {
+  scenarios.run(main.main, settings: settings, scenario)
+}
+
+// Runs the server with a setting that it should refuse.
+pub fn expect_no_start(name: Str, value: Str) {
+  scenarios.run(main.main, autostart: false, settings: ["{name}={value}"], () => {
+    server = scenarios.start_command("")
+    expect server.wait_for_exit(1s) == 2 and server.stderr().contains(name)
+  })
+}
+
 pub fn sign_up(name: Str) -> TestClient {
   as_user(name).with_login(anonymous().post("/join", "name={name}&password={name}+password", :form))
 }

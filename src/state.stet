@@ -128,7 +128,7 @@ pub State is saved_state.Stored {
     adds_no_job = jobs.all_changes(before.jobs, (_, was, _) => was is not none)
     tx.guard_rule(
       "a new job fits its operator's quota",
-      adds_no_job or quota.held_by(after, tx.user_id) <= quota.limit,
+      adds_no_job or quota.held_by(after, tx.user_id) <= quota.in_force().lightpaths,
     )
 
     has_room = jobs.count_under(tx.user_id) <= max_jobs

@@ -1,10 +1,13 @@
 // These tests break each rule in `State.rules` on purpose. The routes never do, so nothing else
 // would notice if a rule were weakened or removed.
 
+import settings
 import ./intake
 import ./jobs { Status }
 import ./model
 import ./ring
+
+with settings.Given = settings.give(quota.Quota {})
 
 const empty_ring = Occupancy { nodes: 4, channels: 8, lightpaths: [] }
 

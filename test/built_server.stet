@@ -28,6 +28,20 @@ pub fn start(variables: List<exec.EnvVar> = []) -> exec.Child {
   server
 }
 
+// Runs the server with a setting that's empty, which it should refuse. A scene can't set one so.
+pub fn expect_no_start_if_empty(name: Setting) {
+  program = settings.program("PROGRAM") else panic("PROGRAM isn't set")
+  options = exec.Start {
+    settings: [exec.EnvVar { name, value: "" }],
+    overrides: exec.any_environment(),
+  }
+
+  ended = exec.run(program, options, timeout: 30s)
+  if ended.status is not :exited(2) or not ended.error.contains(name) {
+    panic("an empty {name} wasn't refused")
+  }
+}
+
 pub fn join(name: Str) -> web.Client {
   url = settings.url("URL") else panic("URL isn't set")
   var api = web.Client { site: web.site(url) }

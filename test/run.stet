@@ -7,7 +7,9 @@ import tasks
 import unix
 import web
 import /src/occupancy { Lightpath, Occupancy, max_channels, max_lightpaths, max_nodes }
-import ./built_server { Job, Plan, finished, join, packed_ring, post, start }
+import ./built_server {
+  Job, Plan, expect_no_start_if_empty, finished, join, packed_ring, post, start,
+}
 
 const empty_ring = Occupancy { nodes: 2, channels: 1, lightpaths: [] }
 
@@ -88,6 +90,7 @@ fn outlast_a_shortage(rings: [Occupancy]) {
 }
 
 fn main() {
+  expect_no_start_if_empty("LIGHTPATH_QUOTA")
   var server = start()
   (ann, bo) = (join("ann"), join("bo"))
   rings = List.filled_by(6, largest_ring)

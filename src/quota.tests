@@ -1,0 +1,101 @@
+import json
+import tasks
+import server/scenarios { Reply, TestClient, kill, set_disk_fault, start }
+import ./model { ring_of }
+import ./scenes {
+  checked_plan, expect_no_start, plan_now, queue_job, sign_up, small_ring, with_server,
+  with_settings,
+}
+
+const lowest_quota = "LIGHTPATH_QUOTA=4096"
+
+fn post_ring(client: TestClient, name: Str, size: Size) -> Reply {
+  client.post("/rings/{name}/jobs", json.encode(ring_of(size)))
+}
+
+// Whether this refuses a post, and says that the operator holds `held` of their 4,096 lightpaths.
+fn is_over_quota(reply: Reply, held: Int) -> Bool {
+  reply.status() == 409
+    and reply.text_at("error") == "over_quota"
+    and reply.text_at("message")
+      == "your jobs hold {held} lightpaths, and this ring would exceed your quota of 4096"
+}
+
+test "an operator can fill their own quota exactly, and gets back what they delete" with scenarios {
+  with_settings([lowest_quota], () => {
+    ann = sign_up("ann")
+    north = queue_job(ann, "north", ring_of(4000))
+    south = queue_job(ann, "south", ring_of(96))
+    expect is_over_quota(post_ring(ann, "east", 1), held: 4096)
+    expect ann.get("/jobs").int_at("jobs.size") == 2
+    expect post_ring(sign_up("bob"), "north", 4096).status() == 202
+
+    // With her quota full, only a post that needs a new job is refused for it.
+    _ = (checked_plan(ann, north, ring_of(4000)), checked_plan(ann, south, ring_of(96)))
+    var reordered = ring_of(4000)
+    reordered.lightpaths.reverse()
+    again = ann.post("/rings/north/jobs", json.encode(reordered))
+    expect again.status() == 200 and again.text_at("job.id") == north
+    expect is_over_quota(post_ring(ann, "south", 95), held: 4096)
+    expect plan_now(ann, south).job.is_current
+    clash = ann.post("/rings/east/jobs", small_ring.replace(`"channel":5`, `"channel":1`))
+    expect clash.status() == 400 and clash.text_at("error") == "clash"
+
+    expect ann.delete("/jobs/{south}").status() == 204
+    expect is_over_quota(post_ring(ann, "south", 97), held: 4000)
+    expect post_ring(ann, "south", 95).status() == 202
+
+    kill()
+    start([])
+    expect is_over_quota(post_ring(ann, "east", 2), held: 4095)
+    expect post_ring(ann, "east", 1).status() == 202
+  })
+}
+
+test "posts that are made at the same time can't pass the quota together" with scenarios {
+  with_settings([lowest_quota], () => {
+    ann = sign_up("ann")
+    replies = simulate(only: [], () => tasks.map_index(5, i => post_ring(ann, "r{i}", 1000)))
+    expect replies.count(reply => reply.status() is 200 | 202) == 4
+    expect replies.count(reply => is_over_quota(reply, held: 4000)) == 1
+    expect ann.get("/jobs").int_at("jobs.size") == 4
+  })
+}
+
+test "an operator who is over a lowered quota loses nothing, but gets no new job" with scenarios {
+  with_server(() => {
+    (ann, largest) = (sign_up("ann"), ring_of(4096))
+    set_disk_fault(:slow(2s))
+    ids = List.filled_by(3, i => queue_job(ann, "r{i}", largest))
+    expect plan_now(ann, ids[2]).job.status is not :done
+    kill()
+    set_disk_fault(:ok)
+    start([lowest_quota])
+
+    for id in ids { _ = checked_plan(ann, id, largest) }
+    again = post_ring(ann, "r0", 4096)
+    expect again.status() == 200 and again.text_at("job.id") == ids[0]
+    expect ann.delete("/jobs/{ids[1]}").status() == 204
+    for size in [1, 0] {
+      expect is_over_quota(post_ring(ann, "new", size), held: 8192)
+    }
+  })
+}
+
+test "a refused post can be repeated once there's room, and an accepted one when there's none"
+    with scenarios {
+  with_settings([lowest_quota], () => {
+    ann = sign_up("ann")
+    (large, with_key) =
+      (queue_job(ann, "north", ring_of(4096)), ann.with_header("idempotency-key", "k"))
+    expect is_over_quota(post_ring(with_key, "south", 4096), held: 4096)
+    expect ann.delete("/jobs/{large}").status() == 204
+    id = queue_job(with_key, "south", ring_of(4096))
+    expect queue_job(with_key, "south", ring_of(4096)) == id
+  })
+}
+
+test "the server doesn't start with a quota that isn't a whole number of at least 4,096"
+    with scenarios {
+  expect_no_start("LIGHTPATH_QUOTA", each("4095", "lots", "5000.5", "-5000"))
+}
