@@ -1,6 +1,9 @@
 import json
 import tasks
+import server/saved_state { Tx }
 import server/scenarios { Reply, TestClient, kill, set_disk_fault, start }
+import ./intake
+import ./jobs
 import ./model { ring_of }
 import ./scenes {
   checked_plan, expect_no_start, plan_now, queue_job, sign_up, small_ring, with_server,
@@ -98,4 +101,87 @@ test "a refused post can be repeated once there's room, and an accepted one when
 test "the server doesn't start with a quota that isn't a whole number of at least 4,096"
     with scenarios {
   expect_no_start("LIGHTPATH_QUOTA", each("4095", "lots", "5000.5", "-5000"))
+}
+
+// One name begins with the other, in case a total were kept by prefix.
+type Operator = ann | anna
+type Few = Int where 0 <= it <= 9
+
+type Action =
+  | post(ring: Bool, size: Few)
+  | begin(job: u8)
+  | give_up(job: u8)
+  | delete(job: u8)
+  | leave
+  | set_quota(Few)
+
+type Actions = List<(Operator, Action)> where it.size <= 40
+
+data ModelJob { id: Text, ring: Text, size: Size, has_failed: Bool = false }
+
+// Takes one operator's action, both in the store and in a plain list of their jobs.
+fn act(
+  edit state: State,
+  edit tx: Tx,
+  edit listed: List<ModelJob>,
+  edit allowed: Quota,
+  action: Action,
+) {
+  match action {
+    :post(is_north, size) => {
+      (ring, posted) =
+        (if is_north { "north" } else { "south" }, intake.check_occupancy(ring_of(size)))
+      if listed.first_where(job => job.ring == ring and job.size == size and not job.has_failed)
+          is some(earlier) {
+        expect jobs.post(edit state, edit tx, ring, posted, allowed) == earlier.id
+      } else if listed.sum(job => job.size) + size <= allowed.lightpaths {
+        listed.push(ModelJob {
+          id: jobs.post(edit state, edit tx, ring, posted, allowed),
+          ring,
+          size,
+        })
+      } else {
+        expect jobs.post(edit state, edit tx, ring, posted, allowed) fails error.Error {
+          status: 409,
+          ..,
+        }
+      }
+    }
+    :begin(n) | :give_up(n) => if not listed.is_empty() {
+      edit job = listed[n % listed.size]
+      if job.has_failed { return }
+      if action is :begin(_) {
+        _ = jobs.begin(edit state, tx, job.id)
+      } else {
+        jobs.give_up(edit state, tx, job.id)
+        job.has_failed = true
+      }
+    }
+    :delete(n) => if not listed.is_empty() {
+      jobs.delete(edit state, tx, listed.remove(n % listed.size).id)
+    }
+    :leave => {
+      state.remove_member(edit tx, copy tx.user_id)
+      listed.clear()
+    }
+    :set_quota(lightpaths) => allowed = Quota { lightpaths }
+  }
+}
+
+test "each operator's total, and what's refused, agree with a plain list of their jobs" (
+  actions: Actions,
+) {
+  var state = State {}, allowed = Quota { lightpaths: 15 }
+  var lists = Operator.all.map(_ => List<ModelJob>())
+  var txs = Operator.all.map(operator => saved_state.fake_tx(operator.name, Moment.epoch()))
+  for (operator, action) in actions {
+    before = copy state
+    edit tx = txs[Int(operator)]
+    act(edit state, edit tx, edit lists[Int(operator)], edit allowed, action)
+    with settings.Given = settings.give(allowed) { saved_state.run_rules(before, state, edit tx) }
+    expect tx.broken_rule is none
+    for other in Operator.all {
+      expect held_by(state, other.name) == lists[Int(other)].sum(job => job.size)
+    }
+  }
 }
