@@ -22,6 +22,7 @@
 10. No post ever takes my jobs over my quota, and other operators' jobs never count against it.
 11. The quota never stops a job that was accepted, or keeps an unchanged ring from getting its
     earlier plan.
+12. While sign-up is closed, nobody gets a new account.
 
 ## Other rules
 - When a job is done, the channels in use are 1 to `channels_after`, and no lightpath has a lower

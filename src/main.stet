@@ -3,6 +3,7 @@
 import cores
 import settings
 import system
+import server/account
 import server/auth
 import server/config
 import server/http
@@ -20,6 +21,9 @@ import ./state { database }
 
 // A saved row can only be read through access.stet, whose claims say for whom.
 claim never uses private_rows.read_as except [access.viewer_for, access.writer_for]
+
+// Only one route signs anyone up with a password, and its claim says when it may.
+claim never uses account.sign_up_with_rules except [accounts.join]
 
 fn add_routes(edit router: http.Router<Text>, work: planner.Work) {
   from work
@@ -43,6 +47,7 @@ pub fn serve(work: planner.Work) {
   host = settings.host("HOST") else "127.0.0.1"
   port = settings.port("PORT") else 8080
   allowed = quota.from_settings()
+  sign_up = accounts.sign_up_from_settings()
 
   http_config = http.Config {
     max_body: 65_536,
@@ -51,7 +56,9 @@ pub fn serve(work: planner.Work) {
 
   // Check the settings first, since opening the data may upgrade it, and that can't be undone.
   http_config.validate(host)
-  with settings.Given = settings.give(allowed), saved_state.Store = database.open() {
+  with settings.Given = settings.give(allowed),
+      settings.Given = settings.give(sign_up),
+      saved_state.Store = database.open() {
     // Up to four cores serve requests. They share what's provided above, and each has its own
     // copy of anything that's created inside this call.
     cores.each(config.core_count(port), _ => {

@@ -91,6 +91,7 @@ fn outlast_a_shortage(rings: [Occupancy]) {
 
 fn main() {
   expect_no_start_if_empty("LIGHTPATH_QUOTA")
+  expect_no_start_if_empty("SIGN_UP")
   var server = start()
   (ann, bo) = (join("ann"), join("bo"))
   rings = List.filled_by(6, largest_ring)
