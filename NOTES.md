@@ -1,12 +1,7 @@
 # Notes
 
 ## Open questions
-- **Who is an operator, and who are their field staff?** The spec doesn't say. Anyone who can reach
-  the server may sign up as an operator, and field staff use read-only keys that their operator issues.
-- **Does each direction round the ring have a fiber of its own?** The spec says that no two
-  lightpaths share a channel on any link, so two that cross a link in opposite directions clash too.
-- **What is a freed channel worth, in retunes?** The spec gives no price, so the search frees every
-  channel that it finds a way to, even if the last one takes many retunes.
+None.
 
 ## Rules that must always hold
 1. No two lightpaths ever share a channel on a link, even while one of them holds two channels.
@@ -25,6 +20,8 @@
 12. While sign-up is closed, nobody gets a new account.
 
 ## Other rules
+- Two lightpaths that cross a link in opposite directions clash if they're on the same channel.
+- The search frees every channel that it finds a way to, whatever that costs in retunes.
 - When a job is done, the channels in use are 1 to `channels_after`, and no lightpath has a lower
   channel free on its arc. Nor could a channel be emptied just by moving its lightpaths to the others.
 - Partway through a plan, a lightpath may be parked on a higher or an unused channel, so it may be
@@ -47,8 +44,8 @@
 - While the disk is full, or others' data leaves no memory, a job waits and is tried every 5 seconds.
 - A post that repeats an `idempotency-key` within a day changes nothing. It gets the first post's job
   as it is now, which may no longer be current, or 409 if that job has been deleted.
-- A job past the limit of 1,000 gets 409, or `over_quota` if it's past the quota too. Jobs are kept
-  until they're deleted.
+- A job past the limit of 1,000 gets 409, whose error is `over_quota` if it's past the quota too.
+  Jobs are kept until they're deleted.
 - An operator who is over their quota gets no new job, even for a ring with no lightpaths. A ring
   whose job failed needs a new one, and the failed job counts until it's deleted.
 - Deleting an account deletes its jobs, and its field staff's keys get 401 from then on.
