@@ -52,7 +52,7 @@ test "a key reads nothing once the account is deleted, though its rows take a wh
     id = queue_job(ann, "north", crowded_ring())
     set_disk_fault(:slow(2s))
     expect ann.delete("/me").status() == 204
-    for path in ["", "/{id}", "/{id}/plan", "/{id}/occupancy", "/{id}/events"] {
+    for path in ["", "/{id}", "/{id}/plan", "/{id}/occupancy", "/{id}/result", "/{id}/events"] {
       expect staff.get("/jobs{path}").status() == 401
     }
   })

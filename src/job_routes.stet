@@ -26,6 +26,7 @@ pub fn add_routes(edit router: http.Router<Text>) {
     group.read("GET /jobs/:id", show)
     group.read("GET /jobs/:id/plan", show_plan)
     group.read("GET /jobs/:id/occupancy", show_occupancy)
+    group.read("GET /jobs/:id/result", show_result)
     group.stream("GET /jobs/:id/events", live.watch)
   })
 }
@@ -131,4 +132,13 @@ fn show_occupancy(caller: SignedIn<Text>, request: Request, id: Str) -> Occupanc
 
   viewer = access.viewer_for(caller, database.members())
   database.read(request, state => jobs.occupancy_of(state, viewer, id))
+}
+
+fn show_result(caller: SignedIn<Text>, request: Request, id: Str) -> Occupancy {
+  claim if succeeds {
+    any replies.ending(_, _, asked) returned reply { asked == id and reply == result }
+  }
+
+  viewer = access.viewer_for(caller, database.members())
+  database.read(request, state => replies.ending(state, viewer, id))
 }

@@ -2,10 +2,12 @@ import json
 import sim
 import tasks
 import server/saved_state
-import server/scenarios { Reply, TestClient, day, kill, start, stored_rows, wait }
+import server/scenarios {
+  Reply, TestClient, becomes_true, day, kill, set_disk_fault, start, stored_rows, wait,
+}
 import ./replies { PlanReply }
 import ./scenes {
-  checked_plan, crowded_ring, plan_now, queue_job, sign_up, small_ring, with_server,
+  checked_plan, crowded_ring, plan_now, queue_job, result_of, sign_up, small_ring, with_server,
 }
 
 test "an unchanged ring gets its earlier plan back, even reordered and after a restart"
@@ -66,6 +68,32 @@ test "only the job for the occupancy that was posted last is current" with scena
 
     expect queue_job(ann, "north", crowded_ring()) == first
     expect plan_now(ann, first).job.is_current and not plan_now(ann, second).job.is_current
+  })
+}
+
+test "a job has a result once it's done, which is what its steps leave lit" with scenarios {
+  with_server(() => {
+    ann = sign_up("ann")
+    set_disk_fault(:slow(2s))
+    id = queue_job(ann, "north", crowded_ring())
+    for status in [Status.queued, :searching] {
+      expect becomes_true(1m, () => plan_now(ann, id).job.status == status)
+      early = ann.get("/jobs/{id}/result")
+      expect early.status() == 409 and early.text_at("error") == "not_done"
+    }
+
+    expect sign_up("bo").get("/jobs/{id}/result").status() == 404
+    steps = checked_plan(ann, id, crowded_ring()).steps
+    var expected = crowded_ring()
+    expected.lightpaths.sort_by(path => path.id[..])
+    for edit path in expected.lightpaths {
+      if steps.last_where(step => step.lightpath == path.id) is some(last) {
+        path.channel = last.light
+      }
+    }
+
+    expect result_of(ann, id) == expected
+    expect checked_plan(ann, queue_job(ann, "north", expected), expected).steps.is_empty()
   })
 }
 

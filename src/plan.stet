@@ -1,6 +1,6 @@
 // A sequence of retunes that's safe to carry out. The search only proposes retunes, and nothing is
 // saved or shown until it's part of a Plan.
-import ./occupancy { Lightpath, Occupancy }
+import ./occupancy { Lightpath, Lightpaths, Occupancy }
 import ./ring {
   Retune, Ring, after, distinct_channels, during, has_needless_channel, has_no_clash, is_hitless,
   is_packed,
@@ -10,6 +10,20 @@ import ./ring {
 pub spec fn replay(paths: [Lightpath], steps: [Retune]) -> [Lightpath] {
   last = steps.last() else return paths
   after(replay(paths, steps[..steps.size - 1]), last)
+}
+
+// Replays steps that have already been checked.
+pub fn carry_out(paths: Lightpaths, steps: [Retune]) -> Lightpaths {
+  claim result == replay(paths, steps)
+
+  var lit = copy paths
+  for k, step in steps {
+    invariant lit == replay(paths, steps[..k])
+
+    lit[step.path].channel = step.light
+  }
+
+  lit
 }
 
 // Each step is hitless on the ring as the earlier ones left it, and nothing clashes while its

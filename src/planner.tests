@@ -172,6 +172,7 @@ test "a job whose search crashes three times fails for good, and keeps its safe 
     expect failed.job.status is :failed and failed.steps.size == failed.job.step_count > 0
     steps = failed.steps.map(step => (step.lightpath, step.light, step.release))
     expect model.carry_out(crowded_ring(), steps, is_complete: false) == failed.job.channels_after
+    expect ann.get("/jobs/{id}/result").text_at("error") == "not_done"
 
     kill()
     start([])

@@ -9,7 +9,7 @@ import ./soundness { is_sound, is_sound_at, job_at, saved_steps }
 import ./state { State }
 
 // The routes under GET /jobs/:id, apart from its events.
-pub type Get = summary | plan(after: StepCount) | occupancy
+pub type Get = summary | plan(after: StepCount) | occupancy | ending
 
 type Outcome = summary(Summary) | plan(PlanReply) | occupancy(Occupancy) | refused(error.Error)
 
@@ -18,6 +18,7 @@ fn outcome_of(state: State, viewer: Viewer, id: Str, get: Get) -> Outcome {
     :summary => Outcome.summary(replies.summary(state, viewer, id))
     :plan(after) => Outcome.plan(replies.plan(state, viewer, id, after))
     :occupancy => Outcome.occupancy(jobs.occupancy_of(state, viewer, id))
+    :ending => Outcome.occupancy(replies.ending(state, viewer, id))
   } catch refusal {
     :refused(refusal)
   }

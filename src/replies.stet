@@ -1,11 +1,12 @@
 // What clients are shown of a job. These aren't the stored types, so that a field that's added to
 // one of those isn't sent by accident.
+import error
 import json { Json }
 import ./access { Viewer }
 import ./jobs { Status, StepCount }
 import ./occupancy { Channel, Lightpath, Occupancy }
-import ./plan { is_safe_plan, replay }
-import ./ring { Retune, distinct_channels, has_distinct_ids, is_peak_load }
+import ./plan { carry_out, is_safe_plan, replay }
+import ./ring { Retune, distinct_channels, has_distinct_ids, is_in_id_order, is_peak_load }
 import ./soundness {
   current_job, ends_packed, is_sound, is_sound_at, job_at, occupancy_at, saved_steps,
 }
@@ -114,4 +115,22 @@ fn numbered(retunes: [Retune], after: StepCount, paths: [Lightpath]) -> List<Ste
   }
 
   steps
+}
+
+// The occupancy that a done job ends on, ready to post again. Fails with 409 if it isn't done.
+pub fn ending(state: State, viewer: Viewer, id: Str) -> Occupancy {
+  spec key = viewer.key(id)
+  claim if is_sound(state) { succeeds == (job_at(state, key)?.status == :done) }
+  claim if succeeds and is_sound(state) {
+    occupancy_at(state, key) is some(posted)
+      and result.nodes == posted.nodes
+      and result.channels == posted.channels
+      and is_permutation(result.lightpaths, replay(posted.lightpaths, saved_steps(state, key)))
+      and is_in_id_order(result.lightpaths)
+  }
+
+  job = jobs.get(state, viewer, id)
+  if job.status is not :done { fail error.conflict("the job isn't done", code: "not_done") }
+  Occupancy { nodes, channels, lightpaths } = jobs.occupancy_of(state, viewer, id)
+  Occupancy { nodes, channels, lightpaths: carry_out(lightpaths, jobs.steps_of(state, viewer, id)) }
 }

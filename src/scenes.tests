@@ -59,6 +59,10 @@ pub fn plan_now(client: TestClient, id: Str) -> PlanReply {
   json.decode<PlanReply>(client.get("/jobs/{id}/plan").body)
 }
 
+pub fn result_of(client: TestClient, id: Str) -> Occupancy {
+  json.decode<Occupancy>(client.get("/jobs/{id}/result").body)
+}
+
 // Waits for the job to be done, and has the model carry out its plan.
 pub fn checked_plan(client: TestClient, id: Str, posted: Occupancy) -> PlanReply {
   expect becomes_true(1m, () => client.get("/jobs/{id}").text_at("status") == "done")
