@@ -46,6 +46,7 @@ fn post(caller: SignedIn<Text>, request: Request, ring: Name, posted: Occupancy)
     }
   }
 
+  if posted.wanted is not none { fail error.bad_request("`wanted` isn't supported yet") }
   checked = request.compute(() => intake.check_occupancy(posted))
   written = database.write(request, caller, (state, tx) => {
     id = jobs.post(edit state, edit tx, ring, checked, quota.in_force())

@@ -1,7 +1,9 @@
 // A slow model of a ring, written from the specification's words. It calls none of the program's
 // code.
 import random
-import ./occupancy { Channel, Direction, Lightpath, Node, NodeCount, Occupancy }
+import ./occupancy {
+  Channel, Direction, Lightpath, NewLightpath, NewLightpaths, Node, NodeCount, Occupancy,
+}
 
 pub fn path(
   id: Str,
@@ -11,6 +13,16 @@ pub fn path(
   direction: Direction = :clockwise,
 ) -> Lightpath {
   Lightpath { id, from, to, direction, channel }
+}
+
+pub fn want(id: Str, from: Node, to: Node, direction: Direction = :clockwise) -> NewLightpath {
+  NewLightpath { id, from, to, direction }
+}
+
+// A ring on which 1 to 3 has no channel free until "b" moves down.
+pub fn ring_s(wanted: NewLightpaths?) -> Occupancy {
+  lightpaths = [path("a", 4, 2, 1), path("b", 2, 3, 2), path("c", 4, 1, 2)]
+  Occupancy { nodes: 4, channels: 2, lightpaths, wanted }
 }
 
 // Walks from one endpoint to the other, and lists the links on the way.

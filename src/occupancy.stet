@@ -6,7 +6,8 @@ import json { Json }
 
 pub const max_nodes = 64
 pub const max_channels = 512
-pub const max_lightpaths = 4096
+pub const max_lightpaths = 4096  // lit and wanted together
+pub const max_wanted = 16
 
 pub type Node = Int where 1 <= it <= max_nodes
 pub type NodeCount = Int where 2 <= it <= max_nodes
@@ -18,6 +19,30 @@ pub data Lightpath { id: Name, from: Node, to: Node, direction: Direction, chann
 
 pub type Lightpaths = List<Lightpath> where it.size <= max_lightpaths
 
+// A lightpath that's wanted, and has no channel yet.
+pub data NewLightpath { id: Name, from: Node, to: Node, direction: Direction }
+
+pub fn NewLightpath.on(self, channel: Channel) -> Lightpath {
+  Lightpath { id: @id, from: @from, to: @to, direction: @direction, channel }
+}
+
+// For questions about its arc, to which the channel makes no difference.
+pub fn NewLightpath.route(self) -> Lightpath { @on(1) }
+
+pub type NewLightpaths = List<NewLightpath> where 1 <= it.size <= max_wanted
+
 // The ring's channels are numbered from 1 to `channels`.
-pub data Occupancy { nodes: NodeCount, channels: Channel, lightpaths: Lightpaths }
-pub Occupancy is Json
+pub data Occupancy {
+  nodes: NodeCount,
+  channels: Channel,
+  lightpaths: Lightpaths,
+  wanted: NewLightpaths? = none,  // most important first
+}
+
+pub Occupancy is Json { null_is_none = false }
+
+pub fn Occupancy.new_lightpaths(self) -> [NewLightpath] {
+  if @wanted is some(wanted) { wanted } else { [] }
+}
+
+pub fn Occupancy.without_wanted(self) -> Occupancy { Occupancy { ..self, wanted: none } }

@@ -34,7 +34,7 @@ spec fn is_safe(start: Occupancy, steps: [Retune]) -> Bool {
   }
 }
 
-spec fn is_safe_step(start: Occupancy, paths: [Lightpath], step: Retune) -> Bool {
+pub spec fn is_safe_step(start: Occupancy, paths: [Lightpath], step: Retune) -> Bool {
   is_hitless(start.nodes, start.channels, paths, step)
     and has_no_clash(start.nodes, during(paths, step))
     and has_no_clash(start.nodes, after(paths, step))

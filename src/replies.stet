@@ -131,6 +131,6 @@ pub fn ending(state: State, viewer: Viewer, id: Str) -> Occupancy {
 
   job = jobs.get(state, viewer, id)
   if job.status is not :done { fail error.conflict("the job isn't done", code: "not_done") }
-  Occupancy { nodes, channels, lightpaths } = jobs.occupancy_of(state, viewer, id)
+  Occupancy { nodes, channels, lightpaths, .. } = jobs.occupancy_of(state, viewer, id)
   Occupancy { nodes, channels, lightpaths: carry_out(lightpaths, jobs.steps_of(state, viewer, id)) }
 }

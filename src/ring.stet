@@ -1,5 +1,7 @@
 // A ring on which no two lightpaths clash. Only this module can make or change one.
-import ./occupancy { Channel, Lightpath, Lightpaths, Node, NodeCount, Occupancy, max_channels }
+import ./occupancy {
+  Channel, Lightpath, Lightpaths, Node, NodeCount, Occupancy, max_channels, max_lightpaths,
+}
 
 // How many links there are from one node to another, going clockwise.
 spec fn hops(nodes: Int, from: Int, to: Int) -> Int {
@@ -37,11 +39,16 @@ pub spec fn has_distinct_ids(paths: [Lightpath]) -> Bool {
   }
 }
 
+// Whether these could all be lit on a real ring.
+pub spec fn are_real(nodes: Int, channels: Int, paths: [Lightpath]) -> Bool {
+  (every path in paths { fits(nodes, channels, path) })
+    and has_no_clash(nodes, paths)
+    and has_distinct_ids(paths)
+}
+
 // Whether this could be a real ring's occupancy.
 pub spec fn is_real(posted: Occupancy) -> Bool {
-  (every path in posted.lightpaths { fits(posted.nodes, posted.channels, path) })
-    and has_no_clash(posted.nodes, posted.lightpaths)
-    and has_distinct_ids(posted.lightpaths)
+  are_real(posted.nodes, posted.channels, posted.lightpaths)
 }
 
 // The links from `first` clockwise, up to but not including `end`.
@@ -102,7 +109,7 @@ pub fn Ring.new(posted: Occupancy) -> Ring fails Flaw {
       and result.lightpaths == posted.lightpaths
   }
 
-  Occupancy { nodes, channels, lightpaths } = posted
+  Occupancy { nodes, channels, lightpaths, .. } = posted
   if first_repeated_id(lightpaths) is some(i) { fail Flaw.duplicate_id(i) }
   for i, path in lightpaths {
     if path.from > nodes or path.to > nodes { fail Flaw.no_such_node(i) }
@@ -213,6 +220,119 @@ pub fn Ring.retune(edit self, step: Retune) -> Bool {
   if step.release != path.channel or step.light > @channels { return false }
   if blocker(@nodes, @channels, @lightpaths, path, step.light) is not none { return false }
   @lightpaths[step.path].channel = step.light
+  true
+}
+
+pub fn Ring.could_hold(self, path: Lightpath) -> Bool {
+  claim result == fits(@nodes, @channels, path)
+
+  path.from <= @nodes and path.to <= @nodes and path.from != path.to and path.channel <= @channels
+}
+
+// Lights another lightpath. Returns false, and changes nothing, if the ring couldn't have it.
+pub fn Ring.add(edit self, path: Lightpath) -> Bool {
+  claim @lightpaths == if result { old @lightpaths + [path] } else { old @lightpaths }
+  claim @nodes == old @nodes and @channels == old @channels
+
+  if not @could_hold(path) or @lightpaths.size == max_lightpaths { return false }
+  if @lightpaths.any(other => other.id == path.id) { return false }
+  if blocker(@nodes, @channels, @lightpaths, path, path.channel) is not none { return false }
+  @lightpaths.push(path)
+  true
+}
+
+pub spec fn has_free_channel(
+  nodes: Int,
+  channels: Int,
+  paths: [Lightpath],
+  path: Lightpath,
+) -> Bool {
+  any channel in 1..=channels { is_free(nodes, paths, path, channel) }
+}
+
+pub spec fn is_lowest_free_channel(
+  nodes: Int,
+  channels: Int,
+  paths: [Lightpath],
+  path: Lightpath,
+  channel: Int,
+) -> Bool {
+  1 <= channel <= channels
+    and is_free(nodes, paths, path, channel)
+    and not has_free_channel(nodes, channel - 1, paths, path)
+}
+
+pub fn Ring.lowest_free_channel(self, path: Lightpath) -> Channel? {
+  proved require fits(@nodes, @channels, path)
+  claim match result {
+    some(channel) => is_lowest_free_channel(@nodes, @channels, @lightpaths, path, channel)
+    none => not has_free_channel(@nodes, @channels, @lightpaths, path)
+  }
+
+  is_held = @held_on_arc(path, up_to: @channels)
+  for channel in 1..@channels + 1 {
+    if not is_held[channel] { return channel }
+  }
+
+  none
+}
+
+// Whether every channel is taken on this link.
+spec fn is_full(nodes: Int, channels: Int, paths: [Lightpath], link: Int) -> Bool {
+  every channel in 1..=channels {
+    any path in paths { path.channel == channel and crosses(nodes, path, link) }
+  }
+}
+
+pub spec fn has_full_link(nodes: Int, channels: Int, paths: [Lightpath], path: Lightpath) -> Bool {
+  any link in 1..=nodes {
+    crosses(nodes, path, link) and is_full(nodes, channels, paths, link)
+  }
+}
+
+// Whether this is the lowest-numbered full link of `path`'s arc.
+pub spec fn is_first_full_link(
+  nodes: Int,
+  channels: Int,
+  paths: [Lightpath],
+  path: Lightpath,
+  link: Int,
+) -> Bool {
+  1 <= link <= nodes
+    and crosses(nodes, path, link)
+    and is_full(nodes, channels, paths, link)
+    and every lower in 1..link {
+      not (crosses(nodes, path, lower) and is_full(nodes, channels, paths, lower))
+    }
+}
+
+pub fn Ring.first_full_link(self, path: Lightpath) -> Node? {
+  proved require fits(@nodes, @channels, path)
+  claim match result {
+    some(link) => is_first_full_link(@nodes, @channels, @lightpaths, path, link)
+    none => not has_full_link(@nodes, @channels, @lightpaths, path)
+  }
+
+  for link in 1..@nodes + 1 {
+    if arc_of(path).has(link) and @is_full_at(link) { return link }
+  }
+
+  none
+}
+
+fn Ring.is_full_at(self, link: Node) -> Bool {
+  proved require link <= @nodes
+  claim result == is_full(@nodes, @channels, @lightpaths, link)
+
+  var is_taken = List.filled(@channels + 1, false)
+  for path in @lightpaths {
+    if arc_of(path).has(link) { is_taken[path.channel] = true }
+  }
+
+  for channel in 1..@channels + 1 {
+    if not is_taken[channel] { return false }
+  }
+
   true
 }
 
