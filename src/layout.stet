@@ -23,7 +23,7 @@ pub fn Layout.new(ring: Ring) -> Layout {
   layout
 }
 
-fn bits_of(arc: ring.Arc, nodes: occupancy.NodeCount) -> u64 {
+pub fn bits_of(arc: ring.Arc, nodes: occupancy.NodeCount) -> u64 {
   var bits: u64 = 0
   for link in 1..=nodes {
     if arc.has(link) { bits |= u64(1) << (link - 1) }
@@ -35,6 +35,8 @@ fn bits_of(arc: ring.Arc, nodes: occupancy.NodeCount) -> u64 {
 pub fn Layout.holders_of(self, channel: Channel) -> [Size] { @holders[channel] }
 
 pub fn Layout.top_channel(self) -> Channel? { @channel_of.max() }
+
+pub fn Layout.links_lit(self, channel: Channel) -> u64 { @lit[channel] }
 
 pub fn Layout.is_empty(self, channel: Channel) -> Bool { @lit[channel] == 0 }
 

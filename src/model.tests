@@ -42,13 +42,15 @@ pub fn links_of(nodes: Int, lightpath: Lightpath) -> List<Int> {
 }
 
 // Which channels are lit on which links.
-pub type Fiber { nodes: Int, lit: Set<(Int, Int)> = Set() }
+pub type Fiber { pub readonly nodes: Int, lit: Set<(Int, Int)> = Set() }
 
 pub fn Fiber.new(nodes: Int) -> Fiber { Fiber { nodes } }
 
 pub fn Fiber.is_free(self, lightpath: Lightpath, channel: Int) -> Bool {
   links_of(@nodes, lightpath).all(link => not @lit.has((link, channel)))
 }
+
+pub fn Fiber.channels_lit_on(self, link: Int) -> Int { @lit.count(each => each.0 == link) }
 
 // Returns false if the channel is already lit on part of the arc.
 pub fn Fiber.light(edit self, lightpath: Lightpath, channel: Int) -> Bool {

@@ -1,0 +1,50 @@
+import ./model { path, ring_s, want }
+import ./occupancy { Channel }
+import ./room_model { wanting }
+
+// Returns the steps and the outcomes, once the model has carried them out.
+fn solved(posted: Occupancy) -> (List<(Text, Channel, Channel)>, List<Outcome>) {
+  found = answer_for(posted, Ring(posted))
+  steps: List<(Text, Channel, Channel)> =
+    found.steps.map(step => (posted.lightpaths[step.path].id, step.light, step.release))
+  _ = room_model.carry_out(posted, steps, found.outcomes)
+  (steps, found.outcomes)
+}
+
+type Small = Int where 2 <= it <= 9
+type WantedCount = Int where 1 <= it <= 16
+
+test "every answer is hitless and true, and as cheap as moving what's in the way straight aside" (
+  seed: u32,
+  nodes: Small,
+  channels: Small,
+  tries: u8,
+  count: WantedCount,
+) {
+  ring = model.fragmented(seed, nodes, channels, tries, longest: nodes)
+  _ = solved(wanting(ring, seed + 1, count, longest: nodes))
+}
+
+test "so is every answer on rings that are half full, where most lightpaths need retunes" {
+  seed = each(0..300)
+  ring = model.fragmented(seed, nodes: 12, channels: 8, tries: 40, longest: 3)
+  _ = solved(wanting(ring, seed + 1, count: 8, longest: 7))
+}
+
+test "each wanted lightpath meets the ring as the earlier ones left it" {
+  (x, y, z) = (want("x", 1, 3), want("y", 2, 3), want("z", 3, 4))
+  expect solved(ring_s([x, y, z])) == ([("b", 1, 2)], [:placed(2, 1), :link_full(2), :placed(1, 1)])
+  expect solved(ring_s([y, x, z])) == ([], [:placed(1, 0), :link_full(2), :placed(1, 0)])
+}
+
+test "an empty ring's channels go to wanted lightpaths from the lowest" {
+  wanted = [want("x", 1, 2), want("y", 2, 1, :counterclockwise), want("z", 1, 2)]
+  expect solved(Occupancy { nodes: 2, channels: 2, lightpaths: [], wanted })
+    == ([], [:placed(1, 0), :placed(2, 0), :link_full(1)])
+}
+
+test "the last link of the largest ring can be full like any other" {
+  lightpaths = [path("a", 64, 1, 1)]
+  expect solved(Occupancy { nodes: 64, channels: 1, lightpaths, wanted: [want("x", 2, 1)] })
+    == ([], [:link_full(64)])
+}

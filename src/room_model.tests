@@ -1,0 +1,94 @@
+// A slow model of a room job, written from the ticket's words. Like model.tests, it calls none of
+// the program's code.
+import random
+import ./answer { Outcome }
+import ./model { Fiber, links_of, path, want }
+import ./occupancy { Channel, Lightpath, Occupancy }
+
+// Carries out a room job's plan, lighting each placed lightpath in its turn. Fails the test unless
+// it's hitless and every outcome is as it has to be. Returns what it leaves lit, in order of id.
+pub fn carry_out(
+  posted: Occupancy,
+  steps: [(Text, Channel, Channel)],
+  outcomes: [Outcome],
+) -> List<Lightpath> {
+  wanted = posted.wanted else panic("nothing is wanted")
+  expect outcomes.size == wanted.size
+  var fiber = Fiber(posted.nodes), by_id = Map.of(posted.lightpaths, each => (each.id, each))
+  for lightpath in posted.lightpaths { expect fiber.light(lightpath, lightpath.channel) }
+
+  var placed = List<Lightpath>(), done = 0
+  for i, asked in wanted {
+    var new = path(asked.id, asked.from, asked.to, 1, asked.direction)
+    full_link = links_of(posted.nodes, new)
+      .filter(link => fiber.channels_lit_on(link) == posted.channels)
+      .min()
+    cheapest = cheapest_to_clear(fiber, posted.channels, by_id.values(), placed, new)
+    match outcomes[i] {
+      :link_full(link) => expect full_link == link
+      :not_found => expect full_link is none and cheapest is none
+      :placed(channel, after_step) => {
+        expect done <= after_step <= steps.size
+        if cheapest is some(retunes) { expect after_step - done <= retunes }
+        for (id, light, release) in steps[done..after_step] {
+          expect light <= posted.channels
+          edit lightpath = by_id.get(id) else panic("a step names a lightpath that wasn't lit")
+          fiber.retune(edit lightpath, light, release)
+        }
+
+        for lower in 1..channel { expect not fiber.is_free(new, lower) }
+        expect channel <= posted.channels and fiber.light(new, channel)
+        new.channel = channel
+        placed.push(new)
+        done = after_step
+      }
+    }
+  }
+
+  expect done == steps.size
+  expect Set.of(by_id.map((_, lightpath) => lightpath.channel)).size
+    <= Set.of(posted.lightpaths.map(lightpath => lightpath.channel)).size
+  (by_id.values() + placed).sorted_by(lightpath => lightpath.id[..])
+}
+
+// The fewest retunes that clear a channel for `new`, if each lightpath in the way moves straight to
+// another channel that one of `lit` is on.
+fn cheapest_to_clear(
+  fiber: Fiber,
+  channels: Channel,
+  lit: [Lightpath],
+  placed: [Lightpath],
+  new: Lightpath,
+) -> Int? {
+  (links, in_use) = (links_of(fiber.nodes, new), Set.of(lit.map(each => each.channel)))
+  var costs = List<Int>()
+  for channel in 1..=channels {
+    if not in_the_way(fiber.nodes, placed, links, channel).is_empty() { continue }
+    to_move = in_the_way(fiber.nodes, lit, links, channel)
+    if to_move.all(each => in_use.any(other => fiber.is_free(each, other))) {
+      costs.push(to_move.size)
+    }
+  }
+
+  costs.min()
+}
+
+fn in_the_way(nodes: Int, lit: [Lightpath], links: [Int], channel: Int) -> List<Lightpath> {
+  lit.filter(each => each.channel == channel and links_of(nodes, each).any(link => links.has(link)))
+}
+
+// Returns the ring, wanting this many random lightpaths, each of at most `longest` links.
+pub fn wanting(posted: Occupancy, seed: Int, count: Int, longest: Int) -> Occupancy {
+  var rng = random.new(seed)
+  wanted = List.filled_by(count, i => {
+    first = rng.between(1, posted.nodes)
+    end = (first - 1 + rng.between(1, min(longest, posted.nodes - 1))) % posted.nodes + 1
+    if rng.chance(0.5) {
+      want("w{i}", first, end)
+    } else {
+      want("w{i}", end, first, :counterclockwise)
+    }
+  })
+
+  Occupancy { ..posted, wanted }
+}
