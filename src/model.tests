@@ -178,6 +178,32 @@ pub fn full_but_for_gaps(seed: Int, nodes: NodeCount, channels: Channel) -> Occu
   Occupancy { nodes, channels, lightpaths }
 }
 
+// Returns a ring that's lit all the way round on every channel, in arcs of at most `longest` links,
+// except that each of those is left dark by this chance.
+pub fn nearly_full(
+  seed: Int,
+  nodes: NodeCount,
+  channels: Channel,
+  longest: Int,
+  dark: F64,
+) -> Occupancy {
+  var rng = random.new(seed), lightpaths = List<Lightpath>()
+  for channel in 1..=channels {
+    start = rng.below(nodes)
+    var at = start
+    while at < start + nodes {
+      end = min(at + rng.between(1, longest), start + nodes)
+      if not rng.chance(dark) {
+        lightpaths.push(path("p{lightpaths.size}", at % nodes + 1, end % nodes + 1, channel))
+      }
+
+      at = end
+    }
+  }
+
+  Occupancy { nodes, channels, lightpaths }
+}
+
 // Cuts the way clockwise between two nodes, or all the way round, into random arcs.
 fn tiling(edit rng: random.Rng, nodes: NodeCount, from: Node, to: Node) -> List<(Node, Node)> {
   var arcs = List<(Node, Node)>(), at = from

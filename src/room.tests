@@ -48,3 +48,50 @@ test "the last link of the largest ring can be full like any other" {
   expect solved(Occupancy { nodes: 64, channels: 1, lightpaths, wanted: [want("x", 2, 1)] })
     == ([], [:link_full(64)])
 }
+
+test "a lightpath is moved to make way for one that's in the way" {
+  lightpaths = [
+    path("p", 1, 3, 1),
+    path("q", 3, 1, 3),
+    path("r", 4, 1, 1),
+    path("s", 2, 4, 2),
+    path("t", 1, 2, 3),
+  ]
+  expect solved(Occupancy { nodes: 4, channels: 3, lightpaths, wanted: [want("x", 2, 1)] })
+    == ([("r", 2, 1), ("q", 1, 3)], [:placed(3, 2)])
+}
+
+test "the lightpaths that were lit never end on more channels to make room" {
+  lightpaths = [path("a", 1, 2, 1), path("b", 3, 4, 1)]
+  wanted = [want("x", 2, 4), want("y", 1, 3)]
+  expect solved(Occupancy { nodes: 4, channels: 2, lightpaths, wanted })
+    == ([], [:placed(2, 0), :not_found])
+}
+
+// That isn't so of every ring: the search misses about 1 in 100 of the long chains on such rings.
+test "on these tiny rings, a lightpath is placed if any retunes would do, and in the fewest" {
+  var chains = 0
+  for seed in 0..10_000 {
+    ring = model.nearly_full(seed, nodes: 8, channels: 4, longest: 4, dark: 0.3)
+    posted = wanting(ring, seed + 1, count: 1, longest: 7)
+    (steps, outcomes) = solved(posted)
+    if outcomes[0] is :link_full(_) { continue }
+    fewest = room_model.fewest_retunes(ring, posted.new_lightpaths()[0].route())
+    expect fewest == if outcomes[0] is :not_found { none } else { some(steps.size) }
+    if steps.size > 2 { chains += 1 }
+  }
+
+  expect chains >= 30  // So these rings aren't all easy.
+}
+
+test "on a 96-channel ring that's nearly full, long chains are found too" {
+  ring = model.nearly_full(1, nodes: 64, channels: 96, longest: 8, dark: 0.04)
+  var longest = 0
+  for seed in 0..8 {
+    (steps, outcomes) = solved(wanting(ring, seed, count: 1, longest: 63))
+    expect outcomes[0] is not :not_found
+    longest = max(longest, steps.size)
+  }
+
+  expect longest > 10
+}

@@ -77,6 +77,30 @@ fn in_the_way(nodes: Int, lit: [Lightpath], links: [Int], channel: Int) -> List<
   lit.filter(each => each.channel == channel and links_of(nodes, each).any(link => links.has(link)))
 }
 
+// The fewest hitless retunes that leave `new` a channel, found by trying every sequence of them.
+pub fn fewest_retunes(posted: Occupancy, new: Lightpath) -> Int? {
+  start = posted.lightpaths.map(lightpath => Int(lightpath.channel))
+  var seen = Set.of([start]), unvisited = Deque<(List<Int>, Int)>()
+  unvisited.push_back((start, 0))
+  while unvisited.pop_front() is some((channels, retunes)) {
+    var fiber = Fiber(posted.nodes)
+    for i, lightpath in posted.lightpaths { _ = fiber.light(lightpath, channels[i]) }
+    for channel in 1..=posted.channels {
+      if fiber.is_free(new, channel) { return retunes }
+      for i, lightpath in posted.lightpaths {
+        var next = copy channels
+        next[i] = channel
+        if not seen.has(next) and fiber.is_free(lightpath, channel) {
+          seen.add(next)
+          unvisited.push_back((next, retunes + 1))
+        }
+      }
+    }
+  }
+
+  none
+}
+
 // Returns the ring, wanting this many random lightpaths, each of at most `longest` links.
 pub fn wanting(posted: Occupancy, seed: Int, count: Int, longest: Int) -> Occupancy {
   var rng = random.new(seed)
