@@ -6,22 +6,32 @@ import ./workspace { Workspace }
 
 // A search gives up after looking at this many lightpaths and channels, which takes about 15 ms.
 // It isn't timed, so that a ring always gets the same plan.
-const max_effort = 5_000_000
+pub const usual_effort = 5_000_000
 
 // The cost of moving a lightpath that can't be moved.
 const stuck = 1_000_000
 
 // Returns fewer than `to_beat` retunes that clear a channel, and that leave the layout on at most
 // `max_channels_used`.
-pub fn find(space: Workspace, arc: u64, max_channels_used: Int, to_beat: Int?) -> List<Retune>? {
+pub fn find(
+  space: Workspace,
+  arc: u64,
+  max_channels_used: Int,
+  to_beat: Int?,
+  effort: Int,
+) -> List<Retune>? {
   estimates = estimate_costs(space)
-  likely = deepen(Search { space, max_channels_used, costs: estimates }, arc, to_beat)
+  likely =
+    deepen(Search { space, max_channels_used, costs: estimates, effort_left: effort }, arc, to_beat)
 
   // The estimates lead quickly to long chains, but miss that one retune may serve twice. Counting
   // just one retune for each lightpath in the way is slower, and may find a shorter chain.
   at_least = estimates.map(cost => if cost == stuck { stuck } else { 1 })
-  deepen(Search { space, max_channels_used, costs: at_least }, arc, likely?.size else to_beat)
-    else likely
+  deepen(
+    Search { space, max_channels_used, costs: at_least, effort_left: effort },
+    arc,
+    likely?.size else to_beat,
+  ) else likely
 }
 
 // Tries the chains that look shortest first.
@@ -29,7 +39,7 @@ fn deepen(take search: Search, arc: u64, to_beat: Int?) -> List<Retune>? {
   for allowance in 1..(to_beat else stuck) {
     search.was_cut_short = false
     if search.try_each_channel(none, arc, allowance) { return search.steps }
-    if not search.was_cut_short or search.effort > max_effort { break }
+    if not search.was_cut_short or search.effort_left < 0 { break }
   }
 
   none
@@ -70,17 +80,17 @@ type Search {
   space: Workspace,
   max_channels_used: Int,
   costs: List<Int>,
+  effort_left: Int,
   goals: List<Goal> = [],  // Each is for a lightpath that's in the way of the one before.
   steps: List<Retune> = [],
-  effort: Int = 0,
   was_cut_short: Bool = false,  // whether a larger allowance would have let it try more
 }
 
 // Tries each channel that looks as if it could be cleared in `allowance` retunes.
 fn Search.try_each_channel(edit self, path: Size?, arc: u64, allowance: Int) -> Bool {
-  @effort += @costs.size + @space.layout.channels
+  @effort_left -= @costs.size + @space.layout.channels
   for channel in 1..=@space.layout.channels {
-    if @effort > max_effort { return false }
+    if @effort_left < 0 { return false }
     cost = cost_to_clear(@space, @costs, arc, channel)
     if cost > allowance {
       if cost < stuck { @was_cut_short = true }

@@ -2,9 +2,22 @@ import ./model { path, ring_s, want }
 import ./occupancy { Channel }
 import ./room_model { wanting }
 
+fn answer_for(posted: Occupancy, effort: Int) -> Answer {
+  var room = Search(posted, Ring(posted))
+  loop {
+    match room.advance(effort) {
+      :undecided(next) => room = next
+      :answered(found) => return found
+    }
+  }
+}
+
 // Returns the steps and the outcomes, once the model has carried them out.
-fn solved(posted: Occupancy) -> (List<(Text, Channel, Channel)>, List<Outcome>) {
-  found = answer_for(posted, Ring(posted))
+fn solved(
+  posted: Occupancy,
+  effort: Int = chain.usual_effort,
+) -> (List<(Text, Channel, Channel)>, List<Outcome>) {
+  found = answer_for(posted, effort)
   steps: List<(Text, Channel, Channel)> =
     found.steps.map(step => (posted.lightpaths[step.path].id, step.light, step.release))
   _ = room_model.carry_out(posted, steps, found.outcomes)
@@ -94,4 +107,33 @@ test "on a 96-channel ring that's nearly full, long chains are found too" {
   }
 
   expect longest > 10
+}
+
+fn moves_of(steps: [Retune]) -> List<(Size, Channel)> { steps.map(step => (step.path, step.light)) }
+
+// Fails the test unless the first wanted lightpath fares as well as by a full repack, and needs
+// every one of its steps.
+fn compare_with_repack(posted: Occupancy, effort: Int) {
+  var repack = Plan(Ring(posted))
+  while search.advance(repack) is some(longer) { repack = longer }
+
+  (new, found) = (posted.new_lightpaths()[0].route(), answer_for(posted, effort))
+  if room_model.leaves_room(posted, moves_of(repack.steps), new) {
+    expect found.outcomes[0] is :placed(_, after_step) and after_step <= repack.steps.size
+  }
+
+  if found.outcomes[0] is :placed(_, after_step) {
+    expect room_model.just_leaves_room(posted, moves_of(found.steps[..after_step]), new)
+  }
+}
+
+// With no effort, no chain is found, which is how it goes on a few rings with the usual effort.
+test "the first wanted lightpath fares as well as by a full repack, and needs each of its steps" {
+  effort = each(0, chain.usual_effort)
+  for seed in 0..1500 {
+    ring = model.fragmented(seed, nodes: 10, channels: 10, tries: 120, longest: 7)
+    posted = wanting(ring, seed + 1, count: 2, longest: 9)
+    _ = solved(posted, effort)
+    compare_with_repack(posted, effort)
+  }
 }

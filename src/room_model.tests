@@ -77,6 +77,33 @@ fn in_the_way(nodes: Int, lit: [Lightpath], links: [Int], channel: Int) -> List<
   lit.filter(each => each.channel == channel and links_of(nodes, each).any(link => links.has(link)))
 }
 
+// Whether these moves, each a lightpath's place in the list and the channel that it lights, are
+// hitless and leave `new` a channel.
+pub fn leaves_room(posted: Occupancy, moves: [(Size, Channel)], new: Lightpath) -> Bool {
+  var fiber = Fiber(posted.nodes), lit = copy posted.lightpaths
+  for lightpath in lit { expect fiber.light(lightpath, lightpath.channel) }
+  for (i, light) in moves {
+    if not fiber.is_free(lit[i], light) { return false }
+    release = lit[i].channel
+    fiber.retune(edit lit[i], light, release)
+  }
+
+  for channel in 1..=posted.channels {
+    if fiber.is_free(new, channel) { return true }
+  }
+
+  false
+}
+
+// Whether they do, and wouldn't if any one of them were left out.
+pub fn just_leaves_room(posted: Occupancy, moves: [(Size, Channel)], new: Lightpath) -> Bool {
+  for i in 0..moves.size {
+    if leaves_room(posted, moves[..i] + moves[i + 1..], new) { return false }
+  }
+
+  leaves_room(posted, moves, new)
+}
+
 // The fewest hitless retunes that leave `new` a channel, found by trying every sequence of them.
 pub fn fewest_retunes(posted: Occupancy, new: Lightpath) -> Int? {
   start = posted.lightpaths.map(lightpath => Int(lightpath.channel))

@@ -62,6 +62,12 @@ pub fn Workspace.blockers(self, arc: u64, channel: Channel) -> List<Size> {
   @layout.holders_of(channel).filter(holder => @layout.arcs[holder] & arc != 0)
 }
 
+pub fn Workspace.fewest_blockers(self, arc: u64) -> Size {
+  var fewest = @layout.arcs.size
+  for channel in 1..=@layout.channels { fewest = min(fewest, @blockers(arc, channel).size) }
+  fewest
+}
+
 // Returns the fewest retunes that clear some channel along the arc, by moving each lightpath in the
 // way straight to another that's in use. They share no link, so they're never in each other's way.
 pub fn Workspace.direct_way(self, arc: u64) -> List<Retune>? {
