@@ -1,4 +1,5 @@
 import json
+import sha256
 import sim
 import tasks
 import server/saved_state
@@ -139,6 +140,12 @@ test "deleting an outdated job leaves the current one current" with scenarios {
     expect ann.delete("/jobs/{outdated}").status() == 404
     expect checked_plan(ann, latest, crowded_ring()).job.is_current
   })
+}
+
+// This is the hash of the ring's JSON before there was `wanted`, which stored jobs are found by.
+test "a ring that wants nothing keeps the fingerprint that earlier releases gave it" {
+  posted = intake.check_occupancy(json.decode<Occupancy>(small_ring))
+  expect posted.survey.fingerprint == sha256.sha256(small_ring.replace("\n", "").replace(" ", ""))
 }
 
 test "a failed job isn't reused" {

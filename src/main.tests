@@ -1,8 +1,11 @@
 // These tests run the real server on a simulated network, disk and clock.
+import json
 import server/access_test { Customer }
 import server/request_search
 import server/scenarios { TestClient, anonymous, as_user, day, kill, start, stored_rows, wait }
 import server/two_worlds
+import ./model
+import ./room_model
 import ./scenes { hire, log_in, sign_up, small_ring, with_server }
 
 test "a posted ring is saved once for each idempotency key, and survives a crash" with scenarios {
@@ -25,7 +28,7 @@ test "a job shows the ring that was posted, to its operator alone" with scenario
     ann = sign_up("ann")
     id = ann.post("/rings/north/jobs", small_ring).text_at("job.id")
     job = ann.get("/jobs/{id}")
-    expect job.text_at("ring") == "north"
+    expect job.text_at("ring") == "north" and job.text_at("kind") == "repack"
     expect job.int_at("channels_before") == 3 and job.int_at("peak_load") == 2
     expect ann.get("/jobs/{id}/occupancy").body == small_ring.replace("\n", "").replace(" ", "")
     expect sign_up("bo").get("/jobs/{id}").status() == 404
@@ -48,6 +51,35 @@ test "a ring that couldn't exist is refused, and the reply says where" with scen
       expect reply.text_at("error") == code and reply.text_at("field") == field
     }
 
+    expect stored_rows("occupancies").is_empty()
+  })
+}
+
+test "a wanted lightpath is checked like a lit one" with scenarios {
+  with_server(() => {
+    ann = sign_up("ann")
+    x = `{"id":"x","from":1,"to":3,"direction":"clockwise"}`
+    too_many = List.filled_by(17, i => x.replace("x", "x{i}")).join(",")
+    for (wanted, code, field) in [
+      ("null", "bad_request", "wanted"),
+      ("[]", "bad_request", "wanted"),
+      ("[{too_many}]", "bad_request", "wanted"),
+      ("[{x.replace("x", "a")}]", "duplicate_id", "wanted[0]"),
+      ("[{x},{x}]", "duplicate_id", "wanted[1]"),
+      ("[{x.replace("3", "5")}]", "no_such_node", "wanted[0]"),
+      ("[{x.replace("1", "5")}]", "no_such_node", "wanted[0]"),
+      ("[{x.replace("1", "2").replace("3", "2")}]", "same_endpoints", "wanted[0]"),
+      ("[{x.replace(`"to"`, `"channel":1,"to"`)}]", "unknown_name", "wanted[0].channel"),
+    ] {
+      body = json.encode(model.ring_s(none)).replace(`"nodes"`, "\"wanted\":{wanted},\"nodes\"")
+      reply = ann.post("/rings/north/jobs", body)
+      expect reply.status() == 400
+      expect reply.text_at("error") == code and reply.text_at("field") == field
+    }
+
+    crowded = room_model.wanting(model.ring_of(4095), seed: 0, count: 2, longest: 8)
+    reply = ann.post("/rings/north/jobs", json.encode(crowded))
+    expect reply.status() == 400 and reply.text_at("error") == "too_many_lightpaths"
     expect stored_rows("occupancies").is_empty()
   })
 }

@@ -45,4 +45,6 @@ pub fn Occupancy.new_lightpaths(self) -> [NewLightpath] {
   if @wanted is some(wanted) { wanted } else { [] }
 }
 
+pub fn Occupancy.lightpath_count(self) -> Size { @lightpaths.size + @new_lightpaths().size }
+
 pub fn Occupancy.without_wanted(self) -> Occupancy { Occupancy { ..self, wanted: none } }

@@ -27,7 +27,7 @@ pub data OccupancyIndexes { lightpaths: store.Index<Text> }  // by operator
 
 pub OccupancyIndexes is store.Indexes<JobKey, Private<Occupancy>> {
   fn add_keys(edit self, key: JobKey, stored: Private<Occupancy>) {
-    @lightpaths.add_amount(key.0, stored.read_for_index(@lightpaths).lightpaths.size)
+    @lightpaths.add_amount(key.0, stored.read_for_index(@lightpaths).lightpath_count())
   }
 }
 
@@ -38,13 +38,13 @@ pub fn held_by(state: State, operator: Str) -> Size {
 
 // Whether the operator's jobs would be within the quota with one more, for this occupancy.
 pub spec fn Quota.has_room(self, state: State, operator: Str, posted: Occupancy) -> Bool {
-  held_by(state, operator) + posted.lightpaths.size <= @lightpaths
+  held_by(state, operator) + posted.lightpaths.size + (posted.wanted?.size else 0) <= @lightpaths
 }
 
 // Fails with 409 if the operator has no room for another job with this occupancy.
 pub fn Quota.check_room(self, state: State, operator: Str, posted: Occupancy) {
   held = held_by(state, operator)
-  if held + posted.lightpaths.size > @lightpaths {
+  if held + posted.lightpath_count() > @lightpaths {
     fail error.conflict(
       "your jobs hold {held} lightpaths, and this ring would exceed your quota of {@lightpaths}",
       code: "over_quota",

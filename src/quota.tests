@@ -5,6 +5,7 @@ import server/scenarios { Reply, TestClient, kill, set_disk_fault, start }
 import ./intake
 import ./jobs
 import ./model { ring_of }
+import ./room_model { wanting }
 import ./scenes {
   checked_plan, expect_no_start, plan_now, queue_job, sign_up, small_ring, with_server,
   with_settings,
@@ -106,9 +107,10 @@ test "the server doesn't start with a quota that isn't a whole number of at leas
 // One name begins with the other, in case a total were kept by prefix.
 type Operator = ann | anna
 type Few = Int where 0 <= it <= 9
+type FewWanted = Int where 0 <= it <= 2
 
 type Action =
-  | post(ring: Bool, size: Few)
+  | post(ring: Bool, size: Few, wanted: FewWanted)
   | begin(job: u8)
   | give_up(job: u8)
   | delete(job: u8)
@@ -117,7 +119,7 @@ type Action =
 
 type Actions = List<(Operator, Action)> where it.size <= 40
 
-data ModelJob { id: Text, ring: Text, size: Size, has_failed: Bool = false }
+data ModelJob { id: Text, ring: Text, size: Size, wanted: Size, has_failed: Bool = false }
 
 // Takes one operator's action, both in the store and in a plain list of their jobs.
 fn act(
@@ -128,17 +130,25 @@ fn act(
   action: Action,
 ) {
   match action {
-    :post(is_north, size) => {
-      (ring, posted) =
-        (if is_north { "north" } else { "south" }, intake.check_occupancy(ring_of(size)))
-      if listed.first_where(job => job.ring == ring and job.size == size and not job.has_failed)
-          is some(earlier) {
+    :post(is_north, size, wanted) => {
+      ring = if is_north { "north" } else { "south" }
+      posted = intake.check_occupancy(
+        if wanted == 0 {
+          ring_of(size)
+        } else {
+          wanting(ring_of(size), seed: 0, wanted, longest: 8)
+        }
+      )
+      if listed.first_where(
+        job => (job.ring, job.size, job.wanted) == (ring, size, wanted) and not job.has_failed
+      ) is some(earlier) {
         expect jobs.post(edit state, edit tx, ring, posted, allowed) == earlier.id
-      } else if listed.sum(job => job.size) + size <= allowed.lightpaths {
+      } else if listed.sum(job => job.size + job.wanted) + size + wanted <= allowed.lightpaths {
         listed.push(ModelJob {
           id: jobs.post(edit state, edit tx, ring, posted, allowed),
           ring,
           size,
+          wanted,
         })
       } else {
         expect jobs.post(edit state, edit tx, ring, posted, allowed) fails error.Error {
@@ -181,7 +191,7 @@ test "each operator's total, and what's refused, agree with a plain list of thei
     with settings.Given = settings.give(allowed) { saved_state.run_rules(before, state, edit tx) }
     expect tx.broken_rule is none
     for other in Operator.all {
-      expect held_by(state, other.name) == lists[Int(other)].sum(job => job.size)
+      expect held_by(state, other.name) == lists[Int(other)].sum(job => job.size + job.wanted)
     }
   }
 }

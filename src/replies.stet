@@ -3,6 +3,7 @@
 import error
 import json { Json }
 import ./access { Viewer }
+import ./intake { Kind }
 import ./jobs { Status, StepCount }
 import ./occupancy { Channel, Lightpath, Occupancy }
 import ./plan { carry_out, is_safe_plan, replay }
@@ -15,6 +16,7 @@ import ./state { State }
 pub data Summary is Json {
   id: Text,
   ring: Text,
+  kind: Kind,
   status: Status,
   is_current: Bool,
   queued_at: Moment,
@@ -26,7 +28,8 @@ pub data Summary is Json {
 
 // Whether the summary's figures are true of this occupancy and these steps.
 pub spec fn Summary.describes(self, posted: Occupancy, steps: [Retune]) -> Bool {
-  @step_count == steps.size
+  (@kind is :room) == (posted.wanted is not none)
+    and @step_count == steps.size
     and @channels_before == distinct_channels(posted.lightpaths)
     and @channels_after == distinct_channels(replay(posted.lightpaths, steps))
     and is_peak_load(posted.nodes, posted.lightpaths, @peak_load)
@@ -51,6 +54,7 @@ pub fn summary(state: State, viewer: Viewer, id: Str) -> Summary {
   Summary {
     id,
     ring: job.ring,
+    kind: job.start.kind,
     status: job.status,
     is_current: jobs.is_current(state, viewer, id, job),
     queued_at: job.queued_at,

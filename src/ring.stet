@@ -130,9 +130,12 @@ pub fn Ring.occupancy(self) -> Occupancy {
   Occupancy { nodes: @nodes, channels: @channels, lightpaths: @lightpaths }
 }
 
-// The order in which lightpaths are listed doesn't make it another ring.
+// The order in which lit lightpaths are listed doesn't make it another ring.
 pub spec fn is_same_ring(a: Occupancy, b: Occupancy) -> Bool {
-  a.nodes == b.nodes and a.channels == b.channels and is_permutation(a.lightpaths, b.lightpaths)
+  a.nodes == b.nodes
+    and a.channels == b.channels
+    and is_permutation(a.lightpaths, b.lightpaths)
+    and a.wanted == b.wanted
 }
 
 pub spec fn is_in_id_order(paths: [Lightpath]) -> Bool { paths.sorted((a, b) => a.id < b.id) }
