@@ -20,6 +20,20 @@ pub spec fn placed(wanted: [NewLightpath], outcomes: [Outcome]) -> [Lightpath] {
   }
 }
 
+// Returns those lightpaths, for outcomes that have already been checked.
+pub fn placed_lightpaths(wanted: [NewLightpath], outcomes: [Outcome]) -> List<Lightpath> {
+  claim result == placed(wanted, outcomes)
+
+  var lit = List<Lightpath>()
+  for i, outcome in outcomes {
+    invariant lit == placed(wanted, outcomes[..i])
+
+    if outcome is :placed(channel, _) { lit.push(wanted[i].on(channel)) }
+  }
+
+  lit
+}
+
 // How many of a plan's steps it takes to place those.
 pub spec fn steps_spent(outcomes: [Outcome]) -> Int {
   claim result >= 0

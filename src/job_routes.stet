@@ -47,7 +47,6 @@ fn post(caller: SignedIn<Text>, request: Request, ring: Name, posted: Occupancy)
   }
 
   checked = request.compute(() => intake.check_occupancy(posted))
-  if posted.wanted is not none { fail error.bad_request("`wanted` isn't supported yet") }
   written = database.write(request, caller, (state, tx) => {
     id = jobs.post(edit state, edit tx, ring, checked, quota.in_force())
     http.json_of(202, Receipt { job: JobId { id } })

@@ -1,9 +1,10 @@
-// A defragmentation job, and each way in which one is read or changed.
+// A job, to repack a ring or to make room on it, and each way in which one is read or changed.
 import error
 import server/private_rows { Private }
 import server/saved_state { Tx }
 import server/store
 import ./access { Viewer }
+import ./answer { Answer, Outcome }
 import ./intake { Checked, Survey }
 import ./occupancy { Name, Occupancy }
 import ./plan { Complete, Plan }
@@ -28,7 +29,8 @@ pub data Job {
   start: Survey,
   status: Status = :queued,
   step_count: Int = 0,
-  channels_used: Int,  // after those steps
+  channels_used: Int,            // after those steps
+  outcomes: List<Outcome> = [],  // for each wanted lightpath, once the job is done
 }
 
 pub data JobIndexes {
@@ -118,6 +120,7 @@ spec fn has_queued(was: State, now: State, key: JobKey) -> Bool {
     and job_at(now, key) is some(job)
     and job.status is :queued
     and job.step_count == 0
+    and job.outcomes.is_empty()
     and job.channels_used == job.start.channels_used
 }
 
@@ -292,7 +295,7 @@ pub fn add_steps(edit state: State, tx: Tx, id: Str, plan: Plan) {
   proof soundness.a_round_keeps_it_sound(old state, state, key, plan)
 }
 
-// Marks the job as done. Fails with 409 unless it has saved just the steps of this plan.
+// Marks a repack as done. Fails with 409 unless it has saved just the steps of this plan.
 pub fn finish(edit state: State, tx: Tx, id: Str, complete: Complete) {
   claim if succeeds and is_sound(old state) { is_sound(state) }
 
@@ -308,6 +311,31 @@ pub fn finish(edit state: State, tx: Tx, id: Str, complete: Complete) {
   }
 
   set_status(edit state, viewer, id, :done)
+}
+
+// Saves a room job's steps and outcomes, and marks it as done. Fails with 409 unless the answer is
+// for its occupancy.
+pub fn save_answer(edit state: State, tx: Tx, id: Str, answer: Answer) {
+  claim if succeeds and is_sound(old state) { is_sound(state) }
+
+  viewer = access.writer_for(tx)
+  if answer.posted.wanted is none or occupancy_of(state, viewer, id) != answer.posted {
+    fail error.conflict("the answer isn't the job's")
+  }
+
+  update(edit state, viewer, id, job => {
+    if job.status is not :searching { fail error.conflict("the job hasn't begun") }
+    if job.step_count != 0 { panic("a room job has steps before it's done") }
+    job.step_count = answer.steps.size
+    job.channels_used = answer.channels_used
+    job.outcomes = answer.outcomes
+    job.status = :done
+  })
+
+  if not answer.steps.is_empty() {
+    round = Private(viewer.operator(), Round { steps: answer.steps })
+    state.rounds.insert((viewer.operator(), id, answer.steps.size), round)
+  }
 }
 
 // Marks the job as failed. It keeps the steps that it has.

@@ -6,7 +6,7 @@ import server/scenarios { TestClient, anonymous, as_user, day, kill, start, stor
 import server/two_worlds
 import ./model
 import ./room_model
-import ./scenes { hire, log_in, sign_up, small_ring, with_server }
+import ./scenes { hire, log_in, queue_job, sign_up, small_ring, with_server }
 
 test "a posted ring is saved once for each idempotency key, and survives a crash" with scenarios {
   with_server(() => {
@@ -88,6 +88,7 @@ test "a wanted lightpath is checked like a lit one" with scenarios {
 fn set_up_customer(name: Str) -> Customer {
   (owner, spare) = (sign_up(name), log_in(name))
   expect owner.post("/rings/{name}/jobs", small_ring.replace(`"a"`, "\"{name}\"")).status() == 202
+  _ = queue_job(owner, "{name}-room", model.ring_s([model.want("{name}-new", 1, 3)]))
   ((staff, _), (former, key)) = (hire(owner, "{name}-staff"), hire(owner, "{name}-former"))
   Customer {
     people: [owner, staff],

@@ -1,6 +1,6 @@
 // Runs the jobs that are in the store. Each job has a task, which hands the shared workers one
 // round of its search at a time, and saves the steps. So operators take turns between rounds, and
-// after a restart a job goes on from its last saved step.
+// after a restart a job goes on from its last saved step. A room job saves nothing until it's done.
 import cores
 import error
 import queue
@@ -11,10 +11,12 @@ import server/http
 import server/rules
 import server/saved_state
 import server/work_queue
+import ./answer { Answer }
 import ./jobs
 import ./occupancy { Occupancy }
 import ./plan { Complete, Plan }
 import ./ring { Retune, Ring }
+import ./room
 import ./search
 import ./state { JobKey, State, database }
 
@@ -32,13 +34,20 @@ const max_running = 4096
 const retry_delay = 5s
 const max_crashes = 3
 
-// A worker is given a plan, and returns it with one more round, unless it's complete or the
-// search panicked or ran out of memory.
-pub type Progress = longer(Frozen<Plan>) | complete(Frozen<Complete>) | stopped(tasks.StopReport)
-locked port Rounds = work_queue.Queue<Frozen<Plan>, Progress>
+// A job's search as far as it has got. A worker is given one, and takes it a round further.
+pub type Task = repack(Frozen<Plan>) | room(Frozen<room.Search>)
 
-// What a worker does with a plan. That's `search_round`, unless a test slows it or makes it crash.
-pub type Work = concurrent fn(Frozen<Plan>) -> Progress fails error.Error
+pub type Progress =
+  | longer(Frozen<Plan>)
+  | complete(Frozen<Complete>)
+  | undecided(Frozen<room.Search>)
+  | answered(Frozen<Answer>)
+  | stopped(tasks.StopReport)  // The search panicked or ran out of memory.
+
+locked port Rounds = work_queue.Queue<Task, Progress>
+
+// What a worker does with a task. That's `search_round`, unless a test slows it or makes it crash.
+pub type Work = concurrent fn(Task) -> Progress fails error.Error
 
 pub fn add_to(edit router: http.Router<Text>, work: Work) {
   from work
@@ -49,7 +58,7 @@ pub fn add_to(edit router: http.Router<Text>, work: Work) {
         () => run_jobs(authority),
         () => tasks.each_index(
           workers,
-          _ => work_queue.worker(Rounds, plan => try_round(work, plan)),
+          _ => work_queue.worker(Rounds, task => try_round(work, task)),
         ),
       )
     }
@@ -57,15 +66,25 @@ pub fn add_to(edit router: http.Router<Text>, work: Work) {
 }
 
 // The queue would outlast a stop by itself, but wouldn't say what caused it.
-fn try_round(work: Work, plan: Frozen<Plan>) -> Progress {
-  tasks.isolated(() => work(plan)) catch tasks.StopReport(stop) { :stopped(stop) }
+fn try_round(work: Work, task: Task) -> Progress {
+  tasks.isolated(() => work(task)) catch tasks.StopReport(stop) { :stopped(stop) }
 }
 
-pub fn search_round(plan: Frozen<Plan>) -> Progress {
-  cores.compute(() => progress_from(plan)) else fail interrupted()
+pub fn search_round(task: Task) -> Progress {
+  cores.compute(() => progress_from(task)) else fail interrupted()
 }
 
-fn progress_from(plan: Plan) -> Progress {
+fn progress_from(task: Task) -> Progress {
+  match task {
+    :repack(plan) => repack_further(plan)
+    :room(so_far) => match so_far.advance() {
+      :undecided(further) => :undecided(Frozen.of(further))
+      :answered(answer) => :answered(Frozen.of(answer))
+    }
+  }
+}
+
+fn repack_further(plan: Plan) -> Progress {
   if search.advance(plan) is some(longer) { return :longer(Frozen.of(longer)) }
   :complete(
     Frozen.of(plan.as_complete() else panic("the search stopped before the ring was packed"))
@@ -160,22 +179,30 @@ type WorkerStopped { stop: tasks.StopReport }
 
 fn search_to_end(authority: Authority, key: JobKey) {
   (posted, saved) = save(authority, key, (state, tx) => jobs.begin(edit state, tx, key.1))
-  var plan = cores.compute(() => Frozen.of(resume(posted, saved))) else fail interrupted()
+  var task = cores.compute(() => resume(posted, saved)) else fail interrupted()
   loop {
-    match work_queue.call(Rounds, plan) {
+    match work_queue.call(Rounds, task) {
       :longer(longer) => {
         save(authority, key, (state, tx) => jobs.add_steps(edit state, tx, key.1, longer))
-        plan = longer
+        task = :repack(longer)
       }
       :complete(complete) =>
         return save(authority, key, (state, tx) => jobs.finish(edit state, tx, key.1, complete))
+      :undecided(further) => task = :room(further)
+      :answered(answer) =>
+        return save(authority, key, (state, tx) => jobs.save_answer(edit state, tx, key.1, answer))
       :stopped(stop) => fail WorkerStopped { stop }
     }
   }
 }
 
-fn resume(posted: Occupancy, saved: [Retune]) -> Plan {
-  Plan(Ring(posted)).followed_by(saved) catch _ { panic("a saved job fails its checks") }
+fn resume(posted: Occupancy, saved: [Retune]) -> Task {
+  plan = Plan(Ring(posted)).followed_by(saved) catch _ { panic("a saved job fails its checks") }
+  if posted.wanted is none {
+    :repack(Frozen.of(plan))
+  } else {
+    :room(Frozen.of(room.Search(posted, plan.start)))
+  }
 }
 
 fn save<T: Copy + Owned>(

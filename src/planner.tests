@@ -117,12 +117,13 @@ locked port Setbacks = Planted { next }
 
 fn Planted.next(edit self) -> Setback? { @setbacks.pop() }
 
-// The server, with a search that takes a second for each round, and may be set back after the
-// first. It has to be named `main`, or a scene couldn't restart its background work.
+// The server, with a search that takes a second for each round, and may be set back in any but a
+// repack's first. It has to be named `main`, or a scene couldn't restart its background work.
 fn main() {
-  server.serve(plan => {
+  server.serve(task => {
     _ = tasks.sleep(1s)
-    if not plan.steps.is_empty() and Setbacks.next() is some(setback) {
+    is_first_round = task is :repack(plan) and plan.steps.is_empty()
+    if not is_first_round and Setbacks.next() is some(setback) {
       match setback {
         :crash => panic("a planted crash")
         :too_much_memory => return stopped(:memory)
@@ -132,7 +133,7 @@ fn main() {
       }
     }
 
-    search_round(plan)
+    search_round(task)
   })
 }
 

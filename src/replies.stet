@@ -3,9 +3,10 @@
 import error
 import json { Json }
 import ./access { Viewer }
+import ./answer { Outcome, is_true_answer, lit_after, placed_lightpaths }
 import ./intake { Kind }
 import ./jobs { Status, StepCount }
-import ./occupancy { Channel, Lightpath, Occupancy }
+import ./occupancy { Channel, Lightpath, NewLightpath, Node, Occupancy }
 import ./plan { carry_out, is_safe_plan, replay }
 import ./ring { Retune, distinct_channels, has_distinct_ids, is_in_id_order, is_peak_load }
 import ./soundness {
@@ -83,14 +84,49 @@ pub spec fn lists(sent: [Step], retunes: [Retune], after: StepCount, paths: [Lig
   }
 }
 
-pub data PlanReply is Json { job: Summary, steps: List<Step> }
+pub type Verdict = placed | link_full | not_found
+
+// What became of a wanted lightpath.
+pub data Entry is Json {
+  id: Text,
+  outcome: Verdict,
+  channel: Channel? = none,
+  after_step: Size? = none,
+  link: Node? = none,
+}
+
+// Whether the entry says this of that lightpath, and no more.
+pub spec fn Entry.tells(self, new: NewLightpath, outcome: Outcome) -> Bool {
+  @id == new.id and match outcome {
+    :placed(channel, after_step) =>
+      @outcome is :placed and @channel == channel and @after_step == after_step and @link is none
+    :link_full(link) =>
+      @outcome is :link_full and @channel is none and @after_step is none and @link == link
+    :not_found =>
+      @outcome is :not_found and @channel is none and @after_step is none and @link is none
+  }
+}
+
+pub spec fn tell(sent: [Entry], wanted: [NewLightpath], outcomes: [Outcome]) -> Bool {
+  sent.size == outcomes.size <= wanted.size
+    and every i in 0..sent.size { sent[i].tells(wanted[i], outcomes[i]) }
+}
+
+// Only a room job's plan has `wanted`.
+pub data PlanReply is Json { job: Summary, steps: List<Step>, wanted: List<Entry>? }
 
 // Leaves out the first `after` steps.
 pub fn plan(state: State, viewer: Viewer, id: Str, after: StepCount = 0) -> PlanReply {
   spec key = viewer.key(id)
   spec saved = saved_steps(state, key)
   claim if is_sound(state) { succeeds == state.jobs.has(key) }
-  claim if succeeds and is_sound(state) and result.job.status is :done { ends_packed(state, key) }
+  claim if succeeds
+      and is_sound(state)
+      and result.job.status is :done
+      and result.job.kind is :repack {
+    ends_packed(state, key)
+  }
+
   claim if succeeds { result.job == summary(state, viewer, id) }
   claim if succeeds and is_sound(state) {
     occupancy_at(state, key) is some(posted)
@@ -98,10 +134,46 @@ pub fn plan(state: State, viewer: Viewer, id: Str, after: StepCount = 0) -> Plan
       and lists(result.steps, saved, after, posted.lightpaths)
   }
 
+  claim if succeeds and is_sound(state) {
+    job_at(state, key) is some(stored)
+      and occupancy_at(state, key) is some(posted)
+      and match result.wanted {
+        none => posted.wanted is none
+        some(sent) => posted.wanted is some(wanted)
+          and tell(sent, wanted, stored.outcomes)
+          and if stored.status is :done {
+            is_true_answer(posted, saved, stored.outcomes)
+          } else {
+            sent.is_empty() and saved.is_empty()
+          }
+      }
+  }
+
   job = summary(state, viewer, id)
-  lightpaths = jobs.occupancy_of(state, viewer, id).lightpaths
+  Occupancy { lightpaths, wanted, .. } = jobs.occupancy_of(state, viewer, id)
+  outcomes = jobs.get(state, viewer, id).outcomes
   retunes = jobs.steps_of(state, viewer, id, after)
-  PlanReply { job, steps: numbered(retunes, after, lightpaths) }
+  PlanReply {
+    job,
+    steps: numbered(retunes, after, lightpaths),
+    wanted: wanted.map(asked => entries(asked, outcomes)),
+  }
+}
+
+fn entries(wanted: [NewLightpath], outcomes: [Outcome]) -> List<Entry> {
+  claim tell(result, wanted, outcomes)
+
+  var sent = List<Entry>()
+  for i, outcome in outcomes {
+    id = wanted[i].id
+    sent.push(match outcome {
+      :placed(channel, after_step) => Entry { id, outcome: :placed, channel, after_step }
+      :link_full(link) => Entry { id, outcome: :link_full, link }
+      :not_found => Entry { id, outcome: :not_found }
+    })
+  }
+
+  sent
 }
 
 fn numbered(retunes: [Retune], after: StepCount, paths: [Lightpath]) -> List<Step> {
@@ -126,15 +198,23 @@ pub fn ending(state: State, viewer: Viewer, id: Str) -> Occupancy {
   spec key = viewer.key(id)
   claim if is_sound(state) { succeeds == (job_at(state, key)?.status == :done) }
   claim if succeeds and is_sound(state) {
-    occupancy_at(state, key) is some(posted)
+    job_at(state, key) is some(stored)
+      and occupancy_at(state, key) is some(posted)
+      and result.wanted is none
       and result.nodes == posted.nodes
       and result.channels == posted.channels
-      and is_permutation(result.lightpaths, replay(posted.lightpaths, saved_steps(state, key)))
+      and is_permutation(
+        result.lightpaths,
+        lit_after(posted, saved_steps(state, key), stored.outcomes),
+      )
       and is_in_id_order(result.lightpaths)
   }
 
   job = jobs.get(state, viewer, id)
   if job.status is not :done { fail error.conflict("the job isn't done", code: "not_done") }
-  Occupancy { nodes, channels, lightpaths, .. } = jobs.occupancy_of(state, viewer, id)
-  Occupancy { nodes, channels, lightpaths: carry_out(lightpaths, jobs.steps_of(state, viewer, id)) }
+  start = jobs.occupancy_of(state, viewer, id)
+  var lightpaths = carry_out(start.lightpaths, jobs.steps_of(state, viewer, id))
+  lightpaths.append(placed_lightpaths(start.new_lightpaths(), job.outcomes))
+  lightpaths.sort_by(path => path.id[..])
+  Occupancy { ..start, lightpaths, wanted: none }
 }

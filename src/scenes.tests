@@ -1,10 +1,12 @@
 // Helpers for the tests that run the real server on a simulated network, disk and clock.
 import json
 import server/scenarios { TestClient, anonymous, as_user, becomes_true }
+import ./answer { Outcome }
 import ./main
 import ./model
 import ./occupancy { Occupancy }
 import ./replies { PlanReply }
+import ./room_model
 
 pub fn with_server(scenario: fn()) { scenarios.run(main.main, scenario) }
 
@@ -70,5 +72,34 @@ pub fn checked_plan(client: TestClient, id: Str, posted: Occupancy) -> PlanReply
   used = model.carry_out(posted, plan.steps.map(step => (step.lightpath, step.light, step.release)))
   expect plan.job.channels_after == used and plan.job.step_count == plan.steps.size
   for i, step in plan.steps { expect step.step == i + 1 }
+  plan
+}
+
+// The same for a room job, whose result has to be what the model is left with.
+pub fn checked_answer(client: TestClient, id: Str, posted: Occupancy) -> PlanReply {
+  expect becomes_true(1m, () => client.get("/jobs/{id}").text_at("status") == "done")
+  plan = plan_now(client, id)
+  entries = plan.wanted else panic("the plan has no `wanted`")
+  expect entries.map(entry => entry.id) == posted.new_lightpaths().map(new => new.id)
+  outcomes = entries.map(
+    entry => match (entry.outcome, entry.channel, entry.after_step, entry.link) {
+      (:placed, some(channel), some(after_step), none) => Outcome.placed(channel, after_step)
+      (:link_full, none, none, some(link)) => Outcome.link_full(link)
+      (:not_found, none, none, none) => Outcome.not_found
+      else => panic("an entry has the wrong fields")
+    }
+  )
+
+  lightpaths = room_model.carry_out(
+    posted,
+    plan.steps.map(step => (step.lightpath, step.light, step.release)),
+    outcomes,
+  )
+  expect result_of(client, id) == Occupancy { ..posted, lightpaths, wanted: none }
+
+  was_lit = lightpaths.filter(path => not entries.any(entry => entry.id == path.id))
+  expect plan.job.channels_after == Set.of(was_lit.map(path => path.channel)).size
+  expect plan.job.peak_load == model.peak_load(posted)
+  expect plan.job.kind is :room and plan.job.step_count == plan.steps.size
   plan
 }

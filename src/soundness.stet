@@ -2,6 +2,7 @@
 part proofs/soundness
 
 import ./access { inside }
+import ./answer { is_true_answer }
 import ./jobs { Job, Status }
 import ./occupancy { Occupancy }
 import ./plan { Plan, is_safe_plan, replay }
@@ -53,7 +54,13 @@ pub spec fn is_sound_job(job: Job, posted: Occupancy, steps: [Retune]) -> Bool {
     and job.step_count == steps.size
     and job.channels_used == distinct_channels(replay(posted.lightpaths, steps))
     and (job.status is not :queued or steps.size == 0)
-    and (job.status is not :done or is_packed(posted.nodes, replay(posted.lightpaths, steps)))
+    and match (job.start.kind, job.status) {
+      (:repack, :done) =>
+        job.outcomes.is_empty() and is_packed(posted.nodes, replay(posted.lightpaths, steps))
+      (:repack, _) => job.outcomes.is_empty()
+      (:room, :done) => is_true_answer(posted, steps, job.outcomes)
+      (:room, _) => job.outcomes.is_empty() and steps.size == 0
+    }
 }
 
 pub spec fn ends_packed(state: State, key: JobKey) -> Bool {
