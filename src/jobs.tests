@@ -6,9 +6,11 @@ import server/saved_state
 import server/scenarios {
   Reply, TestClient, becomes_true, day, kill, set_disk_fault, start, stored_rows, wait,
 }
+import ./model { ring_s, want }
 import ./replies { PlanReply }
 import ./scenes {
-  checked_plan, crowded_ring, plan_now, queue_job, result_of, sign_up, small_ring, with_server,
+  checked_answer, checked_plan, crowded_ring, plan_now, queue_job, result_of, sign_up, small_ring,
+  with_server,
 }
 
 test "an unchanged ring gets its earlier plan back, even reordered and after a restart"
@@ -48,6 +50,47 @@ test "any change to a ring, its name or its operator gets a new job" with scenar
     ids.add(ann.post("/rings/south/jobs", small_ring).text_at("job.id"))
     ids.add(sign_up("bo").post("/rings/north/jobs", small_ring).text_at("job.id"))
     expect ids.size == 10
+  })
+}
+
+test "a room job is reused only for the same `wanted`, and is current in turn with repacks"
+    with scenarios {
+  with_server(() => {
+    ann = sign_up("ann")
+    var posted = ring_s([want("x", 1, 3)])
+    first = checked_answer(ann, queue_job(ann, "north", posted), posted)
+    repack = queue_job(ann, "north", ring_s(none))
+    expect repack != first.job.id and not plan_now(ann, first.job.id).job.is_current
+    kill()
+    start([])
+
+    posted.lightpaths.reverse()
+    again = ann.post("/rings/north/jobs", json.encode(posted))
+    expect again.status() == 200 and json.decode<PlanReply>(again.body) == first
+    expect not plan_now(ann, repack).job.is_current
+
+    for other in [
+      want("y", 1, 3),
+      want("x", 2, 3),
+      want("x", 1, 4),
+      want("x", 1, 3, :counterclockwise),
+    ] {
+      _ = queue_job(ann, "north", ring_s([other]))
+    }
+
+    expect stored_rows("jobs").size == 6
+  })
+}
+
+test "of a room job and a repack that are posted at once, just one ends up current" with scenarios {
+  with_server(() => {
+    (ann, room) = (sign_up("ann"), ring_s([want("x", 1, 3)]))
+    ids = simulate(
+      only: [],
+      () => tasks.map([room, ring_s(none), room], posted => queue_job(ann, "north", posted)),
+    )
+    expect ids[0] == ids[2] and stored_rows("jobs").size == 2
+    expect checked_answer(ann, ids[0], room).job.is_current != plan_now(ann, ids[1]).job.is_current
   })
 }
 
@@ -215,6 +258,23 @@ test "a job is done only once it has saved every step of a complete plan" {
   finish(edit state, tx, id, complete)
   expect get(state, access.writer_for(tx), id).status is :done
   expect give_up(edit state, tx, id) fails error.Error { status: 409, .. }
+}
+
+test "a room job takes only its own answer, once, and never a repack's steps" {
+  var state = State {}, tx = saved_state.fake_tx("ann", Moment.epoch())
+  (posted, other) = (ring_s([want("x", 1, 3)]), ring_s([want("y", 1, 3)]))
+  steps = Plan(ring.Ring(posted)).followed_by([Retune { path: 1, light: 1, release: 2 }])
+  own = try answer.check_answer(posted, steps, [:placed(2, 1)])
+  others = try answer.check_answer(other, steps, [:placed(2, 1)])
+
+  id = post(edit state, edit tx, "north", intake.check_occupancy(posted), Quota {})
+  expect save_answer(edit state, tx, id, own) fails error.Error { status: 409, .. }
+  _ = begin(edit state, tx, id)
+  expect save_answer(edit state, tx, id, others) fails error.Error { status: 409, .. }
+  expect add_steps(edit state, tx, id, steps) fails error.Error { status: 409, .. }
+  save_answer(edit state, tx, id, own)
+  expect steps_of(state, access.writer_for(tx), id) == steps.steps
+  expect save_answer(edit state, tx, id, own) fails error.Error { status: 409, .. }
 }
 
 type Operator = ann | bo

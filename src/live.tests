@@ -2,7 +2,7 @@ import json
 import server/scenarios { set_disk_fault }
 import ./replies { PlanReply, Step }
 import ./scenes {
-  checked_plan, crowded_ring, plan_now, queue_job, sign_up, small_ring, with_server,
+  checked_plan, crowded_ring, crowded_room, plan_now, queue_job, sign_up, small_ring, with_server,
 }
 
 test "a watcher hears of each round of steps while the search is still going" with scenarios {
@@ -22,6 +22,18 @@ test "a watcher hears of each round of steps while the search is still going" wi
 
     expect statuses == [:queued, :searching, :searching, :searching, :searching, :done]
     expect steps == checked_plan(ann, id, crowded_ring()).steps
+  })
+}
+
+test "a watcher hears when a room job is done" with scenarios {
+  with_server(() => {
+    ann = sign_up("ann")
+    set_disk_fault(:slow(2s))
+    id = queue_job(ann, "north", crowded_room())
+    live = ann.stream("/jobs/{id}/events")
+    for status in [jobs.Status.queued, :searching, :done] {
+      expect live.next(1m).header("event") == "changed" and plan_now(ann, id).job.status == status
+    }
   })
 }
 

@@ -4,7 +4,8 @@ import server/scenarios { becomes_true, kill, set_disk_fault, start, stored_rows
 import ./main as server
 import ./model
 import ./scenes {
-  checked_plan, crowded_ring, plan_now, queue_job, sign_up, small_ring, with_server,
+  checked_answer, checked_plan, crowded_ring, crowded_room, plan_now, queue_job, sign_up,
+  small_ring, with_server,
 }
 import ./replies
 
@@ -253,5 +254,58 @@ test "the workers are shared by operator, and not by job" with scenarios {
 
     // Nor are the others starved.
     for i, other in backlog { _ = checked_plan(busy[i % 3], other, crowded_ring()) }
+  })
+}
+
+test "a room job shows nothing until it's done, gives up its worker between rounds, and outlasts a kill"
+    with scenarios {
+  with_slow_search([], () => {
+    (ann, bo) = (sign_up("ann"), sign_up("bo"))
+    undisturbed = checked_answer(bo, queue_job(bo, "north", crowded_room()), crowded_room())
+
+    id = queue_job(ann, "north", crowded_room())
+    wait(2500ms)  // Each of its rounds is a call of its own, which takes a second.
+    partial = plan_now(ann, id)
+    expect partial.job.status is :searching and partial.steps.is_empty()
+    expect ann.get("/jobs/{id}/plan").json_at("wanted") == "[]"
+    expect ann.get("/jobs/{id}/result").status() == 409
+
+    kill()
+    start([])
+    plan = checked_answer(ann, id, crowded_room())
+    expect plan.steps == undisturbed.steps and plan.wanted == undisturbed.wanted
+  })
+}
+
+test "a room job that fails has no steps, no entries and no result" with scenarios {
+  with_slow_search([:crash, :crash, :crash], () => {
+    ann = sign_up("ann")
+    id = queue_job(ann, "north", crowded_room())
+    expect becomes_true(1m, () => plan_now(ann, id).job.status is :failed)
+    plan = ann.get("/jobs/{id}/plan")
+    expect plan.json_at("steps") == "[]" and plan.json_at("wanted") == "[]"
+    expect ann.get("/jobs/{id}/result").text_at("error") == "not_done"
+    _ = checked_answer(ann, queue_job(ann, "north", crowded_room()), crowded_room())
+  })
+}
+
+test "whatever fails, an accepted room job finishes, and keeps the entries that were shown"
+    with scenarios {
+  set_time_limit(120s)
+  with_server(() => {
+    (ann, posted) = (sign_up("ann"), model.ring_s([model.want("x", 1, 3), model.want("y", 2, 3)]))
+    shown = simulate(() => {
+      reply = ann.post("/rings/north/jobs", json.encode(posted))
+      if reply.end is not :status(202) { return reply }
+      wait(1s)
+      ann.get("/jobs/{reply.text_at("job.id")}/plan")
+    })
+
+    plan = checked_answer(ann, queue_job(ann, "north", posted), posted)
+    expect stored_rows("jobs").size == 1 and stored_rows("rounds").size == 1
+    if shown.end is :status(200) {
+      seen = json.decode<replies.PlanReply>(shown.body)
+      expect seen == plan or (seen.steps.is_empty() and seen.wanted?.size == 0)
+    }
   })
 }

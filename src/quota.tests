@@ -56,6 +56,17 @@ test "an operator can fill their own quota exactly, and gets back what they dele
   })
 }
 
+test "wanted lightpaths count toward the quota" with scenarios {
+  with_settings([lowest_quota], () => {
+    ann = sign_up("ann")
+    too_large = wanting(ring_of(65), seed: 0, count: 16, longest: 8)
+    _ = queue_job(ann, "north", wanting(ring_of(4000), seed: 0, count: 16, longest: 8))
+    expect is_over_quota(post_ring(ann, "south", 81), held: 4016)
+    expect is_over_quota(ann.post("/rings/south/jobs", json.encode(too_large)), held: 4016)
+    expect post_ring(ann, "south", 80).status() == 202
+  })
+}
+
 test "posts that are made at the same time can't pass the quota together" with scenarios {
   with_settings([lowest_quota], () => {
     ann = sign_up("ann")

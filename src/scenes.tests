@@ -52,6 +52,12 @@ pub fn crowded_ring() -> Occupancy {
   model.fragmented(5212, nodes: 10, channels: 10, tries: 120, longest: 7)
 }
 
+// This one's room search takes three rounds, since it waits for two of a full repack.
+pub fn crowded_room() -> Occupancy {
+  ring = model.fragmented(1322, nodes: 10, channels: 10, tries: 120, longest: 7)
+  room_model.wanting(ring, seed: 1323, count: 3, longest: 9)
+}
+
 // Returns the job's id.
 pub fn queue_job(client: TestClient, ring: Str, posted: Occupancy) -> Text {
   client.post("/rings/{ring}/jobs", json.encode(posted)).text_at("job.id")
