@@ -3,8 +3,8 @@
 import ./occupancy { Channel, Lightpath, NewLightpath, Node, Occupancy }
 import ./plan { Plan, is_safe_plan, is_safe_step, replay }
 import ./ring {
-  Retune, Ring, are_real, distinct_channels, has_free_channel, has_full_link, is_first_full_link,
-  is_free, is_lowest_free_channel,
+  Retune, Ring, after, are_real, distinct_channels, has_free_channel, has_full_link,
+  is_first_full_link, is_free, is_lowest_free_channel,
 }
 
 pub type Outcome = placed(channel: Channel, after_step: Size) | link_full(link: Node) | not_found
@@ -59,6 +59,7 @@ spec fn is_true_outcome(
   earlier: [Outcome],
   outcome: Outcome,
 ) -> Bool {
+  opaque
   Occupancy { nodes, channels, .. } = posted
   new = posted.new_lightpaths().get(earlier.size) else return false
   spent = steps_spent(earlier)
@@ -105,6 +106,60 @@ pub spec fn is_true_answer(posted: Occupancy, steps: [Retune], outcomes: [Outcom
     and are_real(posted.nodes, posted.channels, lit_after(posted, steps, outcomes))
 }
 
+// From its `after_step` to the plan's end, no lit lightpath is in a placed one's way.
+pub proof fn a_placed_lightpath_keeps_its_channel(
+  posted: Occupancy,
+  steps: [Retune],
+  outcomes: [Outcome],
+  i: Size,
+) {
+  require is_true_answer(posted, steps, outcomes), i < outcomes.size
+  claim if outcomes[i] is :placed(channel, after_step) {
+    lit_after(posted, steps, outcomes).has(posted.new_lightpaths()[i].on(channel))
+      and stays_free(posted, steps, posted.new_lightpaths()[i].on(channel), after_step, steps.size)
+  }
+
+  kept_through(posted, steps, outcomes, i, outcomes.size)
+}
+
+spec fn stays_free(
+  posted: Occupancy,
+  steps: [Retune],
+  path: Lightpath,
+  from: Int,
+  to: Int,
+) -> Bool {
+  0 <= from <= to <= steps.size and every k in from..=to {
+    is_free(posted.nodes, replay(posted.lightpaths, steps[..k]), path, path.channel)
+  }
+}
+
+// The same, as far as the first `count` outcomes.
+proof fn kept_through(
+  posted: Occupancy,
+  steps: [Retune],
+  outcomes: [Outcome],
+  i: Size,
+  count: Int,
+) {
+  require is_true_answer(posted, steps, outcomes), i < count <= outcomes.size
+  decreases count
+  claim if outcomes[i] is :placed(channel, after_step) {
+    placed(posted.new_lightpaths(), outcomes[..count]).has(posted.new_lightpaths()[i].on(channel))
+      and stays_free(
+        posted,
+        steps,
+        posted.new_lightpaths()[i].on(channel),
+        after_step,
+        steps_spent(outcomes[..count]),
+      )
+  }
+
+  prove is_true_outcome(posted, steps, outcomes[..count - 1], outcomes[count - 1])
+
+  if count > i + 1 { kept_through(posted, steps, outcomes, i, count - 1) }
+}
+
 pub type Answer {
   pub readonly posted: Occupancy,
   pub readonly steps: List<Retune>,
@@ -128,26 +183,15 @@ pub fn check_answer(posted: Occupancy, plan: Plan, outcomes: [Outcome]) -> Answe
 
   var now = plan.start, spent = 0
   for i, outcome in outcomes {
-    route = wanted[i].route()
-    if not now.could_hold(route) { return none }
-    (full_link, free_channel) = (now.first_full_link(route), now.lowest_free_channel(route))
-    match outcome {
-      :link_full(link) => if full_link != link { return none }
-      :not_found => if full_link is not none or free_channel is not none { return none }
-      :placed(channel, after_step) => {
-        if full_link is not none or not spent <= after_step <= plan.steps.size { return none }
-        if free_channel is not none and after_step != spent { return none }
-        for k in spent..after_step {
-          if not now.retune(plan.steps[k]) { return none }
-        }
-
-        if now.lowest_free_channel(route) != channel or not now.add(wanted[i].on(channel)) {
-          return none
-        }
-
-        spent = after_step
-      }
+    invariant now.nodes == posted.nodes and now.channels == posted.channels
+    invariant spent == steps_spent(outcomes[..i]) <= plan.steps.size
+    invariant now.lightpaths == lit_after(posted, plan.steps[..spent], outcomes[..i])
+    invariant every j in 0..i {
+      is_true_outcome(posted, plan.steps, outcomes[..j], outcomes[j])
     }
+
+    if not follow(edit now, posted, plan.steps, outcomes[..i], spent, outcome) { return none }
+    if outcome is :placed(_, after_step) { spent = after_step }
   }
 
   if spent != plan.steps.size { return none }
@@ -157,4 +201,65 @@ pub fn check_answer(posted: Occupancy, plan: Plan, outcomes: [Outcome]) -> Answe
     outcomes: copy outcomes,
     channels_used: plan.end.channels_used(),
   }
+}
+
+// Takes the ring through the next wanted lightpath's outcome, and returns whether that's true.
+fn follow(
+  edit now: Ring,
+  posted: Occupancy,
+  steps: [Retune],
+  earlier: [Outcome],
+  spent: Int,
+  outcome: Outcome,
+) -> Bool {
+  proved require now.nodes == posted.nodes and now.channels == posted.channels
+  proved require earlier.size < posted.new_lightpaths().size
+  proved require every step in steps { step.path < posted.lightpaths.size }
+  proved require spent == steps_spent(earlier) <= steps.size
+  proved require now.lightpaths == lit_after(posted, steps[..spent], earlier)
+  claim now.nodes == posted.nodes and now.channels == posted.channels
+  claim if result { is_true_outcome(posted, steps, earlier, outcome) }
+  claim if result {
+    match outcome {
+      :placed(channel, after_step) => after_step <= steps.size
+        and now.lightpaths
+          == lit_after(posted, steps[..after_step], earlier)
+            + [posted.new_lightpaths()[earlier.size].on(channel)]
+      else => now.lightpaths == old now.lightpaths
+    }
+  }
+
+  new = posted.new_lightpaths()[earlier.size]
+  if not now.could_hold(new.route()) { return false }
+  full_link = now.first_full_link(new.route())
+  is_blocked = now.lowest_free_channel(new.route()) is none
+  match outcome {
+    :link_full(link) => full_link == link
+    :not_found => full_link is none and is_blocked
+    :placed(channel, after_step) => {
+      if full_link is not none or not spent <= after_step <= steps.size { return false }
+      if after_step != spent and not is_blocked { return false }
+      for k in spent..after_step {
+        invariant now.nodes == posted.nodes and now.channels == posted.channels
+        invariant now.lightpaths == lit_after(posted, steps[..k], earlier)
+        invariant are_safe_beside(posted, steps, earlier, spent, k)
+
+        if not now.retune(steps[k]) { return false }
+        proof a_step_moves_no_placed_lightpath(posted, steps, k, earlier)
+      }
+
+      now.lowest_free_channel(new.route()) == channel and now.add(new.on(channel))
+    }
+  }
+}
+
+proof fn a_step_moves_no_placed_lightpath(
+  posted: Occupancy,
+  steps: [Retune],
+  k: Int,
+  earlier: [Outcome],
+) {
+  require 0 <= k < steps.size, steps[k].path < posted.lightpaths.size
+  claim after(lit_after(posted, steps[..k], earlier), steps[k])
+    == lit_after(posted, steps[..k + 1], earlier)
 }

@@ -8,6 +8,9 @@ import ./workspace { Workspace }
 // It isn't timed, so that a ring always gets the same plan.
 pub const usual_effort = 5_000_000
 
+// No chain this long is tried, which keeps the search's recursion shallow.
+const too_many_retunes = 1000
+
 // The cost of moving a lightpath that can't be moved.
 const stuck = 1_000_000
 
@@ -36,7 +39,7 @@ pub fn find(
 
 // Tries the chains that look shortest first.
 fn deepen(take search: Search, arc: u64, to_beat: Int?) -> List<Retune>? {
-  for allowance in 1..(to_beat else stuck) {
+  for allowance in 1..(to_beat else too_many_retunes) {
     search.was_cut_short = false
     if search.try_each_channel(none, arc, allowance) { return search.steps }
     if not search.was_cut_short or search.effort_left < 0 { break }
@@ -98,6 +101,8 @@ fn Search.try_each_channel(edit self, path: Size?, arc: u64, allowance: Int) -> 
     }
 
     @push_goal(Goal { path, arc, channel })
+
+    // allow(may-not-terminate): each goal is for a retune, which comes out of the allowance.
     if @meet_goals(spare: allowance - cost) { return true }
     _ = @pop_goal()
   }

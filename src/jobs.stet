@@ -313,10 +313,37 @@ pub fn finish(edit state: State, tx: Tx, id: Str, complete: Complete) {
   set_status(edit state, viewer, id, :done)
 }
 
+// Whether the only change is that a job is done, with this answer's outcomes and any steps it has.
+spec fn has_answered(was: State, now: State, key: JobKey, answer: Answer) -> Bool {
+  last = answer.steps.size
+  identical(now, State { ..was, jobs: now.jobs, rounds: now.rounds })
+    and now.jobs.differs_only_at(was.jobs, key)
+    and job_at(was, key) is some(earlier)
+    and job_at(now, key) is some(job)
+    and earlier.status is :searching
+    and earlier.step_count == 0
+    and job == Job {
+      ..earlier,
+      status: :done,
+      step_count: last,
+      channels_used: job.channels_used,
+      outcomes: answer.outcomes,
+    }
+    and if last == 0 {
+      identical(now.rounds, was.rounds) and job.channels_used == earlier.channels_used
+    } else {
+      now.rounds.differs_only_at(was.rounds, (key.0, key.1, last))
+        and was.rounds.row((key.0, key.1, last)) is none
+        and soundness.round_at(now, key, last).size == last
+    }
+}
+
 // Saves a room job's steps and outcomes, and marks it as done. Fails with 409 unless the answer is
 // for its occupancy.
 pub fn save_answer(edit state: State, tx: Tx, id: Str, answer: Answer) {
   claim if succeeds and is_sound(old state) { is_sound(state) }
+  claim if succeeds { saved_steps(state, (tx.user_id, id)) == answer.steps }
+  claim if succeeds { has_answered(old state, state, (tx.user_id, id), answer) }
 
   viewer = access.writer_for(tx)
   if answer.posted.wanted is none or occupancy_of(state, viewer, id) != answer.posted {
@@ -326,6 +353,10 @@ pub fn save_answer(edit state: State, tx: Tx, id: Str, answer: Answer) {
   update(edit state, viewer, id, job => {
     if job.status is not :searching { fail error.conflict("the job hasn't begun") }
     if job.step_count != 0 { panic("a room job has steps before it's done") }
+    if answer.steps.is_empty() and job.channels_used != answer.channels_used {
+      panic("a job's count of channels is wrong")
+    }
+
     job.step_count = answer.steps.size
     job.channels_used = answer.channels_used
     job.outcomes = answer.outcomes
@@ -336,6 +367,8 @@ pub fn save_answer(edit state: State, tx: Tx, id: Str, answer: Answer) {
     round = Private(viewer.operator(), Round { steps: answer.steps })
     state.rounds.insert((viewer.operator(), id, answer.steps.size), round)
   }
+
+  proof soundness.an_answer_keeps_it_sound(old state, state, viewer.key(id), answer)
 }
 
 // Marks the job as failed. It keeps the steps that it has.

@@ -2,12 +2,14 @@
 // saved or shown until it's part of a Plan.
 import ./occupancy { Lightpath, Lightpaths, Occupancy }
 import ./ring {
-  Retune, Ring, after, distinct_channels, during, has_needless_channel, has_no_clash, is_hitless,
-  is_packed,
+  Retune, Ring, after, are_real, distinct_channels, during, has_needless_channel, has_no_clash,
+  is_hitless, is_packed, is_real,
 }
 
 // What's lit once these steps have been carried out.
 pub spec fn replay(paths: [Lightpath], steps: [Retune]) -> [Lightpath] {
+  claim result.size == paths.size
+
   last = steps.last() else return paths
   after(replay(paths, steps[..steps.size - 1]), last)
 }
@@ -56,6 +58,21 @@ pub spec fn is_safe_plan(start: Occupancy, steps: [Retune]) -> Bool {
   is_safe(start, steps)
     and has_same_routes(start.lightpaths, end)
     and distinct_channels(end) <= distinct_channels(start.lightpaths)
+}
+
+pub proof fn a_safe_plan_ends_real(start: Occupancy, steps: [Retune]) {
+  require is_real(start), is_safe_plan(start, steps)
+  claim are_real(start.nodes, start.channels, replay(start.lightpaths, steps))
+
+  steps_keep_it_real(start, steps, steps.size)
+}
+
+proof fn steps_keep_it_real(start: Occupancy, steps: [Retune], count: Int) {
+  require is_real(start), is_safe(start, steps), 0 <= count <= steps.size
+  decreases count
+  claim are_real(start.nodes, start.channels, replay(start.lightpaths, steps[..count]))
+
+  if count > 0 { steps_keep_it_real(start, steps, count - 1) }
 }
 
 pub type Plan { pub readonly start: Ring, pub readonly steps: List<Retune>, pub readonly end: Ring }

@@ -7,8 +7,8 @@ import ./answer { Outcome, is_true_answer, lit_after, placed_lightpaths }
 import ./intake { Kind }
 import ./jobs { Status, StepCount }
 import ./occupancy { Channel, Lightpath, NewLightpath, Node, Occupancy }
-import ./plan { carry_out, is_safe_plan, replay }
-import ./ring { Retune, distinct_channels, has_distinct_ids, is_in_id_order, is_peak_load }
+import ./plan { a_safe_plan_ends_real, carry_out, is_safe_plan, replay }
+import ./ring { Retune, distinct_channels, has_distinct_ids, is_in_id_order, is_peak_load, is_real }
 import ./soundness {
   current_job, ends_packed, is_sound, is_sound_at, job_at, occupancy_at, saved_steps,
 }
@@ -142,7 +142,7 @@ pub fn plan(state: State, viewer: Viewer, id: Str, after: StepCount = 0) -> Plan
         some(sent) => posted.wanted is some(wanted)
           and tell(sent, wanted, stored.outcomes)
           and if stored.status is :done {
-            is_true_answer(posted, saved, stored.outcomes)
+            sent.size == wanted.size and is_true_answer(posted, saved, stored.outcomes)
           } else {
             sent.is_empty() and saved.is_empty()
           }
@@ -210,11 +210,15 @@ pub fn ending(state: State, viewer: Viewer, id: Str) -> Occupancy {
       and is_in_id_order(result.lightpaths)
   }
 
+  claim if succeeds and is_sound(state) { is_real(result) }
+
   job = jobs.get(state, viewer, id)
   if job.status is not :done { fail error.conflict("the job isn't done", code: "not_done") }
   start = jobs.occupancy_of(state, viewer, id)
   var lightpaths = carry_out(start.lightpaths, jobs.steps_of(state, viewer, id))
   lightpaths.append(placed_lightpaths(start.new_lightpaths(), job.outcomes))
+  proof if is_sound(state) { a_safe_plan_ends_real(start, saved_steps(state, key)) }
+  prove if is_sound(state) { ring.are_real(start.nodes, start.channels, lightpaths) }
   lightpaths.sort_by(path => path.id[..])
   Occupancy { ..start, lightpaths, wanted: none }
 }

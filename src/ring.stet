@@ -328,7 +328,13 @@ fn Ring.is_full_at(self, link: Node) -> Bool {
   claim result == is_full(@nodes, @channels, @lightpaths, link)
 
   var is_taken = List.filled(@channels + 1, false)
-  for path in @lightpaths {
+  for i, path in @lightpaths {
+    invariant every channel in 1..=@channels {
+      is_taken[channel] == any other in @lightpaths[..i] {
+        other.channel == channel and crosses(@nodes, other, link)
+      }
+    }
+
     if arc_of(path).has(link) { is_taken[path.channel] = true }
   }
 

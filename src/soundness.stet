@@ -2,7 +2,7 @@
 part proofs/soundness
 
 import ./access { inside }
-import ./answer { is_true_answer }
+import ./answer { Answer, is_true_answer }
 import ./jobs { Job, Status }
 import ./occupancy { Occupancy }
 import ./plan { Plan, is_safe_plan, replay }
@@ -63,8 +63,10 @@ pub spec fn is_sound_job(job: Job, posted: Occupancy, steps: [Retune]) -> Bool {
     }
 }
 
+// Whether the job is a repack, and its steps pack the ring.
 pub spec fn ends_packed(state: State, key: JobKey) -> Bool {
   occupancy_at(state, key) is some(posted)
+    and posted.wanted is none
     and is_packed(posted.nodes, replay(posted.lightpaths, saved_steps(state, key)))
 }
 

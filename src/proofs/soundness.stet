@@ -49,6 +49,8 @@ pub proof fn a_round_keeps_it_sound(was: State, now: State, key: JobKey, plan: P
   require job_at(was, key) is some(earlier)
     and job_at(now, key) is some(job)
     and job.start == earlier.start
+    and job.outcomes == earlier.outcomes
+    and earlier.status is :searching
     and job.status is :searching
     and job.step_count == plan.steps.size
     and job.channels_used == distinct_channels(plan.end.lightpaths)
@@ -68,9 +70,29 @@ pub proof fn a_round_keeps_it_sound(was: State, now: State, key: JobKey, plan: P
   if is_sound(was) { only_a_changed_job_matters(was, now, key) }
 }
 
+pub proof fn an_answer_keeps_it_sound(was: State, now: State, key: JobKey, answer: Answer) {
+  require every other: JobKey { other == key or is_gone_or_untouched(was, now, other) }
+  require job_at(was, key) is some(earlier)
+    and job_at(now, key) is some(job)
+    and job.start == earlier.start
+    and job.status is :done
+    and job.step_count == answer.steps.size
+    and job.channels_used == answer.channels_used
+    and job.outcomes == answer.outcomes
+  require answer.posted.wanted is not none
+    and occupancy_at(was, key) == answer.posted
+    and occupancy_at(now, key) == answer.posted
+  require answer.steps.is_empty() or round_at(now, key, answer.steps.size) == answer.steps
+  claim saved_steps(now, key) == answer.steps
+  claim if is_sound(was) { is_sound(now) }
+
+  if is_sound(was) { only_a_changed_job_matters(was, now, key) }
+}
+
 pub proof fn a_new_status_keeps_it_sound(was: State, now: State, key: JobKey, status: Status) {
   require identical(now, State { ..was, jobs: now.jobs }), now.jobs.differs_only_at(was.jobs, key)
   require job_at(was, key) is some(earlier) and job_at(now, key) == Job { ..earlier, status }
+  require job_at(was, key) is some(earlier) and not earlier.status.is_over
   require status is not :queued, if status is :done and is_sound(was) { ends_packed(was, key) }
   claim if is_sound(was) { is_sound(now) }
 }
