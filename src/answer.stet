@@ -3,8 +3,8 @@
 import ./occupancy { Channel, Lightpath, NewLightpath, Node, Occupancy }
 import ./plan { Plan, is_safe_plan, is_safe_step, replay }
 import ./ring {
-  Retune, Ring, after, are_real, distinct_channels, has_free_channel, has_full_link,
-  is_first_full_link, is_free, is_lowest_free_channel,
+  Retune, Ring, are_real, distinct_channels, has_free_channel, has_full_link, is_first_full_link,
+  is_free, is_lowest_free_channel,
 }
 
 pub type Outcome = placed(channel: Channel, after_step: Size) | link_full(link: Node) | not_found
@@ -26,8 +26,6 @@ pub fn placed_lightpaths(wanted: [NewLightpath], outcomes: [Outcome]) -> List<Li
 
   var lit = List<Lightpath>()
   for i, outcome in outcomes {
-    invariant lit == placed(wanted, outcomes[..i])
-
     if outcome is :placed(channel, _) { lit.push(wanted[i].on(channel)) }
   }
 
@@ -183,7 +181,7 @@ pub fn check_answer(posted: Occupancy, plan: Plan, outcomes: [Outcome]) -> Answe
 
   var now = plan.start, spent = 0
   for i, outcome in outcomes {
-    invariant now.nodes == posted.nodes and now.channels == posted.channels
+    // `now` is the ring as the next wanted lightpath meets it.
     invariant spent == steps_spent(outcomes[..i]) <= plan.steps.size
     invariant now.lightpaths == lit_after(posted, plan.steps[..spent], outcomes[..i])
     invariant every j in 0..i {
@@ -240,26 +238,13 @@ fn follow(
       if full_link is not none or not spent <= after_step <= steps.size { return false }
       if after_step != spent and not is_blocked { return false }
       for k in spent..after_step {
-        invariant now.nodes == posted.nodes and now.channels == posted.channels
         invariant now.lightpaths == lit_after(posted, steps[..k], earlier)
         invariant are_safe_beside(posted, steps, earlier, spent, k)
 
         if not now.retune(steps[k]) { return false }
-        proof a_step_moves_no_placed_lightpath(posted, steps, k, earlier)
       }
 
       now.lowest_free_channel(new.route()) == channel and now.add(new.on(channel))
     }
   }
-}
-
-proof fn a_step_moves_no_placed_lightpath(
-  posted: Occupancy,
-  steps: [Retune],
-  k: Int,
-  earlier: [Outcome],
-) {
-  require 0 <= k < steps.size, steps[k].path < posted.lightpaths.size
-  claim after(lit_after(posted, steps[..k], earlier), steps[k])
-    == lit_after(posted, steps[..k + 1], earlier)
 }

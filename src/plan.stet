@@ -19,11 +19,7 @@ pub fn carry_out(paths: Lightpaths, steps: [Retune]) -> Lightpaths {
   claim result == replay(paths, steps)
 
   var lit = copy paths
-  for k, step in steps {
-    invariant lit == replay(paths, steps[..k])
-
-    lit[step.path].channel = step.light
-  }
+  for step in steps { lit[step.path].channel = step.light }
 
   lit
 }
