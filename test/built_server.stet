@@ -5,7 +5,7 @@ import json { Json }
 import settings
 import tasks
 import web
-import /src/occupancy { Lightpath, Occupancy, max_channels, max_lightpaths, max_nodes }
+import /src/occupancy { Lightpath, Name, Occupancy, max_channels, max_lightpaths, max_nodes }
 
 data Login is Json { name: Text, password: Text }
 data Joined is Json { token: Text }
@@ -78,4 +78,22 @@ pub fn packed_ring() -> Occupancy {
   })
 
   Occupancy { nodes: max_nodes, channels: max_channels, lightpaths }
+}
+
+// A bit for each link of a clockwise lightpath on the largest ring.
+pub fn links_of(path: Lightpath) -> u64 {
+  length = (path.to - path.from).floor_mod(max_nodes)
+  ((u64(1) << length) - 1).rotate_left(path.from - 1)
+}
+
+// Carries out a step. `lit` has the links on which each channel is held.
+pub fn retune(edit lit: List<u64>, edit paths: Map<Name, Lightpath>, step: Step) {
+  edit path = paths.get(step.lightpath) else panic("no such lightpath")
+  if path.channel != step.release or lit[step.light] & links_of(path) != 0 {
+    panic("a step isn't hitless")
+  }
+
+  lit[step.light] |= links_of(path)
+  lit[step.release] &= ~links_of(path)
+  path.channel = step.light
 }

@@ -8,16 +8,10 @@ import unix
 import web
 import /src/occupancy { Lightpath, Occupancy, max_channels, max_lightpaths, max_nodes }
 import ./built_server {
-  Job, Plan, expect_no_start_if_empty, finished, join, packed_ring, post, start,
+  Job, Plan, expect_no_start_if_empty, finished, join, links_of, packed_ring, post, retune, start,
 }
 
 const empty_ring = Occupancy { nodes: 2, channels: 1, lightpaths: [] }
-
-// A bit for each link of a clockwise lightpath on the largest ring.
-fn links_of(path: Lightpath) -> u64 {
-  length = (path.to - path.from).floor_mod(max_nodes)
-  ((u64(1) << length) - 1).rotate_left(path.from - 1)
-}
 
 // A crowded ring that's at every limit.
 fn largest_ring(seed: Int) -> Occupancy {
@@ -46,16 +40,7 @@ fn carry_out(posted: Occupancy, plan: Plan) {
   var lit = List.filled(max_channels + 1, u64(0))
   var paths = Map.of(posted.lightpaths, path => (path.id, path))
   for path in posted.lightpaths { lit[path.channel] |= links_of(path) }
-  for step in plan.steps {
-    edit path = paths.get(step.lightpath) else panic("no such lightpath")
-    if path.channel != step.release or lit[step.light] & links_of(path) != 0 {
-      panic("a step isn't hitless")
-    }
-
-    lit[step.light] |= links_of(path)
-    lit[step.release] &= ~links_of(path)
-    path.channel = step.light
-  }
+  for step in plan.steps { retune(edit lit, edit paths, step) }
 
   used = lit.count(links => links != 0)
   if used != plan.job.channels_after { panic("the job miscounts its channels") }
@@ -108,6 +93,11 @@ fn main() {
   for i, id in ids {
     plan = finished(ann, id)
     carry_out(rings[i], plan)
+    result = ann.get_json<Occupancy>("/jobs/{id}/result")
+    if Set.of(result.lightpaths.map(path => path.channel)).size != plan.job.channels_after {
+      panic("the result isn't the packed ring")
+    }
+
     if post(ann, "r{i}", rings[i]) != plan { panic("the earlier plan wasn't returned") }
 
     // This plan is larger than any reply that the library would keep for a repeat.

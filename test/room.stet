@@ -1,0 +1,87 @@
+// Makes room on very full rings through the built server, for the limits on CPU time and memory.
+import exec
+import json { Json }
+import random
+import /src/occupancy {
+  Channel, Lightpath, NewLightpath, Occupancy, max_channels, max_lightpaths, max_nodes, max_wanted,
+}
+import ./built_server { Step, finished, join, links_of, post, retune, start }
+
+data Entry is Json { outcome: Text, channel: Channel?, after_step: Size? }
+data RoomPlan is Json { steps: List<Step>, wanted: List<Entry> }
+
+// Each channel is lit all the way round in arcs of up to 14 links, but for one in ten, until the
+// ring has as many channels or lightpaths as it may. The wanted ones each go halfway round.
+fn full_ring(most_channels: Channel) -> Occupancy {
+  var rng = random.new(0), lightpaths = List<Lightpath>()
+  for channel in 1..=most_channels {
+    first = rng.below(max_nodes)
+    var at = first
+    while at < first + max_nodes and lightpaths.size < max_lightpaths - max_wanted {
+      end = min(at + rng.between(1, 14), first + max_nodes)
+      if not rng.chance(0.1) {
+        (id, from, to) = (lightpaths.size.zero_pad(64), at % max_nodes + 1, end % max_nodes + 1)
+        lightpaths.push(Lightpath { id, from, to, direction: :clockwise, channel })
+      }
+
+      at = end
+    }
+  }
+
+  wanted = List.filled_by(max_wanted, i => NewLightpath {
+    id: (max_lightpaths + i).zero_pad(64),
+    from: 4 * i + 1,
+    to: (4 * i + 32) % max_nodes + 1,
+    direction: :clockwise,
+  })
+
+  channels = lightpaths.last()?.channel else panic("the ring is empty")
+  Occupancy { nodes: max_nodes, channels, lightpaths, wanted }
+}
+
+// Returns what the plan leaves lit, in order of id.
+fn carry_out(posted: Occupancy, plan: RoomPlan) -> List<Lightpath> {
+  var lit = List.filled(max_channels + 1, u64(0)), placed = List<Lightpath>(), done = 0
+  var paths = Map.of(posted.lightpaths, path => (path.id, path))
+  for path in posted.lightpaths { lit[path.channel] |= links_of(path) }
+  for i, entry in plan.wanted {
+    (some(channel), some(after_step)) = (entry.channel, entry.after_step) else continue
+    for step in plan.steps[done..after_step] { retune(edit lit, edit paths, step) }
+    new = posted.new_lightpaths()[i].on(channel)
+    if lit[channel] & links_of(new) != 0 { panic("a placed lightpath's channel isn't free") }
+    lit[channel] |= links_of(new)
+    placed.push(new)
+    done = after_step
+  }
+
+  if done != plan.steps.size { panic("a step is spent on nothing") }
+  paths.values() + placed
+}
+
+fn main() {
+  server = start()
+  ann = join("ann")
+  for channels in [96, max_channels] {
+    posted = full_ring(channels)
+    if channels > 96 and posted.lightpath_count() != max_lightpaths {
+      panic("the ring isn't the largest")
+    }
+
+    began = Clock.monotonic()
+    id = finished(ann, post(ann, "north", posted).job.id).job.id
+    Log.line("{posted.channels} channels took {Clock.monotonic() - began}")
+
+    plan = ann.get_json<RoomPlan>("/jobs/{id}/plan")
+    if plan.steps.is_empty() or plan.wanted.size != max_wanted { panic("no room was made") }
+    if plan.wanted.any(entry => entry.outcome == "not_found") { panic("a way was missed") }
+
+    result = ann.get_json<Occupancy>("/jobs/{id}/result")
+    if result != Occupancy { ..posted, lightpaths: carry_out(posted, plan), wanted: none } {
+      panic("the result isn't what the plan leaves lit")
+    }
+
+    _ = post(ann, "north", result)
+  }
+
+  _ = exec.stop(server, :kill, 0s)
+}
