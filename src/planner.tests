@@ -257,7 +257,7 @@ test "the workers are shared by operator, and not by job" with scenarios {
   })
 }
 
-test "a room job shows nothing until it's done, gives up its worker between rounds, and outlasts a kill"
+test "a room job that takes several rounds shows nothing until it's done, and outlasts a kill"
     with scenarios {
   with_slow_search([], () => {
     (ann, bo) = (sign_up("ann"), sign_up("bo"))
