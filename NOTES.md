@@ -1,7 +1,9 @@
 # Notes
 
 ## Open questions
-None.
+- Should rule 4 give way when a lightpath shares a fixed one's high channel? Moving it down to an
+  unused channel puts one more in use, since the fixed one stays. If those two are all that a ring
+  has, on channel 8, that would take it from one channel to two. For now rule 4 wins, and it stays.
 
 ## Rules that must always hold
 1. No two lightpaths ever share a channel on a link, even while one of them holds two channels.
@@ -23,28 +25,39 @@ None.
     later step or new lightpath takes it there.
 14. `link_full` is said just when it's true, and a lightpath that isn't placed costs me no retunes.
 15. A job's result is just what carrying out its plan leaves lit.
+16. No step of any job retunes a fixed lightpath, even to park it for a while.
+17. A ring with no fixed lightpath gets the plan and the replies that it did before any could be
+    fixed, with all their guarantees.
 
 ## Other rules
 - Two lightpaths that cross a link in opposite directions clash if they're on the same channel.
-- A repack frees every channel that it finds a way to, whatever that costs in retunes.
-- When a repack is done, the channels in use are 1 to `channels_after`, and no lightpath has a lower
-  channel free on its arc. Nor could a channel be emptied just by moving its lightpaths to the others.
+- A lightpath is movable unless it's fixed. A repack brings the highest movable one as low as it finds
+  a way to, whatever that costs in retunes. It may move others up for that, but only to below it.
+- When a repack is done, no movable lightpath has a lower channel free on its arc. The exception is
+  rule 4's: one that shares a fixed lightpath's channel doesn't take an unused one if the ring is on
+  as many channels as it started on. With none fixed, the channels in use are 1 to `channels_after`.
+- Nor could a channel then be emptied just by moving its lightpaths to the others in use, leaving out
+  those above the highest movable lightpath.
 - Partway through a plan, a lightpath may be parked on a higher or an unused channel, so it may be
   retuned more than once. It's safe to stop after any step, but the ring may then be on more channels.
 - A room job's steps and entries all appear at once, when it's done. Until then, or if it fails, its
   plan has no steps and an empty `wanted`. A plan's `after` leaves out steps, but never entries.
 - A wanted lightpath that needed retunes gets the lowest channel that's free after them.
+- A wanted lightpath that has a fixed one in its way on every channel gets `not_found`, unless a link
+  is full. One that's placed isn't fixed in the result.
 - Only the first wanted lightpath is compared with a full repack. If the repack's way is taken, the
   plan has just those of its steps that the lightpath needs.
 - A ring is unchanged if its operator, name, nodes, channels, lightpaths and `wanted` are the same as
   in a job that hasn't failed or been deleted. The order of `wanted` matters, and that of the lit
-  lightpaths doesn't. If that job is still running, it's shared.
+  lightpaths doesn't. The same ones have to be fixed. If that job is still running, it's shared.
 - An outdated job still runs to its end, and is current again if its occupancy is posted again.
   Deleting a ring's current job leaves it with none.
 - An occupancy is refused with 400 if two lightpaths clash or have the same id, or if one starts where
   it ends, or names a node or a channel that the ring lacks. An id or a ring's name has 1 to 64 bytes.
 - A wanted lightpath is refused with the same errors as a lit one, and a `field` such as `wanted[0]`.
   Two lists that hold over 4,096 together get `too_many_lightpaths`. A `wanted` of null gets 400.
+- A `fixed` that isn't true or false gets 400 `bad_request`, and one on a wanted lightpath gets 400
+  `unknown_name`.
 - A wanted lightpath counts toward the quota whether or not it's placed.
 - A ring's name is part of a path. One that's too long gets 404, and one that's `.` or `..`, or has a
   slash or a control character, gets 400.
