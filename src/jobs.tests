@@ -43,13 +43,14 @@ test "any change to a ring, its name or its operator gets a new job" with scenar
       (`"to":3`, `"to":2`),
       (`"counterclockwise"`, `"clockwise"`),
       (`"channel":5`, `"channel":6`),
+      (`"channel":1`, `"channel":1,"fixed":true`),
     ] {
       ids.add(ann.post("/rings/north/jobs", small_ring.replace(before, after)).text_at("job.id"))
     }
 
     ids.add(ann.post("/rings/south/jobs", small_ring).text_at("job.id"))
     ids.add(sign_up("bo").post("/rings/north/jobs", small_ring).text_at("job.id"))
-    expect ids.size == 10
+    expect ids.size == 11
   })
 }
 
@@ -185,7 +186,7 @@ test "deleting an outdated job leaves the current one current" with scenarios {
   })
 }
 
-// This is the hash of the ring's JSON before there was `wanted`, which stored jobs are found by.
+// This is the hash of the ring's JSON before `wanted` and `fixed`, which stored jobs are found by.
 test "a ring that wants nothing keeps the fingerprint that earlier releases gave it" {
   posted = intake.check_occupancy(json.decode<Occupancy>(small_ring))
   expect posted.survey.fingerprint == sha256.sha256(small_ring.replace("\n", "").replace(" ", ""))

@@ -35,6 +35,16 @@ test "a job shows the ring that was posted, to its operator alone" with scenario
   })
 }
 
+test "an occupancy shows `fixed` only where it's true" with scenarios {
+  with_server(() => {
+    ann = sign_up("ann")
+    a_fixed = small_ring.replace(`"channel":1`, `"channel":1,"fixed":true`)
+    body = a_fixed.replace(`"channel":5`, `"channel":5,"fixed":false`)
+    id = ann.post("/rings/north/jobs", body).text_at("job.id")
+    expect ann.get("/jobs/{id}/occupancy").body == a_fixed.replace("\n", "").replace(" ", "")
+  })
+}
+
 test "a ring that couldn't exist is refused, and the reply says where" with scenarios {
   with_server(() => {
     ann = sign_up("ann")
@@ -45,6 +55,9 @@ test "a ring that couldn't exist is refused, and the reply says where" with scen
       (`"to":3`, `"to":1`, "same_endpoints", "lightpaths[0]"),
       (`"id":"c"`, `"id":"a"`, "duplicate_id", "lightpaths[2]"),
       (`"nodes":4`, `"nodes":65`, "bad_request", "nodes"),
+      (`"channel":8`, `"channel":8,"fixed":"yes"`, "bad_request", "lightpaths[2].fixed"),
+      (`"channel":8`, `"channel":8,"fixed":1`, "bad_request", "lightpaths[2].fixed"),
+      (`"channel":8`, `"channel":8,"fixed":null`, "bad_request", "lightpaths[2].fixed"),
     ] {
       reply = ann.post("/rings/north/jobs", small_ring.replace(right, wrong))
       expect reply.status() == 400
@@ -70,6 +83,8 @@ test "a wanted lightpath is checked like a lit one" with scenarios {
       ("[{x.replace("1", "5")}]", "no_such_node", "wanted[0]"),
       ("[{x.replace("1", "2").replace("3", "2")}]", "same_endpoints", "wanted[0]"),
       ("[{x.replace(`"to"`, `"channel":1,"to"`)}]", "unknown_name", "wanted[0].channel"),
+      ("[{x.replace(`"to"`, `"fixed":true,"to"`)}]", "unknown_name", "wanted[0].fixed"),
+      ("[{x.replace(`"to"`, `"fixed":false,"to"`)}]", "unknown_name", "wanted[0].fixed"),
     ] {
       body = json.encode(model.ring_s(none)).replace(`"nodes"`, "\"wanted\":{wanted},\"nodes\"")
       reply = ann.post("/rings/north/jobs", body)

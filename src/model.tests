@@ -19,6 +19,13 @@ pub fn want(id: Str, from: Node, to: Node, direction: Direction = :clockwise) ->
   NewLightpath { id, from, to, direction }
 }
 
+// Returns the ring with just these of its lightpaths fixed.
+pub fn fixing(posted: Occupancy, ids: [Str]) -> Occupancy {
+  var marked = copy posted
+  for edit lightpath in marked.lightpaths { lightpath.fixed = ids.has(lightpath.id) }
+  marked
+}
+
 // A ring on which 1 to 3 has no channel free until "b" moves down.
 pub fn ring_s(wanted: NewLightpaths?) -> Occupancy {
   lightpaths = [path("a", 4, 2, 1), path("b", 2, 3, 2), path("c", 4, 1, 2)]
@@ -59,9 +66,9 @@ pub fn Fiber.light(edit self, lightpath: Lightpath, channel: Int) -> Bool {
   true
 }
 
-// Carries out one retune, and fails the test if it would drop traffic.
+// Carries out one retune, and fails the test if it would drop traffic or its lightpath is fixed.
 pub fn Fiber.retune(edit self, edit lightpath: Lightpath, light: Channel, release: Int) {
-  expect release == lightpath.channel
+  expect release == lightpath.channel and not lightpath.fixed
   expect @light(lightpath, light)
   for link in links_of(@nodes, lightpath) { _ = @lit.swap_remove((link, release)) }
   lightpath.channel = light

@@ -15,7 +15,17 @@ pub type Channel = Int where 1 <= it <= max_channels
 pub type Name = Text where 1 <= it.size <= 64
 pub type Direction = clockwise | counterclockwise
 
-pub data Lightpath { id: Name, from: Node, to: Node, direction: Direction, channel: Channel }
+pub data Lightpath {
+  id: Name,
+  from: Node,
+  to: Node,
+  direction: Direction,
+  channel: Channel,
+  fixed: Bool = false,  // It can't be retuned. The others are movable.
+}
+
+// Leaving out a false `fixed` also keeps the fingerprints that earlier releases' jobs are found by.
+pub Lightpath is Json { omits_defaults = true }
 
 pub type Lightpaths = List<Lightpath> where it.size <= max_lightpaths
 

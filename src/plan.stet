@@ -44,7 +44,12 @@ spec fn has_same_routes(a: [Lightpath], b: [Lightpath]) -> Bool {
       and a[i].from == b[i].from
       and a[i].to == b[i].to
       and a[i].direction == b[i].direction
+      and a[i].fixed == b[i].fixed
   }
+}
+
+spec fn retunes_none_fixed(paths: [Lightpath], steps: [Retune]) -> Bool {
+  every step in steps { step.path < paths.size and not paths[step.path].fixed }
 }
 
 // All that the specification asks of a plan for this occupancy.
@@ -52,6 +57,7 @@ pub spec fn is_safe_plan(start: Occupancy, steps: [Retune]) -> Bool {
   opaque
   end = replay(start.lightpaths, steps)
   is_safe(start, steps)
+    and retunes_none_fixed(start.lightpaths, steps)
     and has_same_routes(start.lightpaths, end)
     and distinct_channels(end) <= distinct_channels(start.lightpaths)
 }
@@ -82,7 +88,7 @@ pub fn Plan.new(start: Ring) -> Plan {
   Plan { start, steps: [], end: start }
 }
 
-pub type Refusal = not_hitless | more_channels
+pub type Refusal = not_hitless | moving_a_fixed_lightpath | more_channels
 
 // Returns this plan with more steps at its end.
 pub fn Plan.followed_by(self, more: [Retune]) -> Plan fails Refusal {
@@ -92,8 +98,10 @@ pub fn Plan.followed_by(self, more: [Retune]) -> Plan fails Refusal {
   for step in more {
     invariant end.lightpaths == replay(@start.lightpaths, steps)
       and is_safe(@start.occupancy(), steps)
+      and retunes_none_fixed(@start.lightpaths, steps)
 
     if not end.retune(step) { fail Refusal.not_hitless }
+    if @start.lightpaths[step.path].fixed { fail Refusal.moving_a_fixed_lightpath }
     steps.push(step)
   }
 

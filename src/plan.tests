@@ -32,3 +32,11 @@ test "a plan may use an extra channel on the way, but not at its end" {
   expect empty_plan().followed_by([move(1, 3, 2)]) fails :more_channels
   expect empty_plan().followed_by([move(1, 3, 2), move(2, 3, 1)]).end.channels_used() == 2
 }
+
+test "a fixed lightpath can't be retuned, even if it's then put back" {
+  plan = Plan(Ring(model.fixing(empty_plan().start.occupancy(), ["a"])))
+  expect plan.followed_by([move(0, 1, 2)]) fails :moving_a_fixed_lightpath
+  expect plan.followed_by([move(0, 1, 2), move(0, 2, 1)]) fails :moving_a_fixed_lightpath
+  expect plan.followed_by([move(2, 3, 1)]).end.lightpaths.map(each => each.fixed)
+    == [true, false, false]
+}
