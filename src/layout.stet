@@ -1,5 +1,5 @@
 // The search's scratch copy of a ring, with each arc as a set of bits, one for each link.
-import ./occupancy { Channel }
+import ./occupancy { Channel, max_channels }
 import ./ring { Retune, Ring, arc_of }
 
 pub type Layout {
@@ -7,6 +7,7 @@ pub type Layout {
   pub readonly channel_of: List<Channel>,  // For a lifted lightpath, this is where it was last.
   pub readonly channels: Channel,
   lit: List<u64>,             // by channel, the links on which it's held
+  fixed: List<u64>,           // by channel, those of them on which a fixed lightpath holds it
   holders: List<List<Size>>,  // by channel, the lightpaths that hold it
 }
 
@@ -16,10 +17,15 @@ pub fn Layout.new(ring: Ring) -> Layout {
     channel_of: ring.lightpaths.map(path => path.channel),
     channels: ring.channels,
     lit: List.filled(ring.channels + 1, u64(0)),
+    fixed: List.filled(ring.channels + 1, u64(0)),
     holders: List.filled(ring.channels + 1, List<Size>()),
   }
 
-  for i, path in ring.lightpaths { layout.place(i, path.channel) }
+  for i, path in ring.lightpaths {
+    layout.place(i, path.channel)
+    if path.fixed { layout.fixed[path.channel] |= layout.arcs[i] }
+  }
+
   layout
 }
 
@@ -34,9 +40,29 @@ pub fn bits_of(arc: ring.Arc, nodes: occupancy.NodeCount) -> u64 {
 
 pub fn Layout.holders_of(self, channel: Channel) -> [Size] { @holders[channel] }
 
-pub fn Layout.top_channel(self) -> Channel? { @channel_of.max() }
+pub fn Layout.movable_on(self, channel: Channel) -> List<Size> {
+  @holders[channel].filter(holder => not @is_barred(holder, channel))
+}
+
+// The highest channel under this one that a movable lightpath is on.
+pub fn Layout.top_movable(self, under: Int = max_channels + 1) -> Channel? {
+  for channel in reverse 1..min(under, @channels + 1) {
+    if @lit[channel] != @fixed[channel] { return channel }
+  }
+
+  none
+}
+
+pub fn Layout.channels_used(self) -> Int { @lit.count(links => links != 0) }
 
 pub fn Layout.links_lit(self, channel: Channel) -> u64 { @lit[channel] }
+
+pub fn Layout.has_fixed(self, channel: Channel) -> Bool { @fixed[channel] != 0 }
+
+// Whether a fixed lightpath holds `channel` somewhere on `path`'s arc.
+pub fn Layout.is_barred(self, path: Size, channel: Channel) -> Bool {
+  @fixed[channel] & @arcs[path] != 0
+}
 
 pub fn Layout.is_empty(self, channel: Channel) -> Bool { @lit[channel] == 0 }
 

@@ -26,6 +26,13 @@ pub fn fixing(posted: Occupancy, ids: [Str]) -> Occupancy {
   marked
 }
 
+// Returns the ring with this many of its lightpaths fixed at random, or all if it has fewer.
+pub fn fixing_some(posted: Occupancy, seed: Int, count: Size) -> Occupancy {
+  var rng = random.new(seed), ids = posted.lightpaths.map(lightpath => lightpath.id[..])
+  rng.shuffle(edit ids)
+  fixing(posted, ids.first_items(count))
+}
+
 // A ring on which 1 to 3 has no channel free until "b" moves down.
 pub fn ring_s(wanted: NewLightpaths?) -> Occupancy {
   lightpaths = [path("a", 4, 2, 1), path("b", 2, 3, 2), path("c", 4, 1, 2)]
@@ -90,32 +97,62 @@ pub fn carry_out(
     fiber.retune(edit lightpath, light, release)
   }
 
+  by_channel = by_id.values().group_by(lightpath => lightpath.channel)
+  started_on = Set.of(posted.lightpaths.map(lightpath => lightpath.channel)).size
   if is_complete {
-    for _, lightpath in by_id {
-      for lower in 1..lightpath.channel { expect not fiber.is_free(lightpath, lower) }
-    }
+    top = top_movable(by_id.values())
+    for channel, holders in by_channel {
+      stays_in_use = holders.any(holder => holder.fixed)
+      for lower in 1..channel {
+        is_one_too_many =
+          stays_in_use and not by_channel.has(lower) and by_channel.size == started_on
+        expect is_one_too_many or holders.all(each => each.fixed or not fiber.is_free(each, lower))
+      }
 
-    // Each channel has a lightpath that none of the others has room for.
-    by_channel = by_id.values().group_by(lightpath => lightpath.channel)
-    for _, holders in by_channel {
-      expect holders.any(holder => by_channel.all((other, _) => not fiber.is_free(holder, other)))
+      // It has a lightpath that none of the others has room for, short of a fixed one's high
+      // channel.
+      expect stays_in_use
+        or holders.any(
+          holder => by_channel.all((other, _) => other > top or not fiber.is_free(holder, other))
+        )
     }
   }
 
-  used = Set.of(by_id.map((_, lightpath) => lightpath.channel)).size
-  expect used <= Set.of(posted.lightpaths.map(lightpath => lightpath.channel)).size
-  used
+  expect by_channel.size <= started_on
+  by_channel.size
 }
 
-// The fewest channels that any sequence of hitless retunes can end on, found by trying them all.
+// The highest channel of a lightpath that isn't fixed, or 0 if they all are.
+pub fn top_movable(lightpaths: [Lightpath]) -> Int {
+  lightpaths.filter(each => not each.fixed).map(each => Int(each.channel)).max() else 0
+}
+
+// The fewest channels that any sequence of hitless retunes can end on.
 pub fn fewest_reachable(posted: Occupancy) -> Int {
+  reachable(posted).map(channels => Set.of(channels).size).min() else panic("nothing is reachable")
+}
+
+// The lowest that any plan can bring the highest movable lightpath.
+pub fn lowest_reachable(posted: Occupancy) -> Int {
+  started_on = Set.of(posted.lightpaths.map(lightpath => lightpath.channel)).size
+  var lowest = top_movable(posted.lightpaths), lit = copy posted.lightpaths
+  for channels in reachable(posted) {
+    for i, channel in channels { lit[i].channel = channel }
+    if Set.of(channels).size <= started_on { lowest = min(lowest, top_movable(lit)) }
+  }
+
+  lowest
+}
+
+// Tries every sequence of hitless retunes, and returns the lightpaths' channels after each.
+fn reachable(posted: Occupancy) -> Set<List<Int>> {
   start = posted.lightpaths.map(lightpath => Int(lightpath.channel))
-  var seen = Set.of([start]), unvisited: List<List<Int>> = [start], fewest = Set.of(start).size
+  var seen = Set.of([start]), unvisited: List<List<Int>> = [start]
   while unvisited.pop() is some(channels) {
-    fewest = min(fewest, Set.of(channels).size)
     var fiber = Fiber(posted.nodes)
     for i, lightpath in posted.lightpaths { _ = fiber.light(lightpath, channels[i]) }
     for i, lightpath in posted.lightpaths {
+      if lightpath.fixed { continue }
       for channel in 1..=posted.channels {
         var next = copy channels
         next[i] = channel
@@ -127,7 +164,7 @@ pub fn fewest_reachable(posted: Occupancy) -> Int {
     }
   }
 
-  fewest
+  seen
 }
 
 // How many lightpaths cross the busiest link.

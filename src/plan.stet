@@ -116,18 +116,22 @@ pub fn Plan.continues(self, posted: Occupancy, saved: [Retune]) -> Bool {
   @start.occupancy() == posted and saved.size <= @steps.size and @steps[..saved.size] == saved
 }
 
-// A plan that leaves every lightpath on the lowest channel that's free on its arc, and no channel
+// A plan that leaves every movable lightpath on the lowest channel that it may take, and no channel
 // whose lightpaths would all fit on the others.
 pub type Complete { pub readonly plan: Plan }
-  claim is_packed(@plan.end.nodes, @plan.end.lightpaths)
+  claim is_packed(@plan.end.nodes, @plan.end.lightpaths, distinct_channels(@plan.start.lightpaths))
   claim not has_needless_channel(@plan.end.nodes, @plan.end.lightpaths)
 
 pub fn Plan.as_complete(self) -> Complete? {
-  spec is_complete =
-    is_packed(@end.nodes, @end.lightpaths) and not has_needless_channel(@end.nodes, @end.lightpaths)
+  spec is_complete = is_packed(@end.nodes, @end.lightpaths, distinct_channels(@start.lightpaths))
+    and not has_needless_channel(@end.nodes, @end.lightpaths)
   claim result?.plan == if is_complete { some(self) } else { none }
 
-  if @end.has_room_below() or @end.could_free_a_channel() { none } else { Complete { plan: self } }
+  if @end.has_room_below(@start.channels_used()) or @end.could_free_a_channel() {
+    none
+  } else {
+    Complete { plan: self }
+  }
 }
 
 // No plan, however it's found, ends on fewer channels than its ring's peak load.

@@ -40,3 +40,14 @@ test "a fixed lightpath can't be retuned, even if it's then put back" {
   expect plan.followed_by([move(2, 3, 1)]).end.lightpaths.map(each => each.fixed)
     == [true, false, false]
 }
+
+test "a plan isn't complete while a lightpath could leave a fixed one's channel for a spare one" {
+  lightpaths = [path("f", 1, 2, 4), path("m", 2, 4, 4), path("a", 3, 1, 1), path("b", 1, 3, 2)]
+  plan = Plan(Ring(model.fixing(Occupancy { nodes: 4, channels: 4, lightpaths }, ["f"])))
+  with_spare = plan.followed_by([move(3, 2, 1)])
+  expect with_spare.as_complete() is none
+  expect with_spare.followed_by([move(1, 4, 2)]).as_complete() is not none
+
+  // A plan that starts there has no channel to spare.
+  expect Plan(with_spare.end).as_complete() is not none
+}

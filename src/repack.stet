@@ -7,22 +7,31 @@ import ./ring { Retune }
 // After this many moves, a channel is taken to be one that can't be emptied.
 const max_moves = 5000
 
-// Returns the layout with everything moved below `top`, and how many moves that took. It always
-// succeeds if a lower channel is empty, and never adds to the number of channels in use.
+// Returns the layout with `top`'s movable lightpaths moved below it, if it finds a way, and how
+// many moves it tried. It always finds one if `channels_to_fill` has an empty channel.
 //
 // Each homeless lightpath takes the channel where it's least in the way, and evicts what's there. A
 // lightpath costs more to evict each time, which keeps the search from going in circles.
-pub fn empty_channel(layout: Layout, top: Channel, edit rng: Rng) -> (Layout, Int)? {
+pub fn vacate(
+  layout: Layout,
+  top: Channel,
+  max_channels_used: Int,
+  edit rng: Rng,
+) -> (Layout?, Int) {
+  (movable, open) = (layout.movable_on(top), channels_to_fill(layout, top, max_channels_used))
+  var full_links = u64.max_value()
+  for channel in open { full_links &= layout.links_lit(channel) }
+  if movable.any(path => layout.arcs[path] & full_links != 0) { return (none, 0) }
+
   var packed = copy layout, costs = List.filled(layout.arcs.size, 1), homeless = Deque<Size>()
-  for path in layout.holders_of(top).sorted_by(path => -layout.arcs[path].count_ones()) {
+  for path in movable.sorted_by(path => -layout.arcs[path].count_ones()) {
     packed.lift(path)
     homeless.push_back(path)
   }
 
-  open = channels_to_fill(layout, top)
   for moves in 0..max_moves {
     path = homeless.pop_front() else return (packed, moves)
-    channel = try cheapest_channel(packed, path, open, costs, edit rng)
+    channel = cheapest_channel(packed, path, open, costs, edit rng) else return (none, moves)
     for evicted in packed.blockers(path, channel) {
       packed.lift(evicted)
       costs[evicted] += 1
@@ -32,22 +41,28 @@ pub fn empty_channel(layout: Layout, top: Channel, edit rng: Rng) -> (Layout, In
     packed.place(path, channel)
   }
 
-  none
+  (none, max_moves)
 }
 
-// Those in use below `top`, and the lowest empty one, which takes its place.
-fn channels_to_fill(layout: Layout, top: Channel) -> List<Channel> {
-  var open = List<Channel>(), has_empty = false
+// Those in use below `top`, and the lowest empty one, which takes its place. If a fixed lightpath
+// keeps `top` in use, that would be one channel more, so it's left out unless there's one to spare.
+fn channels_to_fill(layout: Layout, top: Channel, max_channels_used: Int) -> List<Channel> {
+  var open = List<Channel>()
+  var may_take_empty = not layout.has_fixed(top) or layout.channels_used() < max_channels_used
   for channel in 1..top {
-    if layout.is_empty(channel) and has_empty { continue }
-    has_empty = has_empty or layout.is_empty(channel)
+    if layout.is_empty(channel) {
+      if not may_take_empty { continue }
+      may_take_empty = false
+    }
+
     open.push(channel)
   }
 
   open
 }
 
-// The lowest channel that's free, or else any of those whose blockers cost least to evict.
+// The lowest channel that's free, or else any of those whose blockers are movable, and cost least
+// to evict.
 fn cheapest_channel(
   layout: Layout,
   path: Size,
@@ -58,6 +73,7 @@ fn cheapest_channel(
   if open.first_where(channel => layout.is_free(path, channel)) is some(free) { return free }
   var cheapest = List<Channel>(), least = Int.max_value()
   for channel in open {
+    if layout.is_barred(path, channel) { continue }
     cost = layout.holders_of(channel)
       .sum(other => if layout.overlap(path, other) { costs[other] } else { 0 })
     if cost < least { cheapest.clear() }
@@ -69,14 +85,17 @@ fn cheapest_channel(
 }
 
 // Returns retunes that empty some channel, by moving each of its lightpaths straight to another
-// that's in use. Those lightpaths share no link, so they're never in each other's way.
+// that's in use, and no higher than the highest movable lightpath. Those lightpaths share no link,
+// so they're never in each other's way.
 pub fn drain_a_channel(layout: Layout) -> List<Retune>? {
   var used = List<Channel>()
-  for channel in 1..=layout.channels {
+  top = try layout.top_movable()
+  for channel in 1..=top {
     if not layout.is_empty(channel) { used.push(channel) }
   }
 
   for channel in reverse used {
+    if layout.has_fixed(channel) { continue }
     holders = layout.holders_of(channel)
     steps = holders.filter_map(path => {
       light = try used.first_where(other => layout.is_free(path, other))
@@ -89,18 +108,15 @@ pub fn drain_a_channel(layout: Layout) -> List<Retune>? {
   none
 }
 
-// Moves each lightpath to the lowest channel that's free on its arc, and returns those retunes.
-// Call it only when no channel below the highest is empty, or it may spread the ring over more of
-// them.
-pub fn settle(edit layout: Layout) -> List<Retune> {
+// Moves each movable lightpath to the lowest channel that it may fill and that's free on its arc,
+// and returns those retunes.
+pub fn settle(edit layout: Layout, max_channels_used: Int) -> List<Retune> {
   var steps = List<Retune>()
   for channel in 2..=layout.channels {
-    for path in copy layout.holders_of(channel) {
-      for lower in 1..channel {
-        if layout.is_free(path, lower) {
-          steps.push(layout.retune(path, lower))
-          break
-        }
+    open = channels_to_fill(layout, channel, max_channels_used)
+    for path in layout.movable_on(channel) {
+      if open.first_where(lower => layout.is_free(path, lower)) is some(free) {
+        steps.push(layout.retune(path, free))
       }
     }
   }

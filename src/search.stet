@@ -1,5 +1,6 @@
-// Finds the retunes that pack a ring, a round at a time. No round adds to the number of channels in
-// use, so a plan is whole after each, and the next depends only on the ring as it's been left.
+// Finds the retunes that pack a ring, a round at a time. No round ends on more channels than the
+// plan started on, so a plan is whole after each, and the next depends only on that number and the
+// ring as it's been left.
 import random { Rng }
 import ./layout { Layout }
 import ./occupancy { Channel }
@@ -17,18 +18,19 @@ const moves_per_round = 30_000
 const tries = 4
 
 // Returns the plan with its next round of retunes, or none if the search is over. It ends because
-// each round empties the highest channel in use, or frees another, or only moves lightpaths down.
+// each round vacates a channel and changes none above it, or frees one for the next round to move
+// the highest movable lightpaths to, or only moves lightpaths down.
 pub fn advance(plan: Plan, lookahead: Int = moves_per_round) -> Plan? {
-  round = next_round(plan.end, lookahead)
+  round = next_round(plan.end, plan.start.channels_used(), lookahead)
   if round.is_empty() { return none }
   plan.followed_by(round) catch refusal { panic("the search proposed a round that's {refusal}") }
 }
 
-fn next_round(ring: Ring, lookahead: Int) -> List<Retune> {
+fn next_round(ring: Ring, max_channels_used: Int, lookahead: Int) -> List<Retune> {
   layout = Layout(ring)
   var rng = random.new(0)  // The seed is fixed, so that a ring always gets the same plan.
   for _ in 0..tries {
-    goals = tighter_packings(copy layout, ring.peak_load(), lookahead, edit rng)
+    goals = tighter_packings(copy layout, max_channels_used, lookahead, edit rng)
     if goals.is_empty() { break }
 
     // Going straight to the tightest saves retuning a lightpath once for each packing on the way.
@@ -42,30 +44,37 @@ fn next_round(ring: Ring, lookahead: Int) -> List<Retune> {
   // The highest channel is stuck, but if another can be emptied, the next round moves it there.
   if repack.drain_a_channel(layout) is some(steps) { return steps }
 
-  // An empty channel below the highest can always be reached, so there's none.
   var settled = layout
-  repack.settle(edit settled)
+  repack.settle(edit settled, max_channels_used)
 }
 
 // Returns packings, as a channel for each lightpath. Each is tighter than the last, and there are
-// none unless the highest channel can be emptied.
+// none unless a channel can be vacated.
 fn tighter_packings(
   take layout: Layout,
-  peak_load: Int,
+  max_channels_used: Int,
   lookahead: Int,
   edit rng: Rng,
 ) -> List<List<Channel>> {
-  var packings = List<List<Channel>>(), moves = 0
-  while layout.top_channel() is some(top) and top > peak_load {
-    (emptied, moves_taken) = repack.empty_channel(layout, top, edit rng) else break
-    layout = emptied
-    packings.push(layout.channel_of)
-    moves += moves_taken
+  var packings = List<List<Channel>>(), moves = 0, next = layout.top_movable()
+  while next is some(top) {
+    (vacated, moves_tried) = repack.vacate(layout, top, max_channels_used, edit rng)
+
+    // A channel that's stuck ends the packing, unless it would stay in use anyway.
+    if take vacated is some(tighter) {
+      layout = tighter
+      packings.push(layout.channel_of)
+    } else if not layout.has_fixed(top) {
+      break
+    }
+
+    moves += moves_tried
     if moves >= lookahead { return packings }
+    next = layout.top_movable(under: top)
   }
 
   if packings.is_empty() { return packings }
-  _ = repack.settle(edit layout)
+  _ = repack.settle(edit layout, max_channels_used)
   packings.push(layout.channel_of)
   packings
 }

@@ -1,10 +1,11 @@
-import ./model { path }
+import ./model { fixing, fixing_some, path }
 import ./occupancy { Occupancy }
 import ./ring { Ring }
 
 fn plan_for(posted: Occupancy, lookahead: Int = moves_per_round) -> Plan {
   var plan = Plan(Ring(posted))
   while advance(plan, lookahead) is some(longer) { plan = longer }
+  expect plan.as_complete() is not none
   plan
 }
 
@@ -85,4 +86,83 @@ test "a 96-channel ring ends on as few channels as its busiest link allows, with
   posted = model.fragmented(each(0..10), nodes: 16, channels: 96, tries: 400, longest: 8)
   expect channels_after(posted) == model.peak_load(posted)
   expect plan_for(posted).steps.size <= posted.lightpaths.size * 5 / 4
+}
+
+// Has the model carry out the plan, and returns what it leaves lit.
+fn ending(posted: Occupancy) -> List<occupancy.Lightpath> {
+  _ = channels_after(posted)
+  plan_for(posted).end.lightpaths
+}
+
+// Each lightpath's channel at the end, on a ring of 4 nodes and 8 channels.
+fn channels_with(lightpaths: occupancy.Lightpaths, fixed: [Str]) -> List<Int> {
+  ending(fixing(Occupancy { nodes: 4, channels: 8, lightpaths }, fixed))
+    .map(each => Int(each.channel))
+}
+
+test "whichever are fixed, a plan leaves them alone, packs the rest and leaves nothing more to do" (
+  seed: u32,
+  nodes: Small,
+  channels: Small,
+  tries: u8,
+  count: Small,
+) {
+  posted =
+    fixing_some(model.fragmented(seed, nodes, channels, tries, longest: nodes), seed, count - 1)
+  _ = channels_after(posted)
+  _ = channels_after(posted, lookahead: 1)
+  expect advance(Plan(plan_for(posted).end)) is none
+}
+
+test "so it does on sparse rings, which have few channels in use to spare" {
+  for seed in 0..2000 {
+    ring = model.fragmented(seed, nodes: 8, channels: 10, tries: 5 + seed % 20, longest: 5)
+    posted = fixing_some(ring, seed, count: 1 + seed % 7)
+    _ = channels_after(posted, lookahead: 1)
+    expect advance(Plan(Ring(Occupancy { ..posted, lightpaths: ending(posted) }))) is none
+  }
+}
+
+test "a lightpath leaves a fixed one's high channel, unless that's more channels than at first" {
+  (f, m) = (path("f", 1, 2, 8), path("m", 2, 4, 8))
+  expect channels_with([f, m], ["f"]) == [8, 8]
+
+  // "a" has room for it, has none, or leaves a channel to spare by joining "b".
+  expect channels_with([f, m, path("a", 4, 1, 5)], ["f"]) == [8, 1, 1]
+  expect channels_with([f, m, path("a", 3, 1, 5)], ["f"]) == [8, 8, 1]
+  expect channels_with([f, m, path("a", 3, 1, 5), path("b", 1, 3, 6)], ["f"])[1..].max() == 2
+}
+
+// "x" can only leave "g" once "a" and "b" are on the same channel. "m" has a fixed lightpath in its
+// way on each channel in use.
+test "a lightpath that's stuck beside a fixed one doesn't stop the packing below it" {
+  lightpaths = [
+    path("a", 1, 3, 1),
+    path("b", 4, 6, 2),
+    path("x", 2, 5, 3),
+    path("g", 6, 1, 3),
+    path("m", 2, 1, 8),
+    path("f", 1, 2, 8),
+    path("h", 6, 1, 2),
+  ]
+  lit = ending(fixing(Occupancy { nodes: 6, channels: 8, lightpaths }, ["a", "f", "g", "h"]))
+  expect model.top_movable(lit[..3]) == 2 and lit[4].channel == 8
+}
+
+test "on tiny rings with fixed lightpaths, no plan brings the others lower" {
+  for seed in 0..1000 {
+    ring = model.fragmented(seed, nodes: 6, channels: 5, tries: 6 + seed % 6, longest: 4)
+    posted = fixing_some(ring, seed, count: 1 + seed % 3)
+    expect model.top_movable(ending(posted)) == model.lowest_reachable(posted)
+  }
+}
+
+test "five fixed lightpaths leave the rest of a 96-channel ring no higher than its peak load" {
+  seed = each(0..10)
+  posted = fixing_some(
+    model.fragmented(seed, nodes: 16, channels: 96, tries: 400, longest: 8),
+    seed,
+    count: 5,
+  )
+  expect model.top_movable(ending(posted)) <= model.peak_load(posted)
 }

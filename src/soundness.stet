@@ -44,6 +44,10 @@ pub spec fn saved_steps(state: State, key: JobKey) -> [Retune] {
   steps_at(state, key, job_at(state, key)?.step_count else 0)
 }
 
+spec fn packs(posted: Occupancy, steps: [Retune]) -> Bool {
+  is_packed(posted.nodes, replay(posted.lightpaths, steps), distinct_channels(posted.lightpaths))
+}
+
 // The steps are safe on the occupancy, and all that the job says about those two is true.
 pub spec fn is_sound_job(job: Job, posted: Occupancy, steps: [Retune]) -> Bool {
   opaque
@@ -55,8 +59,7 @@ pub spec fn is_sound_job(job: Job, posted: Occupancy, steps: [Retune]) -> Bool {
     and job.channels_used == distinct_channels(replay(posted.lightpaths, steps))
     and (job.status is not :queued or steps.size == 0)
     and match (job.start.kind, job.status) {
-      (:repack, :done) =>
-        job.outcomes.is_empty() and is_packed(posted.nodes, replay(posted.lightpaths, steps))
+      (:repack, :done) => job.outcomes.is_empty() and packs(posted, steps)
       (:repack, _) => job.outcomes.is_empty()
       (:room, :done) => is_true_answer(posted, steps, job.outcomes)
       (:room, _) => job.outcomes.is_empty() and steps.size == 0
@@ -67,7 +70,7 @@ pub spec fn is_sound_job(job: Job, posted: Occupancy, steps: [Retune]) -> Bool {
 pub spec fn ends_packed(state: State, key: JobKey) -> Bool {
   occupancy_at(state, key) is some(posted)
     and posted.wanted is none
-    and is_packed(posted.nodes, replay(posted.lightpaths, saved_steps(state, key)))
+    and packs(posted, saved_steps(state, key))
 }
 
 // This isn't part of `is_sound`, since jobs that earlier releases finished may not meet it.

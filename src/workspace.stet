@@ -26,14 +26,7 @@ pub fn Workspace.reserve(edit self, arc: u64, channel: Channel) {
 pub fn Workspace.release(edit self, arc: u64, channel: Channel) { @reserved[channel] &= ~arc }
 
 // How many distinct channels the lightpaths that were posted as lit are on.
-pub fn Workspace.channels_used(self) -> Int {
-  var used = 0
-  for channel in 1..=@layout.channels {
-    if not @layout.is_empty(channel) { used += 1 }
-  }
-
-  used
-}
+pub fn Workspace.channels_used(self) -> Int { @layout.channels_used() }
 
 pub fn Workspace.retune(edit self, path: Size, to: Channel) -> Retune { @layout.retune(path, to) }
 
