@@ -57,6 +57,8 @@ pub fn Layout.channels_used(self) -> Int { @lit.count(links => links != 0) }
 
 pub fn Layout.links_lit(self, channel: Channel) -> u64 { @lit[channel] }
 
+pub fn Layout.links_fixed(self, channel: Channel) -> u64 { @fixed[channel] }
+
 pub fn Layout.has_fixed(self, channel: Channel) -> Bool { @fixed[channel] != 0 }
 
 // Whether a fixed lightpath holds `channel` somewhere on `path`'s arc.

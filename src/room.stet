@@ -45,11 +45,12 @@ pub fn Search.advance(self, effort: Int = chain.usual_effort) -> Turn {
 
 // Whether the repack, which has freed no channel so far, might yet do so in fewer steps than `way`.
 fn Search.repack_could_beat(self, way: List<Retune>?, space: Workspace, arc: u64) -> Bool {
+  fewest = space.fewest_blockers(arc) else return false
   steps = way else return true
 
   // Any way moves all that's on some channel of the arc. One that moves nothing else is direct, and
   // `way` is no longer than those.
-  steps.size > max(@repack.steps.size, space.fewest_blockers(arc)) + 1
+  steps.size > max(@repack.steps.size, fewest) + 1
 }
 
 // Gives each wanted lightpath its outcome, once it's settled how the first gets its channel.

@@ -1,4 +1,4 @@
-import ./model { path, ring_s, want }
+import ./model { fixing, fixing_some, path, ring_s, want }
 import ./occupancy { Channel }
 import ./room_model { wanting }
 
@@ -136,4 +136,56 @@ test "the first wanted lightpath fares as well as by a full repack, and needs ea
     _ = solved(posted, effort)
     compare_with_repack(posted, effort)
   }
+}
+
+test "whichever are fixed, an answer leaves them alone, and is as cheap on the other channels" {
+  for seed in 0..600 {
+    ring = model.fragmented(seed, nodes: 12, channels: 8, tries: 40, longest: 3)
+    _ = solved(
+      wanting(fixing_some(ring, seed, count: 1 + seed % 12), seed + 1, count: 8, longest: 7)
+    )
+  }
+}
+
+// The three that are missed need a lightpath to be retuned twice, which the search seldom tries.
+test "on all but three of these tiny rings with fixed lightpaths, the shortest way is found" {
+  var changed = 0, missed = List<Int>()
+  for seed in 0..10_000 {
+    movable = model.nearly_full(seed, nodes: 8, channels: 4, longest: 4, dark: 0.3)
+    ring = fixing_some(movable, seed, count: 1 + seed % 3)
+    posted = wanting(ring, seed + 1, count: 1, longest: 7)
+    (steps, outcomes) = solved(posted)
+    if outcomes[0] is :link_full(_) { continue }
+    new = posted.new_lightpaths()[0].route()
+    fewest = room_model.fewest_retunes(ring, new)
+    found = if outcomes[0] is :not_found { none } else { some(steps.size) }
+    if found != fewest { missed.push(seed) }
+    if fewest != room_model.fewest_retunes(movable, new) { changed += 1 }
+  }
+
+  expect missed == [609, 1042, 3743]
+  expect changed >= 100  // So the fixed ones are often in the way.
+}
+
+test "the first wanted lightpath fares as well as by a repack that has the same ones fixed" {
+  effort = each(0, chain.usual_effort)
+  for seed in 0..1000 {
+    ring = model.fragmented(seed, nodes: 10, channels: 10, tries: 120, longest: 7)
+    posted = wanting(fixing_some(ring, seed, count: 1 + seed % 6), seed + 1, count: 2, longest: 9)
+    _ = solved(posted, effort)
+    compare_with_repack(posted, effort)
+  }
+}
+
+test "a lightpath with a fixed one in its way on every channel doesn't wait for a repack" {
+  lightpaths = [path("f", 1, 2, 1), path("g", 2, 3, 2), path("a", 3, 4, 2)]
+  posted =
+    fixing(Occupancy { nodes: 4, channels: 2, lightpaths, wanted: [want("x", 1, 3)] }, ["f", "g"])
+  expect Search(posted, Ring(posted)).advance() is :answered(found)
+    and found.outcomes == [:not_found]
+}
+
+test "a link is full whether or not what's on it is fixed" {
+  posted = fixing(ring_s([want("x", 4, 1)]), ["a", "c"].first_items(each(0..=2)))
+  expect solved(posted) == ([], [:link_full(4)])
 }

@@ -51,8 +51,8 @@ pub fn carry_out(
   (by_id.values() + placed).sorted_by(lightpath => lightpath.id[..])
 }
 
-// The fewest retunes that clear a channel for `new`, if each lightpath in the way moves straight to
-// another channel that one of `lit` is on.
+// The fewest retunes that clear a channel for `new`, if each lightpath in the way isn't fixed, and
+// moves straight to another channel that one of `lit` is on.
 fn cheapest_to_clear(
   fiber: Fiber,
   channels: Channel,
@@ -65,7 +65,7 @@ fn cheapest_to_clear(
   for channel in 1..=channels {
     if not in_the_way(fiber.nodes, placed, links, channel).is_empty() { continue }
     to_move = in_the_way(fiber.nodes, lit, links, channel)
-    if to_move.all(each => in_use.any(other => fiber.is_free(each, other))) {
+    if to_move.all(each => not each.fixed and in_use.any(other => fiber.is_free(each, other))) {
       costs.push(to_move.size)
     }
   }
@@ -83,7 +83,7 @@ pub fn leaves_room(posted: Occupancy, moves: [(Size, Channel)], new: Lightpath) 
   var fiber = Fiber(posted.nodes), lit = copy posted.lightpaths
   for lightpath in lit { expect fiber.light(lightpath, lightpath.channel) }
   for (i, light) in moves {
-    if not fiber.is_free(lit[i], light) { return false }
+    if lit[i].fixed or not fiber.is_free(lit[i], light) { return false }
     release = lit[i].channel
     fiber.retune(edit lit[i], light, release)
   }
@@ -117,7 +117,7 @@ pub fn fewest_retunes(posted: Occupancy, new: Lightpath) -> Int? {
       for i, lightpath in posted.lightpaths {
         var next = copy channels
         next[i] = channel
-        if not seen.has(next) and fiber.is_free(lightpath, channel) {
+        if not lightpath.fixed and not seen.has(next) and fiber.is_free(lightpath, channel) {
           seen.add(next)
           unvisited.push_back((next, retunes + 1))
         }

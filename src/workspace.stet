@@ -1,5 +1,6 @@
 // A room search's scratch copy of a ring. Its layout has the lightpaths that were posted as lit,
-// which are the only ones that may move. An arc is a set of bits, as it is there.
+// which are the only ones that may move. An arc is a set of bits, as it is there. A fixed
+// lightpath's links are reserved from the start, so no search tries to clear them.
 import ./layout { Layout }
 import ./occupancy { Channel, Node }
 import ./ring { Retune, Ring }
@@ -10,7 +11,10 @@ pub type Workspace {
 }
 
 pub fn Workspace.new(ring: Ring) -> Workspace {
-  Workspace { layout: Layout(ring), reserved: List.filled(ring.channels + 1, u64(0)) }
+  layout = Layout(ring)
+  var reserved = List.filled(ring.channels + 1, u64(0))
+  for channel in 1..=ring.channels { reserved[channel] = layout.links_fixed(channel) }
+  Workspace { layout, reserved }
 }
 
 pub fn Workspace.is_reserved(self, arc: u64, channel: Channel) -> Bool {
@@ -55,10 +59,14 @@ pub fn Workspace.blockers(self, arc: u64, channel: Channel) -> List<Size> {
   @layout.holders_of(channel).filter(holder => @layout.arcs[holder] & arc != 0)
 }
 
-pub fn Workspace.fewest_blockers(self, arc: u64) -> Size {
-  var fewest = @layout.arcs.size
-  for channel in 1..=@layout.channels { fewest = min(fewest, @blockers(arc, channel).size) }
-  fewest
+// Returns none if no channel could ever be cleared along the arc.
+pub fn Workspace.fewest_blockers(self, arc: u64) -> Size? {
+  var counts = List<Size>()
+  for channel in 1..=@layout.channels {
+    if not @is_reserved(arc, channel) { counts.push(@blockers(arc, channel).size) }
+  }
+
+  counts.min()
 }
 
 // Returns the fewest retunes that clear some channel along the arc, by moving each lightpath in the
