@@ -10,7 +10,7 @@ import ./model { ring_s, want }
 import ./replies { PlanReply }
 import ./scenes {
   checked_answer, checked_plan, crowded_ring, plan_now, queue_job, result_of, sign_up, small_ring,
-  with_server,
+  small_ring_fixing, with_server,
 }
 
 test "an unchanged ring gets its earlier plan back, even reordered and after a restart"
@@ -190,6 +190,25 @@ test "deleting an outdated job leaves the current one current" with scenarios {
 test "a ring that wants nothing keeps the fingerprint that earlier releases gave it" {
   posted = intake.check_occupancy(json.decode<Occupancy>(small_ring))
   expect posted.survey.fingerprint == sha256.sha256(small_ring.replace("\n", "").replace(" ", ""))
+}
+
+test "a job is reused only if the same lightpaths are fixed" with scenarios {
+  with_server(() => {
+    (ann, north) = (sign_up("ann"), small_ring_fixing([]))
+    first = checked_plan(ann, queue_job(ann, "north", north), north)
+    unmarked = ann.post("/rings/north/jobs", small_ring.replace(`"to"`, `"fixed":false,"to"`))
+    expect unmarked.status() == 200 and json.decode<PlanReply>(unmarked.body) == first
+
+    var c_fixed = small_ring_fixing(["c"])
+    second = checked_plan(ann, queue_job(ann, "north", c_fixed), c_fixed)
+    expect second.job.id != first.job.id and not plan_now(ann, first.job.id).job.is_current
+    kill()
+    start([])
+
+    c_fixed.lightpaths.reverse()
+    again = ann.post("/rings/north/jobs", json.encode(c_fixed))
+    expect again.status() == 200 and json.decode<PlanReply>(again.body) == second
+  })
 }
 
 test "a failed job isn't reused" {

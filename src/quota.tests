@@ -67,6 +67,15 @@ test "wanted lightpaths count toward the quota" with scenarios {
   })
 }
 
+test "fixed lightpaths count toward the quota" with scenarios {
+  with_settings([lowest_quota], () => {
+    ann = sign_up("ann")
+    _ = queue_job(ann, "north", model.fixing(ring_of(4000), ["p0", "p1"]))
+    too_large = model.fixing(ring_of(97), ["p0"])
+    expect is_over_quota(ann.post("/rings/south/jobs", json.encode(too_large)), held: 4000)
+  })
+}
+
 test "posts that are made at the same time can't pass the quota together" with scenarios {
   with_settings([lowest_quota], () => {
     ann = sign_up("ann")

@@ -1,8 +1,9 @@
-// What a room job's operator is told, from the post to the result.
+// What a job's operator is told, from the post to the result.
 import server/scenarios { TestClient }
-import ./model { path, ring_s, want }
+import ./model { fixing, path, ring_s, want }
 import ./scenes {
-  checked_answer, checked_plan, hire, queue_job, result_of, sign_up, small_ring, with_server,
+  checked_answer, checked_plan, hire, queue_job, result_of, sign_up, small_ring, small_ring_fixing,
+  with_server,
 }
 
 // Posts a ring as "north", and returns the job's id once its plan has just these steps and entries.
@@ -16,7 +17,9 @@ fn expect_answer(client: TestClient, posted: Occupancy, steps: [Str], entries: [
 }
 
 fn channels_in_result(client: TestClient, id: Str) -> Text {
-  result_of(client, id).lightpaths.map(lit => "{lit.id} on {lit.channel}").join(", ")
+  result_of(client, id).lightpaths
+    .map(lit => "{lit.id} {if lit.fixed { "fixed on" } else { "on" }} {lit.channel}")
+    .join(", ")
 }
 
 const b_down = `{"step":1,"lightpath":"b","light":1,"release":2}`
@@ -142,5 +145,92 @@ test "a lightpath that wasn't found room may be, once the result is posted" with
       [`{"step":1,"lightpath":"a","light":2,"release":1}`],
       [`{"id":"y","outcome":"placed","channel":1,"after_step":1}`],
     )
+  })
+}
+
+fn repacked(client: TestClient, posted: Occupancy) -> PlanReply {
+  checked_plan(client, queue_job(client, "north", posted), posted)
+}
+
+test "a repack prefers a low channel to a fixed lightpath's, and its result keeps the mark"
+    with scenarios {
+  with_server(() => {
+    ann = sign_up("ann")
+    PlanReply { job, steps, .. } = repacked(ann, small_ring_fixing(["c"]))
+    expect steps == [Step { step: 1, lightpath: "b", light: 2, release: 5 }]
+    expect job.channels_before == 3 and job.channels_after == 3
+    expect channels_in_result(ann, job.id) == "a on 1, b on 2, c fixed on 8"
+    for route in ["occupancy", "result"] {
+      shown = ann.get("/jobs/{job.id}/{route}")
+      expect shown.json_at("lightpaths.2.fixed") == "true" and shown.body.count("fixed") == 1
+    }
+
+    expect repacked(ann, result_of(ann, job.id)).steps.is_empty()
+  })
+}
+
+test "fixed lightpaths count in a repack's summary" with scenarios {
+  with_server(() => {
+    ann = sign_up("ann")
+    one = repacked(ann, small_ring_fixing(["b"]))
+    expect one.steps == [Step { step: 1, lightpath: "c", light: 1, release: 8 }]
+    expect one.job.channels_before == 3 and one.job.channels_after == 2
+
+    all = repacked(ann, small_ring_fixing(["a", "b", "c"]))
+    expect all.steps.is_empty() and all.job.peak_load == 2
+  })
+}
+
+test "a fixed lightpath on a high channel doesn't stop the packing below it" with scenarios {
+  with_server(() => {
+    lightpaths = [
+      path("p", 1, 3, 1),
+      path("q", 4, 1, 1),
+      path("r", 1, 2, 2),
+      path("s", 3, 1, 2),
+      path("t", 2, 4, 3),
+      path("f", 1, 4, 8),
+    ]
+    ann = sign_up("ann")
+    plan = repacked(ann, fixing(Occupancy { nodes: 4, channels: 8, lightpaths }, ["f"]))
+    expect plan.steps.all(step => step.lightpath != "f")
+    expect plan.job.channels_before == 4 and plan.job.channels_after == 3
+    expect channels_in_result(
+      ann, plan.job.id,
+    ) is "f fixed on 8, p on 1, q on 2, r on 2, s on 1, t on 2"
+      | "f fixed on 8, p on 2, q on 1, r on 1, s on 2, t on 1"
+  })
+}
+
+test "a room job can't clear a channel where a fixed lightpath is in the way" with scenarios {
+  with_server(() => {
+    (ann, south) = (sign_up("ann"), ring_s([want("x", 1, 3)]))
+    _ = expect_answer(ann, fixing(south, ["a"]), [b_down], [x_after_b])
+    _ = expect_answer(ann, fixing(south, ["b"]), [], [`{"id":"x","outcome":"not_found"}`])
+  })
+}
+
+test "a room job clears a dearer channel if the cheapest has a fixed lightpath" with scenarios {
+  with_server(() => {
+    ann = sign_up("ann")
+    lightpaths = [path("f", 1, 2, 1), path("p", 2, 3, 2), path("q", 3, 4, 2)]
+    movable = Occupancy { nodes: 4, channels: 2, lightpaths, wanted: [want("x", 1, 4)] }
+    _ = expect_answer(
+      ann,
+      movable,
+      [`{"step":1,"lightpath":"f","light":2,"release":1}`],
+      [`{"id":"x","outcome":"placed","channel":1,"after_step":1}`],
+    )
+
+    id = expect_answer(
+      ann,
+      fixing(movable, ["f"]),
+      [
+        `{"step":1,"lightpath":"p","light":1,"release":2}`,
+        `{"step":2,"lightpath":"q","light":1,"release":2}`,
+      ],
+      [`{"id":"x","outcome":"placed","channel":2,"after_step":2}`],
+    )
+    expect channels_in_result(ann, id) == "f fixed on 1, p on 1, q on 1, x on 2"
   })
 }

@@ -47,6 +47,11 @@ pub const small_ring = """
     \{"id":"c","from":4,"to":1,"direction":"clockwise","channel":8}]}
   """
 
+// The same, with these lightpaths fixed.
+pub fn small_ring_fixing(ids: [Str]) -> Occupancy {
+  model.fixing(json.decode<Occupancy>(small_ring), ids)
+}
+
 // This one is so full that its search takes three rounds.
 pub fn crowded_ring() -> Occupancy {
   model.fragmented(5212, nodes: 10, channels: 10, tries: 120, longest: 7)
