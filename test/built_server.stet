@@ -42,12 +42,16 @@ pub fn expect_no_start_if_empty(name: Setting) {
   }
 }
 
-pub fn join(name: Str) -> web.Client {
+pub fn join(name: Str) -> web.Client { sign_in("/join", name) }
+
+pub fn log_in(name: Str) -> web.Client { sign_in("/login", name) }
+
+fn sign_in(route: Url, name: Str) -> web.Client {
   url = settings.url("URL") else panic("URL isn't set")
   var api = web.Client { site: web.site(url) }
   login = Login { name, password: "a long password" }
   api.auth =
-    web.bearer_from_secret(copy api.post_json<Joined>("/join", json.encode(login)).token, url)
+    web.bearer_from_secret(copy api.post_json<Joined>(route, json.encode(login)).token, url)
   api
 }
 
