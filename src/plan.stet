@@ -62,6 +62,16 @@ pub spec fn is_safe_plan(start: Occupancy, steps: [Retune]) -> Bool {
     and distinct_channels(end) <= distinct_channels(start.lightpaths)
 }
 
+// Wherever field staff stop, each fixed lightpath is as it was posted.
+pub proof fn a_fixed_lightpath_never_moves(start: Occupancy, steps: [Retune], count: Int, i: Size) {
+  require is_safe_plan(start, steps), 0 <= count <= steps.size
+  require i < start.lightpaths.size, start.lightpaths[i].fixed
+  decreases count
+  claim replay(start.lightpaths, steps[..count])[i] == start.lightpaths[i]
+
+  if count > 0 { a_fixed_lightpath_never_moves(start, steps, count - 1, i) }
+}
+
 pub proof fn a_safe_plan_ends_real(start: Occupancy, steps: [Retune]) {
   require is_real(start), is_safe_plan(start, steps)
   claim are_real(start.nodes, start.channels, replay(start.lightpaths, steps))

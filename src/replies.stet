@@ -127,6 +127,13 @@ pub fn plan(state: State, viewer: Viewer, id: Str, after: StepCount = 0) -> Plan
     ends_packed(state, key)
   }
 
+  // Field staff are never sent to a fixed lightpath.
+  claim if succeeds and is_sound(state) {
+    occupancy_at(state, key) is some(posted) and every step in result.steps {
+      every path in posted.lightpaths { not path.fixed or path.id != step.lightpath }
+    }
+  }
+
   claim if succeeds { result.job == summary(state, viewer, id) }
   claim if succeeds and is_sound(state) {
     occupancy_at(state, key) is some(posted)
