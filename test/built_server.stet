@@ -93,6 +93,7 @@ pub fn links_of(path: Lightpath) -> u64 {
 // Carries out a step. `lit` has the links on which each channel is held.
 pub fn retune(edit lit: List<u64>, edit paths: Map<Name, Lightpath>, step: Step) {
   edit path = paths.get(step.lightpath) else panic("no such lightpath")
+  if path.fixed { panic("a step retunes a fixed lightpath") }
   if path.channel != step.release or lit[step.light] & links_of(path) != 0 {
     panic("a step isn't hitless")
   }

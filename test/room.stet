@@ -1,7 +1,9 @@
-// Makes room on very full rings through the built server, for the limits on CPU time and memory.
+// Makes room on very full rings through the built server, for the limits on CPU time and memory. It
+// also repacks the largest, with some lightpaths fixed.
 import exec
 import json { Json }
 import random
+import web
 import /src/occupancy {
   Channel, Lightpath, NewLightpath, Occupancy, max_channels, max_lightpaths, max_nodes, max_wanted,
 }
@@ -39,6 +41,12 @@ fn full_ring(most_channels: Channel) -> Occupancy {
   Occupancy { nodes: max_nodes, channels, lightpaths, wanted }
 }
 
+fn fixing_one_in(count: Int, posted: Occupancy) -> Occupancy {
+  var marked = copy posted
+  for i, edit path in marked.lightpaths { path.fixed = i % count == 0 }
+  marked
+}
+
 // Returns what the plan leaves lit, in order of id.
 fn carry_out(posted: Occupancy, plan: RoomPlan) -> List<Lightpath> {
   var lit = List.filled(max_channels + 1, u64(0)), placed = List<Lightpath>(), done = 0
@@ -58,12 +66,24 @@ fn carry_out(posted: Occupancy, plan: RoomPlan) -> List<Lightpath> {
   paths.values() + placed
 }
 
+fn expect_repacked(api: web.Client, posted: Occupancy) {
+  plan = finished(api, post(api, "north", posted).job.id)
+  var lit = List.filled(max_channels + 1, u64(0))
+  var paths = Map.of(posted.lightpaths, path => (path.id, path))
+  for path in posted.lightpaths { lit[path.channel] |= links_of(path) }
+  for step in plan.steps { retune(edit lit, edit paths, step) }
+
+  result = api.get_json<Occupancy>("/jobs/{plan.job.id}/result")
+  if result.lightpaths != paths.values() { panic("the result isn't what the repack leaves lit") }
+  if plan.job.channels_after >= posted.channels { panic("the repack freed no channel") }
+}
+
 fn main() {
   server = start()
   ann = join("ann")
-  for channels in [96, max_channels] {
-    posted = full_ring(channels)
-    if channels > 96 and posted.lightpath_count() != max_lightpaths {
+  largest = full_ring(max_channels)
+  for posted in [full_ring(96), largest, fixing_one_in(10, largest)] {
+    if posted.channels > 96 and posted.lightpath_count() != max_lightpaths {
       panic("the ring isn't the largest")
     }
 
@@ -83,5 +103,6 @@ fn main() {
     _ = post(ann, "north", result)
   }
 
+  expect_repacked(ann, fixing_one_in(10, largest).without_wanted())
   _ = exec.stop(server, :kill, 0s)
 }
