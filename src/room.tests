@@ -1,3 +1,5 @@
+import codec
+import sha256
 import ./model { fixing, fixing_some, path, ring_s, want }
 import ./occupancy { Channel }
 import ./room_model { wanting }
@@ -188,4 +190,16 @@ test "a lightpath with a fixed one in its way on every channel doesn't wait for 
 test "a link is full whether or not what's on it is fixed" {
   posted = fixing(ring_s([want("x", 4, 1)]), ["a", "c"].first_items(each(0..=2)))
   expect solved(posted) == ([], [:link_full(4)])
+}
+
+// The last release without `fixed` gave this hash.
+test "rings with none fixed get the answers that they got before any could be" {
+  var answers = ""
+  for seed in 0..1000 {
+    ring = model.fragmented(seed, nodes: 10, channels: 10, tries: 120, longest: 7)
+    found = answer_for(wanting(ring, seed + 1, count: 3, longest: 9), chain.usual_effort)
+    answers.add("{found.steps}{found.outcomes}")
+  }
+
+  expect codec.hex(sha256.sha256(answers)).starts_with("278b76f9bba7b6a9")
 }

@@ -1,3 +1,5 @@
+import codec
+import sha256
 import ./model { fixing, fixing_some, path }
 import ./occupancy { Occupancy }
 import ./ring { Ring }
@@ -165,4 +167,15 @@ test "five fixed lightpaths leave the rest of a 96-channel ring no higher than i
     count: 5,
   )
   expect model.top_movable(ending(posted)) <= model.peak_load(posted)
+}
+
+// The last release without `fixed` gave this hash.
+test "rings with none fixed get the plans that they got before any could be" {
+  var plans = ""
+  for seed in 0..1000 {
+    ring = model.fragmented(seed, nodes: 10, channels: 10, tries: 5 + seed % 200, longest: 7)
+    plans.add("{plan_for(ring).steps}")
+  }
+
+  expect codec.hex(sha256.sha256(plans)).starts_with("6821888f4aadf180")
 }
