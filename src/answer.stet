@@ -181,8 +181,9 @@ pub fn check_answer(posted: Occupancy, plan: Plan, outcomes: [Outcome]) -> Answe
 
   var now = plan.start, spent = 0
   for i, outcome in outcomes {
-    // `now` is the ring as the next wanted lightpath meets it.
     invariant spent == steps_spent(outcomes[..i]) <= plan.steps.size
+
+    // `now` is the ring as the next wanted lightpath meets it.
     invariant now.lightpaths == lit_after(posted, plan.steps[..spent], outcomes[..i])
     invariant every j in 0..i {
       is_true_outcome(posted, plan.steps, outcomes[..j], outcomes[j])

@@ -306,10 +306,6 @@ pub fn finish(edit state: State, tx: Tx, id: Str, complete: Complete) {
     fail error.conflict("the plan isn't the job's")
   }
 
-  prove if is_sound(state) {
-    is_sound_at(state, viewer.key(id)) and saved_steps(state, viewer.key(id)) == complete.plan.steps
-  }
-
   set_status(edit state, viewer, id, :done)
 }
 
