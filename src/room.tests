@@ -1,5 +1,6 @@
 import codec
 import sha256
+import /test/reviewed
 import ./model { fixing, fixing_some, path, ring_s, want }
 import ./occupancy { Channel }
 import ./room_model { wanting }
@@ -109,6 +110,25 @@ test "on a 96-channel ring that's nearly full, long chains are found too" {
   }
 
   expect longest > 10
+}
+
+// Answers the ring as the server would, with its lightpaths in order of id.
+fn solved_as_posted(posted: Occupancy) -> List<Outcome> {
+  solved(Occupancy { ..posted, lightpaths: Ring(posted).in_id_order().lightpaths }).1
+}
+
+test "a long lightpath on an aged ring gets a short plan, whether it's wanted first or second" {
+  posted = reviewed.aged_ring(28)
+  expect posted.lightpaths.size == 1247
+  expect solved_as_posted(posted) is [:placed(_, retunes)] and retunes <= 12
+
+  second = Occupancy { ..posted, wanted: [want("y", 24, 25), want("x", 1, 17)] }
+  expect solved_as_posted(second) is [:placed(3, 0), :placed(_, later)] and later <= 12
+}
+
+test "so it does on the other aged rings that were reported" {
+  posted = reviewed.aged_ring(each(49, 54, 83, 158, 209, 310, 331, 405, 459))
+  expect solved_as_posted(posted) is [:placed(_, retunes)] and retunes <= 16
 }
 
 fn moves_of(steps: [Retune]) -> List<(Size, Channel)> { steps.map(step => (step.path, step.light)) }
