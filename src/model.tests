@@ -205,6 +205,23 @@ pub fn fragmented(
   Occupancy { nodes, channels, lightpaths }
 }
 
+// Returns a ring that has aged: each of `tries` lightpaths of this many links starts at a random
+// node, and gets any channel that's free there.
+pub fn aged(seed: Int, nodes: NodeCount, channels: Channel, tries: Int, links: Int) -> Occupancy {
+  var rng = random.new(seed), fiber = Fiber(nodes), lightpaths = List<Lightpath>()
+  var order = List.filled_by(channels, i => Channel(i + 1))
+  for i in 0..tries {
+    first = rng.between(1, nodes)
+    var lightpath = path("p{i}", first, (first - 1 + links) % nodes + 1, 1)
+    rng.shuffle(edit order)
+    lightpath.channel = order.first_where(channel => fiber.is_free(lightpath, channel)) else continue
+    expect fiber.light(lightpath, lightpath.channel)
+    lightpaths.push(lightpath)
+  }
+
+  Occupancy { nodes, channels, lightpaths }
+}
+
 // Returns a ring that's lit all the way round on every channel, except that each lightpath on
 // channel 1 has a gap that just fits it on another.
 pub fn full_but_for_gaps(seed: Int, nodes: NodeCount, channels: Channel) -> Occupancy {

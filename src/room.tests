@@ -2,7 +2,7 @@ import codec
 import sha256
 import /test/reviewed
 import ./model { fixing, fixing_some, path, ring_s, want }
-import ./occupancy { Channel }
+import ./occupancy { Channel, Lightpath }
 import ./room_model { wanting }
 
 fn answer_for(posted: Occupancy, effort: Int) -> Answer {
@@ -129,6 +129,42 @@ test "a long lightpath on an aged ring gets a short plan, whether it's wanted fi
 test "so it does on the other aged rings that were reported" {
   posted = reviewed.aged_ring(each(49, 54, 83, 158, 209, 310, 331, 405, 459))
   expect solved_as_posted(posted) is [:placed(_, retunes)] and retunes <= 16
+}
+
+// Fails the test unless each wanted lightpath, on the ring as it meets it, is placed if a plain
+// search would place it, in at most a third more retunes. Returns how many that took over four.
+fn compare_with_plain_search(posted: Occupancy) -> Int {
+  found = answer_for(posted, chain.usual_effort)
+  var ring = posted.without_wanted(), done = 0, hard = 0
+  for i, new in posted.new_lightpaths() {
+    in_use = Set.of(ring.lightpaths[..posted.lightpaths.size].map(each => each.channel)).keys()
+    if room_model.plain_retunes(ring, in_use.sorted(), new.route()) is some(retunes) {
+      expect found.outcomes[i] is :placed(_, after_step) and after_step - done <= retunes * 4 / 3
+      if retunes > 4 { hard += 1 }
+    }
+
+    :placed(channel, after_step) = found.outcomes[i] else continue
+    for step in found.steps[done..after_step] { ring.lightpaths[step.path].channel = step.light }
+    ring.lightpaths.push(Lightpath { ..new.on(channel), fixed: true })
+    done = after_step
+  }
+
+  hard
+}
+
+test "on aged rings, wherever a lightpath is wanted, it fares about as well as by a plain search" {
+  set_time_limit(120s)
+  (nodes, links) = each((32, 2), (48, 2), (48, 3))
+  var hard = 0
+  for seed in 0..12 {
+    ring = model.aged(seed, nodes, channels: 96, tries: nodes * 80 / links, links)
+    posted = wanting(fixing_some(ring, seed, count: seed % 2 * 30), seed, 6, longest: nodes * 3 / 4)
+
+    // An unused channel is one more that lit lightpaths seem able to move to, but mayn't.
+    hard += compare_with_plain_search(Occupancy { ..posted, channels: 96 + seed % 3 / 2 })
+  }
+
+  expect hard >= 10  // So many lightpaths are often in the way.
 }
 
 fn moves_of(steps: [Retune]) -> List<(Size, Channel)> { steps.map(step => (step.path, step.light)) }

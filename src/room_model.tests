@@ -128,6 +128,73 @@ pub fn fewest_retunes(posted: Occupancy, new: Lightpath) -> Int? {
   none
 }
 
+// How many retunes a plain search takes to leave `new` a channel, if it finds a way. It tries each
+// channel, and moves what's in the way straight aside, or else after moving one other lightpath.
+pub fn plain_retunes(ring: Occupancy, in_use: [Channel], new: Lightpath) -> Int? {
+  var start = Grid {
+    links: (ring.lightpaths + [new]).map(each => links_of(ring.nodes, each)),
+    is_fixed: ring.lightpaths.map(each => each.fixed),
+    in_use,
+    holders: List.filled(ring.channels + 1, List.filled(ring.nodes + 1, nobody)),
+  }
+
+  for i, lightpath in ring.lightpaths { start.hold(i, lightpath.channel, i) }
+  in_use.filter_map(channel => {
+    var grid = copy start, retunes = 0
+    for blocker in grid.in_the_way(ring.lightpaths.size, channel) {
+      retunes += try grid.move_off(blocker, channel, never_to: channel, may_move_another: true)
+    }
+
+    retunes
+  }).min()
+}
+
+const nobody = -1
+
+// A lightpath is known by its place in `links`.
+type Grid {
+  links: List<List<Int>>,
+  is_fixed: List<Bool>,
+  in_use: List<Channel>,
+  holders: List<List<Int>>,  // by channel, and then by link
+}
+
+fn Grid.hold(edit self, lightpath: Int, channel: Channel, holder: Int) {
+  for link in @links[lightpath] { @holders[channel][link] = holder }
+}
+
+fn Grid.in_the_way(self, lightpath: Int, channel: Channel) -> List<Int> {
+  var found = List<Int>()
+  for link in @links[lightpath] {
+    if @holders[channel][link] != nobody { found.push_unique(@holders[channel][link]) }
+  }
+
+  found
+}
+
+// Returns how many retunes it took.
+fn Grid.move_off(
+  edit self,
+  lightpath: Int,
+  from: Channel,
+  never_to: Channel,
+  may_move_another: Bool,
+) -> Int? {
+  if @is_fixed[lightpath] { return none }
+  for others in 0..=if may_move_another { 1 } else { 0 } {
+    for to in copy @in_use {
+      blockers = @in_the_way(lightpath, to)
+      if to == from or to == never_to or blockers.size != others { continue }
+      if blockers is [other] and @move_off(other, to, never_to, false) is none { continue }
+      @hold(lightpath, from, nobody)
+      @hold(lightpath, to, lightpath)
+      return 1 + others
+    }
+  }
+
+  none
+}
+
 // Returns the ring, wanting this many random lightpaths, each of at most `longest` links.
 pub fn wanting(posted: Occupancy, seed: Int, count: Int, longest: Int) -> Occupancy {
   var rng = random.new(seed)
