@@ -26,8 +26,8 @@
 14. `link_full` is said just when it's true, and a lightpath that isn't placed costs me no retunes.
 15. A job's result is just what carrying out its plan leaves lit.
 16. No step of any job retunes a fixed lightpath, even to park it for a while.
-17. A ring with no fixed lightpath gets the plan and the replies that it did before any could be
-    fixed, with all their guarantees.
+17. A ring with no fixed lightpath gets the repack that it did before any could be fixed, with all
+    its guarantees. Its first wanted lightpath is placed whenever it was then, in no more retunes.
 
 ## Other rules
 - Two lightpaths that cross a link in opposite directions clash if they're on the same channel.

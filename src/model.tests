@@ -214,7 +214,8 @@ pub fn aged(seed: Int, nodes: NodeCount, channels: Channel, tries: Int, links: I
     first = rng.between(1, nodes)
     var lightpath = path("p{i}", first, (first - 1 + links) % nodes + 1, 1)
     rng.shuffle(edit order)
-    lightpath.channel = order.first_where(channel => fiber.is_free(lightpath, channel)) else continue
+    lightpath.channel =
+      order.first_where(channel => fiber.is_free(lightpath, channel)) else continue
     expect fiber.light(lightpath, lightpath.channel)
     lightpaths.push(lightpath)
   }

@@ -64,7 +64,7 @@ fn Search.answer(self, first_way: List<Retune>?, effort: Int) -> Answer {
     }
 
     way = if i == 0 { first_way } else { shortest_way(space, arc, max_channels_used, effort) }
-    if way is some(retunes) {
+    if improved(way, space, arc, effort) is some(retunes) {
       for step in retunes { steps.push(space.retune(step.path, step.light)) }
       channel = space.lowest_free_channel(arc) else panic("the search's retunes free no channel")
       space.reserve(arc, channel)
@@ -89,4 +89,11 @@ fn shortest_way(space: Workspace, arc: u64, max_channels_used: Int, effort: Int)
   direct = space.direct_way(arc)
   if direct is some(steps) and steps.size <= 1 { return direct }
   chain.find(space, arc, max_channels_used, to_beat: direct?.size, effort) else direct
+}
+
+// The greedy search has to come after the repack. With its way in hand, `repack_could_beat` would
+// give up sooner, on a repack whose needed steps may be fewer still.
+fn improved(way: List<Retune>?, space: Workspace, arc: u64, effort: Int) -> List<Retune>? {
+  if way is some(steps) and steps.size <= 1 { return way }
+  chain.find_greedily(space, arc, to_beat: way?.size, effort) else way
 }

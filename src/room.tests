@@ -259,3 +259,20 @@ test "rings with none fixed get the answers that they got before any could be" {
 
   expect codec.hex(sha256.sha256(answers)).starts_with("278b76f9bba7b6a9")
 }
+
+// By seed, what the last release without the greedy search took. It found no way for 22.
+const earlier_retunes = """
+  9 6 10 8 9 11 23 14 13 9 10 7 11 11 11 8 9 8 10 11
+  8 8 - 23 92 8 7 10 13 12 29 11 9 15 14 12 17 16 19 13
+  """
+
+test "with none fixed, the first wanted lightpath needs each step, and no more than it used to" {
+  x = want("x", 1, 17)
+  for seed, earlier in earlier_retunes.words().list() {
+    ring = model.aged(seed, nodes: 32, channels: 48, tries: 640 + seed * 2, links: 2)
+    found = answer_for(Occupancy { ..ring, wanted: [x] }, chain.usual_effort)
+    most = earlier.to_int() else continue
+    expect found.outcomes is [:placed(_, retunes)] and retunes <= most
+    expect room_model.just_leaves_room(ring, moves_of(found.steps), x.route())
+  }
+}

@@ -139,14 +139,16 @@ pub fn plain_retunes(ring: Occupancy, in_use: [Channel], new: Lightpath) -> Int?
   }
 
   for i, lightpath in ring.lightpaths { start.hold(i, lightpath.channel, i) }
-  in_use.filter_map(channel => {
-    var grid = copy start, retunes = 0
-    for blocker in grid.in_the_way(ring.lightpaths.size, channel) {
-      retunes += try grid.move_off(blocker, channel, never_to: channel, may_move_another: true)
-    }
+  in_use
+    .filter_map(channel => {
+      var grid = copy start, retunes = 0
+      for blocker in grid.in_the_way(ring.lightpaths.size, channel) {
+        retunes += try grid.move_off(blocker, channel, never_to: channel, may_move_another: true)
+      }
 
-    retunes
-  }).min()
+      retunes
+    })
+    .min()
 }
 
 const nobody = -1

@@ -27,6 +27,13 @@ pub fn Workspace.reserve(edit self, arc: u64, channel: Channel) {
   @reserved[channel] |= arc
 }
 
+// Keeps the lit lightpaths on the channels that they're using.
+pub fn Workspace.reserve_empty_channels(edit self) {
+  for channel in 1..=@layout.channels {
+    if @layout.is_empty(channel) { @reserved[channel] = u64.max_value() }
+  }
+}
+
 pub fn Workspace.release(edit self, arc: u64, channel: Channel) { @reserved[channel] &= ~arc }
 
 // How many distinct channels the lightpaths that were posted as lit are on.
