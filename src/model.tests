@@ -39,6 +39,24 @@ pub fn ring_s(wanted: NewLightpaths?) -> Occupancy {
   Occupancy { nodes: 4, channels: 2, lightpaths, wanted }
 }
 
+// A ring on which "x" can come down to channel 1 once "a" has moved up to 2.
+pub fn ring_c() -> Occupancy {
+  lightpaths = [path("a", 1, 3, 1), path("b", 4, 6, 2), path("g", 6, 1, 3), path("h", 6, 1, 1), path("x", 2, 5, 3)]
+  fixing(Occupancy { nodes: 6, channels: 3, lightpaths }, ["b", "g", "h"])
+}
+
+// Returns the ring with this many more channels. Each has a fixed lightpath on link 1, and a
+// movable one on all the others.
+pub fn under_stuck_pairs(posted: Occupancy, count: Int) -> Occupancy {
+  var taller = Occupancy { ..posted, channels: posted.channels + count }
+  for channel in posted.channels + 1..=taller.channels {
+    taller.lightpaths.push(Lightpath { ..path("f{channel}", 1, 2, channel), fixed: true })
+    taller.lightpaths.push(path("m{channel}", 2, 1, channel))
+  }
+
+  taller
+}
+
 // Walks from one endpoint to the other, and lists the links on the way.
 pub fn links_of(nodes: Int, lightpath: Lightpath) -> List<Int> {
   var links = List<Int>(), at: Int = lightpath.from

@@ -1,7 +1,7 @@
 import codec
 import sha256
 import ./model { fixing, fixing_some, path }
-import ./occupancy { Occupancy }
+import ./occupancy { Channel, Occupancy }
 import ./ring { Ring }
 
 fn plan_for(posted: Occupancy, lookahead: Int = moves_per_round) -> Plan {
@@ -128,6 +128,7 @@ test "so it does on sparse rings, which have few channels in use to spare" {
 test "a lightpath leaves a fixed one's high channel, unless that's more channels than at first" {
   (f, m) = (path("f", 1, 2, 8), path("m", 2, 4, 8))
   expect channels_with([f, m], ["f"]) == [8, 8]
+  expect channels_with([f, path("a", 3, 4, 8)], ["f"]) == [8, 8]
 
   // "a" has room for it, has none, or leaves a channel to spare by joining "b".
   expect channels_with([f, m, path("a", 4, 1, 5)], ["f"]) == [8, 1, 1]
@@ -149,6 +150,43 @@ test "a lightpath that's stuck beside a fixed one doesn't stop the packing below
   ]
   lit = ending(fixing(Occupancy { nodes: 6, channels: 8, lightpaths }, ["a", "f", "g", "h"]))
   expect model.top_movable(lit[..3]) == 2 and lit[4].channel == 8
+}
+
+fn steps_for(posted: Occupancy) -> List<(Text, Channel, Channel)> {
+  _ = channels_after(posted)
+  plan_for(posted).steps.map(step => (posted.lightpaths[step.path].id, step.light, step.release))
+}
+
+const x_down: List<(Text, Channel, Channel)> = [("a", 2, 1), ("x", 1, 3)]
+
+test "any number of lightpaths that are stuck beside fixed ones don't stop it" {
+  posted = model.under_stuck_pairs(model.ring_c(), count: each(7, 93, 509))
+  expect steps_for(posted) == x_down and channels_after(posted) == posted.channels
+}
+
+test "one that can never move doesn't stop it, though there's a packing that has it lower" {
+  lightpaths = [
+    path("a", 2, 4, 1),
+    path("b", 9, 10, 1),
+    path("c", 4, 1, 2),
+    path("d", 6, 3, 3),
+    path("e", 2, 5, 4),
+    path("f", 8, 5, 6),
+    path("g", 6, 7, 1),
+    path("h", 7, 3, 5),
+    path("k", 7, 10, 4),
+    path("m", 6, 8, 6),
+    path("x", 4, 7, 5),
+  ]
+  posted = fixing(Occupancy { nodes: 10, channels: 6, lightpaths }, ["f", "g", "h"])
+  expect steps_for(posted) == [("a", 2, 1), ("e", 1, 4), ("x", 4, 5)]
+}
+
+test "a stuck lightpath with no fixed one on its channel ends the packing, until it's fixed" {
+  var posted = Occupancy { ..model.ring_c(), channels: 4 }
+  posted.lightpaths.push(path("m", 2, 1, 4))
+  expect steps_for(posted).is_empty()
+  expect steps_for(fixing(posted, ["b", "g", "h", "m"])) == x_down
 }
 
 test "on tiny rings with fixed lightpaths, no plan brings the others lower" {
