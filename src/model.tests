@@ -162,11 +162,28 @@ pub fn lowest_reachable(posted: Occupancy) -> Int {
   lowest
 }
 
-// Tries every sequence of hitless retunes, and returns the lightpaths' channels after each.
-fn reachable(posted: Occupancy) -> Set<List<Int>> {
+// The ids of the lightpaths that are on a fixed one's channel, and that no hitless retunes can
+// move. So the fixed ones are among them. Returns none if there are too many retunes to try.
+pub fn stuck_beside_fixed(posted: Occupancy) -> List<Text>? {
+  var ids = List<Text>()
+  states = reachable(posted, most: 60)
+  if states.size > 60 { return none }
+  for i, lightpath in posted.lightpaths {
+    if posted.lightpaths.any(other => other.fixed and other.channel == lightpath.channel)
+        and states.all(channels => channels[i] == lightpath.channel) {
+      ids.push(lightpath.id)
+    }
+  }
+
+  ids
+}
+
+// Tries every sequence of hitless retunes, and returns the lightpaths' channels after each. It
+// stops once it has more than `most` of those.
+fn reachable(posted: Occupancy, most: Int = Int.max_value()) -> Set<List<Int>> {
   start = posted.lightpaths.map(lightpath => Int(lightpath.channel))
   var seen = Set.of([start]), unvisited: List<List<Int>> = [start]
-  while unvisited.pop() is some(channels) {
+  while seen.size <= most and unvisited.pop() is some(channels) {
     var fiber = Fiber(posted.nodes)
     for i, lightpath in posted.lightpaths { _ = fiber.light(lightpath, channels[i]) }
     for i, lightpath in posted.lightpaths {

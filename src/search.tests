@@ -1,7 +1,7 @@
 import codec
 import sha256
 import ./model { fixing, fixing_some, path }
-import ./occupancy { Channel, Occupancy }
+import ./occupancy { Channel, Lightpath, Occupancy }
 import ./ring { Ring }
 
 fn plan_for(posted: Occupancy, lookahead: Int = moves_per_round) -> Plan {
@@ -35,7 +35,7 @@ test "every plan is hitless, packs the ring and leaves nothing more to do" (
 }
 
 test "a ring that's empty, full or packed needs no retunes" {
-  lightpaths: List<occupancy.Lightpath> =
+  lightpaths: List<Lightpath> =
     each([], [path("a", 1, 2, 2), path("b", 1, 2, 1)], [path("a", 2, 1, 1)])
   expect plan_for(Occupancy { nodes: 2, channels: 2, lightpaths }).steps.is_empty()
 }
@@ -91,7 +91,7 @@ test "a 96-channel ring ends on as few channels as its busiest link allows, with
 }
 
 // Has the model carry out the plan, and returns what it leaves lit.
-fn ending(posted: Occupancy) -> List<occupancy.Lightpath> {
+fn ending(posted: Occupancy) -> List<Lightpath> {
   _ = channels_after(posted)
   plan_for(posted).end.lightpaths
 }
@@ -182,11 +182,79 @@ test "one that can never move doesn't stop it, though there's a packing that has
   expect steps_for(posted) == [("a", 2, 1), ("e", 1, 4), ("x", 4, 5)]
 }
 
+// "m" could move up to the spare channel, but not down.
+test "a lightpath that's stuck doesn't hold back another on its own channel" {
+  var posted = Occupancy { ..model.ring_c(), channels: 3 + each(0, 1) }
+  posted.lightpaths[2] = Lightpath { ..path("g", 1, 2, 3), fixed: true }
+  posted.lightpaths.push(path("m", 5, 1, 3))
+  expect steps_for(posted) == x_down
+}
+
 test "a stuck lightpath with no fixed one on its channel ends the packing, until it's fixed" {
   var posted = Occupancy { ..model.ring_c(), channels: 4 }
   posted.lightpaths.push(path("m", 2, 1, 4))
   expect steps_for(posted).is_empty()
   expect steps_for(fixing(posted, ["b", "g", "h", "m"])) == x_down
+}
+
+// Returns the ring with these of its lightpaths fixed too.
+fn also_fixing(posted: Occupancy, is_chosen: fn(Lightpath) -> Bool) -> Occupancy {
+  var marked = copy posted
+  for edit each in marked.lightpaths { each.fixed = each.fixed or is_chosen(each) }
+  marked
+}
+
+// Fails the test unless the other lightpaths end as low as they would with the stuck ones fixed.
+fn compare_with_fixing(posted: Occupancy, is_stuck: fn(Lightpath) -> Bool) {
+  others = ending(posted).filter(each => not is_stuck(each))
+  expect model.top_movable(others) <= model.top_movable(ending(also_fixing(posted, is_stuck)))
+}
+
+test "on tiny rings, lightpaths that can never leave a fixed one's channel might as well be fixed" {
+  var with_stuck = 0
+  for seed in 0..2000 {
+    ring = model.fragmented(seed, nodes: 10, channels: 6, tries: 40, longest: 8)
+    posted = fixing_some(ring, seed, count: 3 + seed % 3)
+    stuck = model.stuck_beside_fixed(posted) else continue
+    if not posted.lightpaths.any(each => not each.fixed and stuck.has(each.id)) { continue }
+    compare_with_fixing(posted, each => stuck.has(each.id))
+    with_stuck += 1
+  }
+
+  expect with_stuck >= 500
+}
+
+// A 16-node ring with a lightpath fixed on each channel, which isn't just on link 1.
+fn heavily_fixed(seed: Int, channels: Channel) -> Occupancy {
+  var ring = model.fragmented(seed, nodes: 16, channels, tries: channels * 8, longest: 6)
+  var has_fixed = Set<Channel>()
+  for edit each in ring.lightpaths {
+    if has_fixed.has(each.channel) or model.links_of(16, each) == [1] { continue }
+    each.fixed = true
+    has_fixed.add(each.channel)
+  }
+
+  ring
+}
+
+// With a channel to spare, they can be retuned, but only to trade places.
+test "on heavily fixed rings, so might any number that can't come down" {
+  (count, spare) = (each(1, 7, 20), each(0, 1))
+  for seed in 0..3 {
+    posted = model.under_stuck_pairs(heavily_fixed(seed, channels: 40), count)
+    compare_with_fixing(
+      Occupancy { ..posted, channels: posted.channels + spare },
+      each => each.channel > 40,
+    )
+  }
+}
+
+test "fixing what a repack leaves on its highest channels, beside fixed ones, gains nothing" {
+  posted = heavily_fixed(each(0..4), channels: 64)
+  packed = Occupancy { ..posted, lightpaths: ending(posted) }
+  for lowest in 8..=64 by 8 {
+    expect steps_for(also_fixing(packed, each => each.channel >= lowest)).is_empty()
+  }
 }
 
 test "on tiny rings with fixed lightpaths, no plan brings the others lower" {
