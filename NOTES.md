@@ -1,9 +1,7 @@
 # Notes
 
 ## Open questions
-- Should rule 4 give way when a lightpath shares a fixed one's high channel? Moving it down to an
-  unused channel puts one more in use, since the fixed one stays. If those two are all that a ring
-  has, on channel 8, that would take it from one channel to two. For now rule 4 wins, and it stays.
+None.
 
 ## Rules that must always hold
 1. No two lightpaths ever share a channel on a link, even while one of them holds two channels.
@@ -28,6 +26,7 @@
 16. No step of any job retunes a fixed lightpath, even to park it for a while.
 17. A ring with no fixed lightpath gets the repack that it did before any could be fixed, with all
     its guarantees. Its first wanted lightpath is placed whenever it was then, in no more retunes.
+18. Lightpaths that are stuck on fixed ones' channels never stop the packing below them.
 
 ## Other rules
 - Two lightpaths that cross a link in opposite directions clash if they're on the same channel.
@@ -38,6 +37,9 @@
   as many channels as it started on. With none fixed, the channels in use are 1 to `channels_after`.
 - Nor could a channel then be emptied just by moving its lightpaths to the others in use, leaving out
   those above the highest movable lightpath.
+- A lightpath is stuck if the search finds no way down for it. One on a fixed lightpath's channel is
+  tried again once others have moved, until a few seconds' work has gone on stuck ones. So on a large
+  ring, a repack of the result may gain a little more, and a restart may change the steps still to come.
 - Partway through a plan, a lightpath may be parked on a higher or an unused channel, so it may be
   retuned more than once. It's safe to stop after any step, but the ring may then be on more channels.
 - A room job's steps and entries all appear at once, when it's done. Until then, or if it fails, its
@@ -63,7 +65,7 @@
   slash or a control character, gets 400.
 - There are four workers. Up to four of an operator's jobs run at once, oldest first, and operators
   take turns. A turn takes about a second on the largest rings, and several on some very full ones.
-- A repack's steps arrive in batches, one for each turn. Most rings need only one.
+- A repack's steps arrive in batches, at most one for each turn. Most rings need only one.
 - A job's event stream stays open after it's done, and also fires when its ring is posted again.
 - A job fails only if it crashes three times with no restart of the server between them. The steps
   that it already has are still safe, but it has no result. A job that's done or failed stays so.

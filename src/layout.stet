@@ -1,5 +1,5 @@
 // The search's scratch copy of a ring, with each arc as a set of bits, one for each link.
-import ./occupancy { Channel, max_channels }
+import ./occupancy { Channel }
 import ./ring { Retune, Ring, arc_of }
 
 pub type Layout {
@@ -23,7 +23,7 @@ pub fn Layout.new(ring: Ring) -> Layout {
 
   for i, path in ring.lightpaths {
     layout.place(i, path.channel)
-    if path.fixed { layout.fixed[path.channel] |= layout.arcs[i] }
+    if path.fixed { layout.fix(i) }
   }
 
   layout
@@ -44,13 +44,37 @@ pub fn Layout.movable_on(self, channel: Channel) -> List<Size> {
   @holders[channel].filter(holder => not @is_barred(holder, channel))
 }
 
-// The highest channel under this one that a movable lightpath is on.
-pub fn Layout.top_movable(self, under: Int = max_channels + 1) -> Channel? {
-  for channel in reverse 1..min(under, @channels + 1) {
+// The highest channel that a movable lightpath is on.
+pub fn Layout.top_movable(self) -> Channel? {
+  for channel in reverse 1..=@channels {
     if @lit[channel] != @fixed[channel] { return channel }
   }
 
   none
+}
+
+// The movable lightpaths that no retunes could ever move, since on every other channel a fixed one
+// or another of these is in the way.
+pub fn Layout.immovable(self) -> List<Size> {
+  var paths = List<Size>(), held = copy @lit, to_visit = Set<Channel>()
+  for channel in 1..=@channels {
+    paths.append(@movable_on(channel))
+    to_visit.add(channel)
+  }
+
+  while not to_visit.is_empty() {
+    for channel in replace(edit to_visit, Set()) {
+      taken = held[channel]
+      for path in paths.filter(each => @arcs[each] & taken == 0) {
+        held[@channel_of[path]] &= ~@arcs[path]
+        to_visit.add(@channel_of[path])
+      }
+
+      paths.retain(path => @arcs[path] & taken != 0)
+    }
+  }
+
+  paths
 }
 
 pub fn Layout.channels_used(self) -> Int { @lit.count(links => links != 0) }
@@ -78,6 +102,8 @@ pub fn Layout.overlap(self, a: Size, b: Size) -> Bool { @arcs[a] & @arcs[b] != 0
 pub fn Layout.blockers(self, path: Size, channel: Channel) -> List<Size> {
   @holders[channel].filter(holder => @overlap(path, holder))
 }
+
+pub fn Layout.fix(edit self, path: Size) { @fixed[@channel_of[path]] |= @arcs[path] }
 
 // Takes a lightpath off its channel, until it's placed again.
 pub fn Layout.lift(edit self, path: Size) {

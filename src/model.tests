@@ -41,7 +41,13 @@ pub fn ring_s(wanted: NewLightpaths?) -> Occupancy {
 
 // A ring on which "x" can come down to channel 1 once "a" has moved up to 2.
 pub fn ring_c() -> Occupancy {
-  lightpaths = [path("a", 1, 3, 1), path("b", 4, 6, 2), path("g", 6, 1, 3), path("h", 6, 1, 1), path("x", 2, 5, 3)]
+  lightpaths = [
+    path("a", 1, 3, 1),
+    path("b", 4, 6, 2),
+    path("g", 6, 1, 3),
+    path("h", 6, 1, 1),
+    path("x", 2, 5, 3),
+  ]
   fixing(Occupancy { nodes: 6, channels: 3, lightpaths }, ["b", "g", "h"])
 }
 

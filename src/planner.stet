@@ -1,5 +1,5 @@
 // Runs the jobs that are in the store. Each job has a task, which hands the shared workers one
-// round of its search at a time, and saves the steps. So operators take turns between rounds, and
+// round of its search at a time, and saves any steps. So operators take turns between rounds, and
 // after a restart a job goes on from its last saved step. A room job saves nothing until it's done.
 import cores
 import error
@@ -35,10 +35,10 @@ const retry_delay = 5s
 const max_crashes = 3
 
 // A job's search as far as it has got. A worker is given one, and takes it a round further.
-pub type Task = repack(Frozen<Plan>) | room(Frozen<room.Search>)
+pub type Task = repack(Frozen<search.Search>) | room(Frozen<room.Search>)
 
 pub type Progress =
-  | longer(Frozen<Plan>)
+  | further(Frozen<search.Search>)
   | complete(Frozen<Complete>)
   | undecided(Frozen<room.Search>)
   | answered(Frozen<Answer>)
@@ -76,7 +76,7 @@ pub fn search_round(task: Task) -> Progress {
 
 fn progress_from(task: Task) -> Progress {
   match task {
-    :repack(plan) => repack_further(plan)
+    :repack(so_far) => repack_further(so_far)
     :room(so_far) => match so_far.advance() {
       :undecided(further) => :undecided(Frozen.of(further))
       :answered(answer) => :answered(Frozen.of(answer))
@@ -84,11 +84,10 @@ fn progress_from(task: Task) -> Progress {
   }
 }
 
-fn repack_further(plan: Plan) -> Progress {
-  if search.advance(plan) is some(longer) { return :longer(Frozen.of(longer)) }
-  :complete(
-    Frozen.of(plan.as_complete() else panic("the search stopped before the ring was packed"))
-  )
+fn repack_further(so_far: search.Search) -> Progress {
+  if so_far.advance() is some(further) { return :further(Frozen.of(further)) }
+  complete = so_far.plan.as_complete() else panic("the search stopped before the ring was packed")
+  :complete(Frozen.of(complete))
 }
 
 fn interrupted() -> error.Error { error.unavailable("the search was interrupted") }
@@ -180,11 +179,16 @@ type WorkerStopped { stop: tasks.StopReport }
 fn search_to_end(authority: Authority, key: JobKey) {
   (posted, saved) = save(authority, key, (state, tx) => jobs.begin(edit state, tx, key.1))
   var task = cores.compute(() => resume(posted, saved)) else fail interrupted()
+  var steps_saved = saved.size
   loop {
     match work_queue.call(Rounds, task) {
-      :longer(longer) => {
-        save(authority, key, (state, tx) => jobs.add_steps(edit state, tx, key.1, longer))
-        task = :repack(longer)
+      :further(further) => {
+        if further.plan.steps.size > steps_saved {
+          save(authority, key, (state, tx) => jobs.add_steps(edit state, tx, key.1, further.plan))
+          steps_saved = further.plan.steps.size
+        }
+
+        task = :repack(further)
       }
       :complete(complete) =>
         return save(authority, key, (state, tx) => jobs.finish(edit state, tx, key.1, complete))
@@ -199,7 +203,7 @@ fn search_to_end(authority: Authority, key: JobKey) {
 fn resume(posted: Occupancy, saved: [Retune]) -> Task {
   plan = Plan(Ring(posted)).followed_by(saved) catch _ { panic("a saved job fails its checks") }
   if posted.wanted is none {
-    :repack(Frozen.of(plan))
+    :repack(Frozen.of(search.Search(plan)))
   } else {
     :room(Frozen.of(room.Search(posted, plan.start)))
   }

@@ -123,7 +123,7 @@ fn Planted.next(edit self) -> Setback? { @setbacks.pop() }
 fn main() {
   server.serve(task => {
     _ = tasks.sleep(1s)
-    is_first_round = task is :repack(plan) and plan.steps.is_empty()
+    is_first_round = task is :repack(so_far) and so_far.plan.steps.is_empty()
     if not is_first_round and Setbacks.next() is some(setback) {
       match setback {
         :crash => panic("a planted crash")
@@ -227,6 +227,24 @@ test "a job that's stopped between rounds goes on from its last step" with scena
     set_disk_fault(:ok)
     start([])
     expect checked_plan(ann, id, crowded_ring()).steps == undisturbed.steps
+  })
+}
+
+test "a job whose turns are spent on stuck lightpaths still gets its plan, even after a kill"
+    with scenarios {
+  with_slow_search([], () => {
+    ann = sign_up("ann")
+    posted = Occupancy { ..model.under_stuck_pairs(model.ring_c(), count: 20), channels: 24 }
+    id = queue_job(ann, "north", posted)
+    wait(2500ms)
+    expect plan_now(ann, id).job.status is :searching and plan_now(ann, id).steps.is_empty()
+    if each(false, true) {
+      kill()
+      start([])
+    }
+
+    expect checked_plan(ann, id, posted).steps.map(step => step.lightpath[..]) == ["a", "x"]
+    expect stored_rows("rounds").size == 1
   })
 }
 

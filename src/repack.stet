@@ -5,7 +5,7 @@ import ./occupancy { Channel }
 import ./ring { Retune }
 
 // After this many moves, a channel is taken to be one that can't be emptied.
-const max_moves = 5000
+pub const usual_moves = 5000
 
 // Returns the layout with `top`'s movable lightpaths moved below it, if it finds a way, and how
 // many moves it tried. It always finds one if `channels_to_fill` has an empty channel.
@@ -16,6 +16,7 @@ pub fn vacate(
   layout: Layout,
   top: Channel,
   max_channels_used: Int,
+  max_moves: Int,
   edit rng: Rng,
 ) -> (Layout?, Int) {
   (movable, open) = (layout.movable_on(top), channels_to_fill(layout, top, max_channels_used))

@@ -11,32 +11,31 @@ import ./workspace { Workspace }
 
 // The first wanted lightpath has to fare as well as it would by a full repack. That can take many
 // turns on a worker, so this is what's kept between them. None of it is saved.
-pub type Search { posted: Occupancy, repack: Plan, first_way: List<Retune>? }
+pub type Search { posted: Occupancy, repack: search.Search, first_way: List<Retune>? }
 
 // `start` is the ring that was posted.
 pub fn Search.new(posted: Occupancy, start: Ring) -> Search {
-  Search { posted, repack: Plan(start), first_way: none }
+  Search { posted, repack: search.Search(Plan(start)), first_way: none }
 }
 
 pub type Turn = undecided(Search) | answered(Answer)
 
 pub fn Search.advance(self, effort: Int = chain.usual_effort) -> Turn {
-  (space, arc) = (Workspace(@repack.start), wanted_arcs(@posted)[0])
+  (space, arc) = (Workspace(@repack.plan.start), wanted_arcs(@posted)[0])
   if space.first_full_link(arc) is not none { return :answered(@answer(none, effort)) }
 
-  is_first_turn = @repack.steps.is_empty()
-  way = if is_first_turn {
+  way = if @repack.plan.steps.is_empty() {
     shortest_way(space, arc, space.channels_used(), effort)
   } else {
     @first_way
   }
 
-  if shortcut.needed_steps(space, @repack.steps, arc) is some(by_repack) {
+  if shortcut.needed_steps(space, @repack.plan.steps, arc) is some(by_repack) {
     is_shorter = way is none or (way is some(steps) and by_repack.size < steps.size)
     return :answered(@answer(if is_shorter { by_repack } else { way }, effort))
   }
 
-  if @repack_could_beat(way, space, arc) and search.advance(@repack) is some(repack) {
+  if @repack_could_beat(way, space, arc) and @repack.advance() is some(repack) {
     return :undecided(Search { posted: @posted, repack, first_way: way })
   }
 
@@ -50,12 +49,12 @@ fn Search.repack_could_beat(self, way: List<Retune>?, space: Workspace, arc: u64
 
   // Any way moves all that's on some channel of the arc. One that moves nothing else is direct, and
   // `way` is no longer than those.
-  steps.size > max(@repack.steps.size, fewest) + 1
+  steps.size > max(@repack.plan.steps.size, fewest) + 1
 }
 
 // Gives each wanted lightpath its outcome, once it's settled how the first gets its channel.
 fn Search.answer(self, first_way: List<Retune>?, effort: Int) -> Answer {
-  var space = Workspace(@repack.start), steps = List<Retune>(), outcomes = List<Outcome>()
+  var space = Workspace(@repack.plan.start), steps = List<Retune>(), outcomes = List<Outcome>()
   max_channels_used = space.channels_used()
   for i, arc in wanted_arcs(@posted) {
     if space.first_full_link(arc) is some(link) {
@@ -74,7 +73,7 @@ fn Search.answer(self, first_way: List<Retune>?, effort: Int) -> Answer {
     }
   }
 
-  plan = Plan(@repack.start).followed_by(steps) catch refusal {
+  plan = Plan(@repack.plan.start).followed_by(steps) catch refusal {
     panic("the search proposed a plan that's {refusal}")
   }
 

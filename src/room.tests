@@ -172,8 +172,9 @@ fn moves_of(steps: [Retune]) -> List<(Size, Channel)> { steps.map(step => (step.
 // Fails the test unless the first wanted lightpath fares as well as by a full repack, and needs
 // every one of its steps.
 fn compare_with_repack(posted: Occupancy, effort: Int) {
-  var repack = Plan(Ring(posted))
-  while search.advance(repack) is some(longer) { repack = longer }
+  var packing = search.Search(Plan(Ring(posted)))
+  while packing.advance() is some(further) { packing = further }
+  repack = packing.plan
 
   (new, found) = (posted.new_lightpaths()[0].route(), answer_for(posted, effort))
   if room_model.leaves_room(posted, moves_of(repack.steps), new) {

@@ -5,10 +5,10 @@ import ./occupancy { Channel, Lightpath, Occupancy }
 import ./ring { Ring }
 
 fn plan_for(posted: Occupancy, lookahead: Int = moves_per_round) -> Plan {
-  var plan = Plan(Ring(posted))
-  while advance(plan, lookahead) is some(longer) { plan = longer }
-  expect plan.as_complete() is not none
-  plan
+  var search = Search(Plan(Ring(posted)))
+  while search.advance(lookahead) is some(further) { search = further }
+  expect search.plan.as_complete() is not none
+  search.plan
 }
 
 // Has the model carry out the plan, and returns how many channels it ends on.
@@ -31,7 +31,7 @@ test "every plan is hitless, packs the ring and leaves nothing more to do" (
   posted = model.fragmented(seed, nodes, channels, tries, longest: nodes)
   _ = channels_after(posted)
   _ = channels_after(posted, lookahead: 1)
-  expect advance(Plan(plan_for(posted).end)) is none
+  expect plan_for(plan_for(posted).end.occupancy()).steps.is_empty()
 }
 
 test "a ring that's empty, full or packed needs no retunes" {
@@ -113,7 +113,7 @@ test "whichever are fixed, a plan leaves them alone, packs the rest and leaves n
     fixing_some(model.fragmented(seed, nodes, channels, tries, longest: nodes), seed, count - 1)
   _ = channels_after(posted)
   _ = channels_after(posted, lookahead: 1)
-  expect advance(Plan(plan_for(posted).end)) is none
+  expect plan_for(plan_for(posted).end.occupancy()).steps.is_empty()
 }
 
 test "so it does on sparse rings, which have few channels in use to spare" {
@@ -121,7 +121,7 @@ test "so it does on sparse rings, which have few channels in use to spare" {
     ring = model.fragmented(seed, nodes: 8, channels: 10, tries: 5 + seed % 20, longest: 5)
     posted = fixing_some(ring, seed, count: 1 + seed % 7)
     _ = channels_after(posted, lookahead: 1)
-    expect advance(Plan(Ring(Occupancy { ..posted, lightpaths: ending(posted) }))) is none
+    expect plan_for(Occupancy { ..posted, lightpaths: ending(posted) }).steps.is_empty()
   }
 }
 
