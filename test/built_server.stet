@@ -71,6 +71,27 @@ pub fn finished(api: web.Client, id: Str) -> Plan {
   panic("the job took over five minutes")
 }
 
+// The example in README.md, and its plan.
+const small_ring = Occupancy {
+  nodes: 4,
+  channels: 8,
+  lightpaths: [
+    Lightpath { id: "a", from: 1, to: 3, direction: :clockwise, channel: 1 },
+    Lightpath { id: "b", from: 4, to: 2, direction: :counterclockwise, channel: 5 },
+    Lightpath { id: "c", from: 4, to: 1, direction: :clockwise, channel: 8 },
+  ],
+}
+
+const two_steps: List<Step> = [
+  Step { lightpath: "b", light: 2, release: 5 },
+  Step { lightpath: "c", light: 1, release: 8 },
+]
+
+pub fn expect_north_planned(api: web.Client) {
+  plan = finished(api, post(api, "north", small_ring).job.id)
+  if plan.steps != two_steps { panic("north didn't get its two steps") }
+}
+
 // A ring with as many lightpaths as any, which needs no retunes.
 pub fn packed_ring() -> Occupancy {
   lightpaths = List.filled_by(max_lightpaths, i => Lightpath {

@@ -3,24 +3,7 @@
 import exec
 import json
 import web
-import /src/occupancy { Lightpath, Occupancy }
-import ./built_server { Step, finished, join, packed_ring, post, start }
-
-// The example in README.md, and its plan.
-const small_ring = Occupancy {
-  nodes: 4,
-  channels: 8,
-  lightpaths: [
-    Lightpath { id: "a", from: 1, to: 3, direction: :clockwise, channel: 1 },
-    Lightpath { id: "b", from: 4, to: 2, direction: :counterclockwise, channel: 5 },
-    Lightpath { id: "c", from: 4, to: 1, direction: :clockwise, channel: 8 },
-  ],
-}
-
-const two_steps: List<Step> = [
-  Step { lightpath: "b", light: 2, release: 5 },
-  Step { lightpath: "c", light: 1, release: 8 },
-]
+import ./built_server { expect_north_planned, join, packed_ring, post, start }
 
 fn main() {
   server = start([exec.EnvVar { name: "STET_MEMORY", value: "256M" }])
@@ -35,7 +18,6 @@ fn main() {
     }
   }
 
-  plan = finished(bob, post(bob, "north", small_ring).job.id)
-  if plan.steps != two_steps { panic("Bob didn't get his two steps") }
+  expect_north_planned(bob)
   _ = exec.stop(server, :kill, 0s)
 }

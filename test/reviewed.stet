@@ -48,6 +48,13 @@ fn Twister.below(edit self, count: Int) -> Int {
   }
 }
 
+// Python's random() < .5, which draws two words.
+fn Twister.toss(edit self) -> Bool {
+  is_low = @next() >> 31 == 0
+  _ = @next()
+  is_low
+}
+
 // Returns a random channel that's free on these links, and marks it as lit there.
 fn Twister.take_channel(edit self, edit lit: List<u64>, links: u64) -> Channel? {
   var free = List<Channel>()
@@ -80,3 +87,43 @@ pub fn aged_ring(seed: u32) -> Occupancy {
   x = NewLightpath { id: "x", from: 1, to: 17, direction: :clockwise }
   Occupancy { nodes: 32, channels: 96, lightpaths, wanted: [x] }
 }
+
+// The first review's ring: 48 nodes and 512 channels, with a lightpath fixed on each that's in use.
+pub fn heavily_fixed_ring(seed: u32 = 18098179) -> Occupancy {
+  var rng = Twister(seed), lit = List.filled(507, u64(0)), lightpaths = List<Lightpath>()
+  var shortest = Map<Channel, (Int, Size)>()  // Link 1 doesn't count toward a lightpath's length.
+  for count in [4, 24, 701, 2] { _ = rng.below(count) }
+  for _ in 0..1225 {
+    (first, size, is_clockwise) = (1 + rng.below(48), 1 + rng.below(25), rng.toss())
+    (end, links) = ((first + size - 1) % 48 + 1, links_from(first, size, nodes: 48))
+    channel = rng.take_channel(edit lit, links) else continue
+    entry = (if links == 1 { 99 } else { Int((links >> 1).count_ones()) }, lightpaths.size)
+    if entry <= (shortest.get(channel) else entry) { shortest[channel] = entry }
+    id = long_id("p{lightpaths.size.zero_pad(4)}")
+    lightpaths.push(
+      if is_clockwise {
+        Lightpath { id, from: first, to: end, direction: :clockwise, channel }
+      } else {
+        Lightpath { id, from: end, to: first, direction: :counterclockwise, channel }
+      }
+    )
+  }
+
+  for _, (_, path) in shortest { lightpaths[path].fixed = true }
+  for i in 1..=6 {
+    stuck = Lightpath {
+      id: long_id("m{i}"),
+      from: 2,
+      to: 1,
+      direction: :clockwise,
+      channel: 506 + i,
+    }
+
+    lightpaths.push(Lightpath { ..stuck, id: long_id("f{i}"), from: 1, to: 2, fixed: true })
+    lightpaths.push(stuck)
+  }
+
+  Occupancy { nodes: 48, channels: 512, lightpaths }
+}
+
+fn long_id(start: Str) -> Text { start.pad_end(64, 'x') }
