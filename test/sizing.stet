@@ -3,20 +3,11 @@
 import exec
 import system
 import ./built_server { expect_north_planned, finished, join, post, start }
+import ./readme
 import ./reviewed
 
-const readme: [u8] = embed "../README.md"
 const scale = 10
 const quota = 300_000 / scale
-
-// The number that follows these words in README.md.
-fn figure_after(words: Str) -> Int {
-  text = readme.utf8_lossy().words().list().join(" ")
-  rest = text.cut_text(words).1 else panic("README.md doesn't say \"{words}\"")
-  rest[..rest.skip(0, digits)].to_int() else panic("no number follows \"{words}\"")
-}
-
-const digits = ascii_set("0123456789")
 
 fn main() {
   small_quota = exec.EnvVar { name: "LIGHTPATH_QUOTA", value: system.any_setting("{quota}") }
@@ -27,7 +18,7 @@ fn main() {
   for id in ids { _ = finished(ann, id) }
   _ = exec.stop(server, :kill, 0s)
 
-  megabytes = 2 * figure_after("sets out to can take about ") / scale
+  megabytes = 2 * readme.figure_after("sets out to can take about ") / scale
   memory = exec.EnvVar { name: "STET_MEMORY", value: system.any_setting("{megabytes}M") }
   server = start([small_quota, memory])
   expect_north_planned(join("bob"))
