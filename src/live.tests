@@ -1,8 +1,10 @@
 import json
-import server/scenarios { set_disk_fault }
+import server/scenarios { set_disk_fault, wait }
+import /test/readme
 import ./replies { PlanReply, Step }
 import ./scenes {
-  checked_plan, crowded_ring, crowded_room, plan_now, queue_job, sign_up, small_ring, with_server,
+  checked_plan, crowded_ring, crowded_room, hire, log_in, plan_now, queue_job, sign_up, small_ring,
+  with_server,
 }
 
 test "a watcher hears of each round of steps while the search is still going" with scenarios {
@@ -76,5 +78,27 @@ test "a stream ends when its job is deleted" with scenarios {
     expect ann.delete("/jobs/{id}").status() == 204
     _ = live.wait_for_close(2s)
     expect ann.get("/jobs/{id}/events").status() == 404
+  })
+}
+
+test "each key and each operator has README.md's number of streams, across jobs" with scenarios {
+  limit = readme.figure_after("Each key may hold ")
+  with_server(() => {
+    (ann, bo) = (sign_up("ann"), sign_up("bo"))
+    watchers = [(ann, ann), (hire(ann, "sam").0, ann), (hire(ann, "tess").0, ann), (bo, bo)]
+    for (watcher, operator) in watchers {
+      paths =
+        ["north", "south"].map(ring => "/jobs/{queue_job(operator, ring, crowded_ring())}/events")
+      streams = List.filled_by(limit, i => watcher.stream(paths[i % 2]))
+      expect streams.all(live => live.response.status() == 200)
+      for path in paths { expect watcher.get(path).status() == 429 }
+
+      streams[0].close()
+      wait(1s)
+      expect watcher.stream(paths[1]).response.status() == 200
+    }
+
+    id = queue_job(ann, "north", crowded_ring())
+    expect log_in("ann").get("/jobs/{id}/events").status() == 429
   })
 }
