@@ -1,0 +1,42 @@
+// A plan that's saved never changes, even if the search would now find a better one. This starts
+// the built server on data that the release of 26261f1 wrote. That has Ann's account, and her
+// finished jobs for two of REVIEWS.md's rings.
+import exec
+import io
+import json
+import web
+import /src/occupancy { Occupancy }
+import ./built_server { Plan, Step, finished, log_in, post, start }
+import ./reviewed
+
+const earlier_plans: [(Str, [u8])] = embed "earlier_plans/"
+
+fn main() {
+  io.make_folders("data")
+  for (name, contents) in earlier_plans { io.save("data/{name}", contents) }
+  server = start()
+  ann = log_in("ann")
+
+  room = plan_again(ann, "aged", reviewed.aged_ring(28), saved_steps: 212)
+  if not (1 <= room.steps.size <= 12) { panic("x didn't get a short plan") }
+
+  a_up = Step { lightpath: "a", light: 2, release: 1 }
+  x_down = Step { lightpath: "x", light: 1, release: 3 }
+  repack = plan_again(ann, "stuck", reviewed.stuck_ring(), saved_steps: 0)
+  if repack.steps != [a_up, x_down] { panic("x didn't come down") }
+  _ = exec.stop(server, :kill, 0s)
+}
+
+// Checks that the ring gets its saved plan back. Then deletes that job, and returns the new plan.
+fn plan_again(api: web.Client, ring: Str, posted: Occupancy, saved_steps: Size) -> Plan {
+  call = web.Request { method: "POST", body: :json(json.encode(posted)) }
+  reply = api.request("/rings/{ring}/jobs", call)
+  saved = reply.parse_json<Plan>()
+  if reply.status != 200 or saved.steps.size != saved_steps {
+    panic("the saved plan wasn't returned")
+  }
+
+  deleted = api.request("/jobs/{saved.job.id}", web.Request { method: "DELETE" })
+  if deleted.status != 204 { panic("the saved job wasn't deleted") }
+  finished(api, post(api, ring, posted).job.id)
+}
