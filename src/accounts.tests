@@ -1,5 +1,5 @@
 import json
-import server/scenarios { anonymous, start, stored_rows }
+import server/scenarios { anonymous, start, stored_rows, wait }
 import ./occupancy { Occupancy }
 import ./scenes { checked_plan, expect_no_start, hire, queue_job, sign_up, small_ring, with_server }
 
@@ -29,6 +29,23 @@ test "while sign-up is closed, nobody joins, and operators and their staff go on
 
     start(["SIGN_UP=open"])
     expect sign_up("cy").get("/jobs").status() == 200
+  })
+}
+
+test "whoever takes a deleted account's name gets none of its jobs or field staff" with scenarios {
+  with_server(() => {
+    (first, posted) = (sign_up("cy"), json.decode<Occupancy>(small_ring))
+    id = checked_plan(first, queue_job(first, "north", posted), posted).job.id
+    (staff, _) = hire(first, "sam")
+    expect first.post("/logout", "").status() == 204
+    expect scenes.log_in("cy").delete("/me").status() == 204
+    wait(10s)
+
+    second = sign_up("cy")
+    expect second.get("/jobs").int_at("jobs.size") == 0
+    expect second.get("/jobs/{id}").status() == 404
+    expect second.post("/rings/north/jobs", small_ring).status() == 202
+    expect staff.get("/jobs").status() == 401
   })
 }
 

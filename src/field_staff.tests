@@ -1,6 +1,10 @@
-import server/scenarios { set_disk_fault, wait }
+import json
+import server/scenarios { as_user, set_disk_fault, wait }
 import /test/readme
-import ./scenes { checked_plan, crowded_ring, hire, queue_job, sign_up, small_ring, with_server }
+import ./occupancy { Occupancy }
+import ./scenes {
+  checked_plan, crowded_ring, hire, plan_now, queue_job, sign_up, small_ring, with_server,
+}
 
 test "field staff can watch their operator's jobs, and do nothing else" with scenarios {
   with_server(() => {
@@ -31,6 +35,22 @@ test "a revoked key hears no more of a job" with scenarios {
     _ = live.wait_for_close(1s)
     expect ann.get("/jobs/{id}").text_at("status") != "done"
     expect staff.get("/jobs/{id}").status() == 401
+  })
+}
+
+test "a key's secret is never listed, and the key outlasts its operator's login" with scenarios {
+  with_server(() => {
+    (cy, posted) = (sign_up("cy"), json.decode<Occupancy>(small_ring))
+    id = queue_job(cy, "north", posted)
+    plan = checked_plan(cy, id, posted)
+    secret = cy.post("/staff-keys", `{"label":"sam","password":"cy password"}`).text_at("key")
+    listed = cy.get("/staff-keys")
+    expect listed.int_at("keys.size") == 1 and not listed.contains(secret)
+
+    expect cy.post("/logout", "").status() == 204
+    expect cy.get("/jobs/{id}/plan").status() == 401
+    staff = as_user("sam").with_header("authorization", "Bearer {secret}")
+    expect plan_now(staff, id) == plan and plan.steps.size == 2
   })
 }
 

@@ -155,6 +155,62 @@ test "jobs are listed newest first, by page and by ring" with scenarios {
   })
 }
 
+const empty_ring = Occupancy { nodes: 2, channels: 1, lightpaths: [] }
+
+// Posts as many jobs as an operator may keep, and returns their ids once they're done.
+fn fill_with_jobs(operator: TestClient) -> List<Text> {
+  ids = List.filled_by(1000, i => queue_job(operator, "r{i}", empty_ring))
+  for id in ids { _ = checked_plan(operator, id, empty_ring) }
+  ids
+}
+
+test "an operator with 1,000 jobs still gets their plans, but no new job until one is deleted"
+    with scenarios {
+  set_time_limit(120s)
+  with_server(() => {
+    bob = sign_up("bob")
+    ids = fill_with_jobs(bob)
+    refused = bob.post("/rings/north/jobs", small_ring)
+    expect refused.status() == 409 and refused.text_at("error") == "conflict"
+
+    again = bob.post("/rings/r0/jobs", json.encode(empty_ring))
+    expect again.status() == 200 and again.json_at("steps") == "[]"
+
+    expect bob.delete("/jobs/{ids[1]}").status() == 204
+    expect bob.post("/rings/north/jobs", small_ring).status() == 202
+  })
+}
+
+fn ids_on(page: Reply) -> List<Text> {
+  List.filled_by(page.int_at("jobs.size"), i => page.text_at("jobs.{i}.id"))
+}
+
+test "a page lists 50 jobs, or from 1 to 200, and the pages list each of 1,000 once"
+    with scenarios {
+  set_time_limit(120s)
+  with_server(() => {
+    bob = sign_up("bob")
+    newest_first = fill_with_jobs(bob).reversed()
+    usual = bob.get("/jobs")
+    expect ids_on(usual) == newest_first[..50] and usual.json_at("next") != "null"
+
+    var page = bob.get("/jobs?limit=200"), listed = ids_on(page)
+    for _ in 2..=5 {
+      page = bob.get("/jobs?limit=200&from={page.text_at("next")}")
+      listed.append(ids_on(page))
+    }
+
+    expect listed == newest_first and page.json_at("next") == "null"
+    for limit in [0, 201] {
+      refused = bob.get("/jobs?limit={limit}")
+      expect refused.status() == 400 and refused.text_at("field") == "limit"
+    }
+
+    nowhere = bob.get("/jobs?ring=nowhere")
+    expect nowhere.status() == 200 and ids_on(nowhere).is_empty()
+  })
+}
+
 test "a job that's deleted during its search, or whose operator leaves, is gone for good"
     with scenarios {
   with_server(() => {

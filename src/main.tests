@@ -5,8 +5,9 @@ import server/request_search
 import server/scenarios { TestClient, anonymous, as_user, day, kill, start, stored_rows, wait }
 import server/two_worlds
 import ./model
+import ./occupancy { Occupancy }
 import ./room_model
-import ./scenes { hire, log_in, queue_job, sign_up, small_ring, with_server }
+import ./scenes { checked_plan, hire, log_in, queue_job, sign_up, small_ring, with_server }
 
 test "a posted ring is saved once for each idempotency key, and survives a crash" with scenarios {
   with_server(() => {
@@ -65,6 +66,35 @@ test "a ring that couldn't exist is refused, and the reply says where" with scen
     }
 
     expect stored_rows("occupancies").is_empty()
+  })
+}
+
+test "a ring's name has at most 64 bytes, and is one plain part of a path" with scenarios {
+  with_server(() => {
+    ann = sign_up("ann")
+    expect ann.post("/rings/{"n".repeat(64)}/jobs", small_ring).status() == 202
+    expect ann.post("/rings/{"n".repeat(65)}/jobs", small_ring).status() == 404
+    for name in ["a%2Fb", "a%0Ab", ".", ".."] {
+      expect ann.post("/rings/{name}/jobs", small_ring).status() == 400
+    }
+
+    expect ann.get("/jobs").int_at("jobs.size") == 1
+  })
+}
+
+test "a lightpath's id has 1 to 64 bytes, however few characters that is" with scenarios {
+  with_server(() => {
+    (ann, longest) = (sign_up("ann"), "é".repeat(32))
+    posted = json.decode<Occupancy>(small_ring.replace(`"b"`, json.quote(longest)))
+    steps = checked_plan(ann, queue_job(ann, "north", posted), posted).steps
+    expect steps.map(step => (step.lightpath[..], Int(step.light), Int(step.release)))
+      == [("c", 1, 8), (longest[..], 2, 5)]
+
+    for id in ["é".repeat(33), ""] {
+      reply = ann.post("/rings/north/jobs", small_ring.replace(`"b"`, json.quote(id)))
+      expect reply.status() == 400 and reply.text_at("error") == "bad_request"
+      expect reply.text_at("field") == "lightpaths[1].id"
+    }
   })
 }
 
@@ -141,5 +171,12 @@ test "an old session needs the password to delete the account" with scenarios {
     wait(day)
     expect ann.delete("/me").status() == 403
     expect ann.call("DELETE", "/me", `{"password":"ann password"}`).status() == 204
+  })
+}
+
+test "the health check needs no token" with scenarios {
+  with_server(() => {
+    reply = anonymous().get("/healthz")
+    expect reply.status() == 200 and reply.body == "ok"
   })
 }

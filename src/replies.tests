@@ -234,3 +234,18 @@ test "a room job clears a dearer channel if the cheapest has a fixed lightpath" 
     expect channels_in_result(ann, id) == "f fixed on 1, p on 1, q on 1, x on 2"
   })
 }
+
+test "room is made below stuck lightpaths, and what's placed can fill a link" with scenarios {
+  with_server(() => {
+    ring = model.under_stuck_pairs(model.ring_c(), count: 7)
+    _ = expect_answer(
+      sign_up("ann"),
+      Occupancy { ..ring, wanted: [want("w", 1, 6), want("v", 2, 4)] },
+      [`{"step":1,"lightpath":"a","light":2,"release":1}`],
+      [
+        `{"id":"w","outcome":"placed","channel":1,"after_step":1}`,
+        `{"id":"v","outcome":"link_full","link":2}`,
+      ],
+    )
+  })
+}
