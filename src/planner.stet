@@ -35,10 +35,10 @@ const retry_delay = 5s
 const max_crashes = 3
 
 // A job's search as far as it has got. A worker is given one, and takes it a round further.
-pub type Task = repack(Frozen<search.Search>) | room(Frozen<room.Search>)
+pub type Task = repack(Frozen<search.RepackSearch>) | room(Frozen<room.Search>)
 
 pub type Progress =
-  | further(Frozen<search.Search>)
+  | further(Frozen<search.RepackSearch>)
   | complete(Frozen<Complete>)
   | undecided(Frozen<room.Search>)
   | answered(Frozen<Answer>)
@@ -84,7 +84,7 @@ fn progress_from(task: Task) -> Progress {
   }
 }
 
-fn repack_further(so_far: search.Search) -> Progress {
+fn repack_further(so_far: search.RepackSearch) -> Progress {
   if so_far.advance() is some(further) { return :further(Frozen.of(further)) }
   complete = so_far.plan.as_complete() else panic("the search stopped before the ring was packed")
   :complete(Frozen.of(complete))
@@ -203,7 +203,7 @@ fn search_to_end(authority: Authority, key: JobKey) {
 fn resume(posted: Occupancy, saved: [Retune]) -> Task {
   plan = Plan(Ring(posted)).followed_by(saved) catch _ { panic("a saved job fails its checks") }
   if posted.wanted is none {
-    :repack(Frozen.of(search.Search(plan)))
+    :repack(Frozen.of(search.RepackSearch(plan)))
   } else {
     :room(Frozen.of(room.Search(posted, plan.start)))
   }

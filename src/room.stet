@@ -11,11 +11,11 @@ import ./workspace { Workspace }
 
 // The first wanted lightpath has to fare as well as it would by a full repack. That can take many
 // turns on a worker, so this is what's kept between them. None of it is saved.
-pub type Search { posted: Occupancy, repack: search.Search, first_way: List<Retune>? }
+pub type Search { posted: Occupancy, repack: search.RepackSearch, first_way: List<Retune>? }
 
 // `start` is the ring that was posted.
 pub fn Search.new(posted: Occupancy, start: Ring) -> Search {
-  Search { posted, repack: search.Search(Plan(start)), first_way: none }
+  Search { posted, repack: search.RepackSearch(Plan(start)), first_way: none }
 }
 
 pub type Turn = undecided(Search) | answered(Answer)

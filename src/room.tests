@@ -172,7 +172,7 @@ fn moves_of(steps: [Retune]) -> List<(Size, Channel)> { steps.map(step => (step.
 // Fails the test unless the first wanted lightpath fares as well as by a full repack, and needs
 // every one of its steps.
 fn compare_with_repack(posted: Occupancy, effort: Int) {
-  var packing = search.Search(Plan(Ring(posted)))
+  var packing = search.RepackSearch(Plan(Ring(posted)))
   while packing.advance() is some(further) { packing = further }
   repack = packing.plan
 

@@ -4,16 +4,18 @@ import ./model { fixing, fixing_some, path }
 import ./occupancy { Channel, Lightpath, Occupancy }
 import ./ring { Ring }
 
-fn plan_for(posted: Occupancy, lookahead: Int = moves_per_round) -> Plan {
-  var search = Search(Plan(Ring(posted)))
-  while search.advance(lookahead) is some(further) { search = further }
+const shortest_turns = Pace { lookahead: 1, max_moves_lost: 1 }
+
+fn plan_for(posted: Occupancy, pace: Pace = Pace {}) -> Plan {
+  var search = RepackSearch(Plan(Ring(posted)))
+  while search.advance(pace) is some(further) { search = further }
   expect search.plan.as_complete() is not none
   search.plan
 }
 
 // Has the model carry out the plan, and returns how many channels it ends on.
-fn channels_after(posted: Occupancy, lookahead: Int = moves_per_round) -> Int {
-  steps = plan_for(posted, lookahead).steps
+fn channels_after(posted: Occupancy, pace: Pace = Pace {}) -> Int {
+  steps = plan_for(posted, pace).steps
   model.carry_out(
     posted,
     steps.map(step => (posted.lightpaths[step.path].id, step.light, step.release)),
@@ -30,7 +32,7 @@ test "every plan is hitless, packs the ring and leaves nothing more to do" (
 ) {
   posted = model.fragmented(seed, nodes, channels, tries, longest: nodes)
   _ = channels_after(posted)
-  _ = channels_after(posted, lookahead: 1)
+  _ = channels_after(posted, shortest_turns)
   expect plan_for(plan_for(posted).end.occupancy()).steps.is_empty()
 }
 
@@ -112,7 +114,7 @@ test "whichever are fixed, a plan leaves them alone, packs the rest and leaves n
   posted =
     fixing_some(model.fragmented(seed, nodes, channels, tries, longest: nodes), seed, count - 1)
   _ = channels_after(posted)
-  _ = channels_after(posted, lookahead: 1)
+  _ = channels_after(posted, shortest_turns)
   expect plan_for(plan_for(posted).end.occupancy()).steps.is_empty()
 }
 
@@ -120,7 +122,7 @@ test "so it does on sparse rings, which have few channels in use to spare" {
   for seed in 0..2000 {
     ring = model.fragmented(seed, nodes: 8, channels: 10, tries: 5 + seed % 20, longest: 5)
     posted = fixing_some(ring, seed, count: 1 + seed % 7)
-    _ = channels_after(posted, lookahead: 1)
+    _ = channels_after(posted, shortest_turns)
     expect plan_for(Occupancy { ..posted, lightpaths: ending(posted) }).steps.is_empty()
   }
 }
