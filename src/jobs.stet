@@ -50,7 +50,7 @@ pub JobIndexes is store.Indexes<JobKey, Private<Job>> {
 
 pub type StepCount = Int where it >= 0
 
-// The steps that one round of the search added.
+// A batch of steps that were saved together, after one turn of the search.
 pub data Round { steps: List<Retune> }
 
 // A post of a ring. Its time lets watchers notice a ring that has changed, and changed back.

@@ -39,7 +39,7 @@ fn sign_in(request: http.SignInRequest) -> auth.SignIn<Text> {
   members.identify_caller(request, database.members())
 }
 
-fn main() { serve(planner.search_round) }
+fn main() { serve(planner.take_turn) }
 
 // HOSTS lists the names that the server answers to, and DATA is the folder for its data.
 pub fn serve(work: planner.Work) {

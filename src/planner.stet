@@ -1,6 +1,7 @@
-// Runs the jobs that are in the store. Each job has a task, which hands the shared workers one
-// round of its search at a time, and saves any steps. So operators take turns between rounds, and
-// after a restart a job goes on from its last saved step. A room job saves nothing until it's done.
+// Runs the jobs that are in the store. Each job has a task, which hands the shared workers one turn
+// of its search at a time, and saves any steps from it as a round. So operators share the workers
+// turn by turn, and after a restart a job goes on from its last saved step. A room job saves
+// nothing until it's done.
 import cores
 import error
 import queue
@@ -28,13 +29,13 @@ const workers = 4
 // An operator's other jobs stay queued. One operator can still keep every worker busy.
 const jobs_per_operator = workers
 
-// Each running job has at most one round waiting, so the workers' queue is never full.
+// Each running job has at most one turn waiting, so the workers' queue is never full.
 const max_running = 4096
 
 const retry_delay = 5s
 const max_crashes = 3
 
-// A job's search as far as it has got. A worker is given one, and takes it a round further.
+// A job's search as far as it has got. A worker is given one, and takes it a turn further.
 pub type Task = repack(Frozen<search.RepackSearch>) | room(Frozen<room.Search>)
 
 pub type Progress =
@@ -44,21 +45,21 @@ pub type Progress =
   | answered(Frozen<Answer>)
   | stopped(tasks.StopReport)  // The search panicked or ran out of memory.
 
-locked port Rounds = work_queue.Queue<Task, Progress>
+locked port Turns = work_queue.Queue<Task, Progress>
 
-// What a worker does with a task. That's `search_round`, unless a test slows it or makes it crash.
+// What a worker does with a task. That's `take_turn`, unless a test slows it or makes it crash.
 pub type Work = concurrent fn(Task) -> Progress fails error.Error
 
 pub fn add_to(edit router: http.Router<Text>, work: Work) {
   from work
 
   database.background(edit router, authority => {
-    with Rounds = work_queue.new(max_running, reserve: 0) {
+    with Turns = work_queue.new(max_running, reserve: 0) {
       _ = tasks.all(
         () => run_jobs(authority),
         () => tasks.each_index(
           workers,
-          _ => work_queue.worker(Rounds, task => try_round(work, task)),
+          _ => work_queue.worker(Turns, task => try_turn(work, task)),
         ),
       )
     }
@@ -66,11 +67,11 @@ pub fn add_to(edit router: http.Router<Text>, work: Work) {
 }
 
 // The queue would outlast a stop by itself, but wouldn't say what caused it.
-fn try_round(work: Work, task: Task) -> Progress {
+fn try_turn(work: Work, task: Task) -> Progress {
   tasks.isolated(() => work(task)) catch tasks.StopReport(stop) { :stopped(stop) }
 }
 
-pub fn search_round(task: Task) -> Progress {
+pub fn take_turn(task: Task) -> Progress {
   cores.compute(() => progress_from(task)) else fail interrupted()
 }
 
@@ -92,7 +93,7 @@ fn repack_further(so_far: search.RepackSearch) -> Progress {
 
 fn interrupted() -> error.Error { error.unavailable("the search was interrupted") }
 
-// Starts a task for each job whose turn has come, until the server shuts down.
+// Starts a task for each job that is due, until the server shuts down.
 fn run_jobs(authority: Authority) {
   queue.Queue<JobKey>.new(1).feed_workers(
     max_tasks: max_running,
@@ -125,7 +126,7 @@ fn wait_until(test: pure fn(State) -> Bool) {
   }
 }
 
-// Returns when the job is over, or the server shuts down. Deleting a job withdraws its round from
+// Returns when the job is over, or the server shuts down. Deleting a job withdraws its turn from
 // the workers' queue, or an operator could fill that by posting and deleting.
 fn run_job(authority: Authority, key: JobKey) {
   runtime.set_tenant(tenant_number(key.0))
@@ -181,7 +182,7 @@ fn search_to_end(authority: Authority, key: JobKey) {
   var task = cores.compute(() => resume(posted, saved)) else fail interrupted()
   var steps_saved = saved.size
   loop {
-    match work_queue.call(Rounds, task) {
+    match work_queue.call(Turns, task) {
       :further(further) => {
         if further.plan.steps.size > steps_saved {
           save(authority, key, (state, tx) => jobs.add_steps(edit state, tx, key.1, further.plan))

@@ -93,7 +93,7 @@ test "a job whose task crashes once, as it saves, is tried again" with scenarios
   })
 }
 
-// What can cut a round short.
+// What can cut a turn short.
 table Setback           | is_own_fault: Bool {
   crash                 | true
   too_much_memory       | true
@@ -118,13 +118,13 @@ locked port Setbacks = Planted { next }
 
 fn Planted.next(edit self) -> Setback? { @setbacks.pop() }
 
-// The server, with a search that takes a second for each round, and may be set back in any but a
+// The server, with a search that takes a second for each turn, and may be set back in any but a
 // repack's first. It has to be named `main`, or a scene couldn't restart its background work.
 fn main() {
   server.serve(task => {
     _ = tasks.sleep(1s)
-    is_first_round = task is :repack(so_far) and so_far.plan.steps.is_empty()
-    if not is_first_round and Setbacks.next() is some(setback) {
+    is_first_turn = task is :repack(so_far) and so_far.plan.steps.is_empty()
+    if not is_first_turn and Setbacks.next() is some(setback) {
       match setback {
         :crash => panic("a planted crash")
         :too_much_memory => return stopped(:memory)
@@ -134,7 +134,7 @@ fn main() {
       }
     }
 
-    search_round(task)
+    take_turn(task)
   })
 }
 
@@ -200,7 +200,7 @@ test "a restart gives a job that has crashed twice three more tries" with scenar
   })
 }
 
-test "a job that's stopped between rounds goes on from its last step" with scenarios {
+test "a job that's stopped between turns goes on from its last step" with scenarios {
   with_server(() => {
     (ann, bo) = (sign_up("ann"), sign_up("bo"))
     undisturbed = checked_plan(bo, queue_job(bo, "north", crowded_ring()), crowded_ring())
@@ -275,14 +275,14 @@ test "the workers are shared by operator, and not by job" with scenarios {
   })
 }
 
-test "a room job that takes several rounds shows nothing until it's done, and outlasts a kill"
+test "a room job that takes several turns shows nothing until it's done, and outlasts a kill"
     with scenarios {
   with_slow_search([], () => {
     (ann, bo) = (sign_up("ann"), sign_up("bo"))
     undisturbed = checked_answer(bo, queue_job(bo, "north", crowded_room()), crowded_room())
 
     id = queue_job(ann, "north", crowded_room())
-    wait(2500ms)  // Each of its rounds is a call of its own, which takes a second.
+    wait(2500ms)  // Each of its turns is a call of its own, which takes a second.
     partial = plan_now(ann, id)
     expect partial.job.status is :searching and partial.steps.is_empty()
     expect ann.get("/jobs/{id}/plan").json_at("wanted") == "[]"

@@ -52,12 +52,12 @@ pub fn small_ring_fixing(ids: [Str]) -> Occupancy {
   model.fixing(json.decode<Occupancy>(small_ring), ids)
 }
 
-// This one is so full that its search takes three rounds.
+// This one is so full that its steps are saved in three rounds.
 pub fn crowded_ring() -> Occupancy {
   model.fragmented(5212, nodes: 10, channels: 10, tries: 120, longest: 7)
 }
 
-// This one's room search takes three rounds, since it waits for two of a full repack.
+// This one's room search takes three turns, since it waits for two of a full repack.
 pub fn crowded_room() -> Occupancy {
   ring = model.fragmented(1322, nodes: 10, channels: 10, tries: 120, longest: 7)
   room_model.wanting(ring, seed: 1323, count: 3, longest: 9)

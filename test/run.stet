@@ -113,7 +113,7 @@ fn main() {
     _ = ann.request("/jobs/{id}", web.Request { method: "DELETE" })
   }
 
-  // Deleted jobs leave no work behind. A round of each would take the workers half a minute.
+  // Deleted jobs leave no work behind. A turn of each would take the workers half a minute.
   for _ in 0..150 {
     id = post(ann, "r0", rings[0]).job.id
     _ = tasks.sleep(20ms)
