@@ -98,9 +98,9 @@ pub fn Layout.is_free(self, path: Size, channel: Channel) -> Bool {
 
 pub fn Layout.overlap(self, a: Size, b: Size) -> Bool { @arcs[a] & @arcs[b] != 0 }
 
-// The lightpaths that hold `channel` somewhere on `path`'s arc.
-pub fn Layout.blockers(self, path: Size, channel: Channel) -> List<Size> {
-  @holders[channel].filter(holder => @overlap(path, holder))
+// The lightpaths that hold `channel` somewhere on the arc.
+pub fn Layout.blockers(self, arc: u64, channel: Channel) -> List<Size> {
+  @holders[channel].filter(holder => @arcs[holder] & arc != 0)
 }
 
 pub fn Layout.fix(edit self, path: Size) { @fixed[@channel_of[path]] |= @arcs[path] }

@@ -33,7 +33,7 @@ pub fn vacate(
   for moves in 0..max_moves {
     path = homeless.pop_front() else return (packed, moves)
     channel = cheapest_channel(packed, path, open, costs, edit rng) else return (none, moves)
-    for evicted in packed.blockers(path, channel) {
+    for evicted in packed.blockers(layout.arcs[path], channel) {
       packed.lift(evicted)
       costs[evicted] += 1
       homeless.push_back(evicted)

@@ -1,6 +1,7 @@
 // Finds room for wanted lightpaths, one at a time, in few retunes.
 import ./answer { Answer, Outcome, check_answer }
 import ./chain
+import ./greedy
 import ./layout { bits_of }
 import ./occupancy { Occupancy }
 import ./plan { Plan }
@@ -94,5 +95,5 @@ fn shortest_way(space: Workspace, arc: u64, max_channels_used: Int, effort: Int)
 // give up sooner, on a repack whose needed steps may be fewer still.
 fn improved(way: List<Retune>?, space: Workspace, arc: u64, effort: Int) -> List<Retune>? {
   if way is some(steps) and steps.size <= 1 { return way }
-  chain.find_greedily(space, arc, to_beat: way?.size, effort) else way
+  greedy.find(space, arc, to_beat: way?.size, effort) else way
 }

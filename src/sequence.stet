@@ -30,7 +30,9 @@ fn place_to_park(layout: Layout, targets: [Channel], waiting: [Size]) -> (Size, 
   var wanted = List.filled(layout.channels + 1, u64(0)), blocked_by = Map<Size, Int>()
   for path in waiting {
     wanted[targets[path]] |= layout.arcs[path]
-    for blocker in layout.blockers(path, targets[path]) { blocked_by.increment(blocker) }
+    for blocker in layout.blockers(layout.arcs[path], targets[path]) {
+      blocked_by.increment(blocker)
+    }
   }
 
   for blocker in blocked_by.entry_list().sorted_by(entry => -entry.value) {

@@ -61,16 +61,11 @@ pub fn Workspace.first_full_link(self, arc: u64) -> Node? {
   if full == 0 { none } else { full.trailing_zeros() + 1 }
 }
 
-// The lightpaths that hold `channel` somewhere on the arc.
-pub fn Workspace.blockers(self, arc: u64, channel: Channel) -> List<Size> {
-  @layout.holders_of(channel).filter(holder => @layout.arcs[holder] & arc != 0)
-}
-
 // Returns none if no channel could ever be cleared along the arc.
 pub fn Workspace.fewest_blockers(self, arc: u64) -> Size? {
   var counts = List<Size>()
   for channel in 1..=@layout.channels {
-    if not @is_reserved(arc, channel) { counts.push(@blockers(arc, channel).size) }
+    if not @is_reserved(arc, channel) { counts.push(@layout.blockers(arc, channel).size) }
   }
 
   counts.min()
@@ -82,7 +77,7 @@ pub fn Workspace.direct_way(self, arc: u64) -> List<Retune>? {
   var ways = List<List<Retune>>()
   for channel in 1..=@layout.channels {
     if @is_reserved(arc, channel) { continue }
-    blockers = @blockers(arc, channel)
+    blockers = @layout.blockers(arc, channel)
     steps = blockers.filter_map(path => Retune { path, light: try @refuge(path), release: channel })
     if steps.size == blockers.size { ways.push(steps) }
   }
