@@ -17,8 +17,8 @@ import ./jobs
 import ./occupancy { Occupancy }
 import ./plan { Complete, Plan }
 import ./ring { Retune, Ring }
-import ./room
-import ./search
+import ./room { RoomSearch }
+import ./search { RepackSearch }
 import ./state { JobKey, State, database }
 
 // The library's right to act for any member. Only background work has it.
@@ -36,12 +36,12 @@ const retry_delay = 5s
 const max_crashes = 3
 
 // A job's search as far as it has got. A worker is given one, and takes it a turn further.
-pub type Task = repack(Frozen<search.RepackSearch>) | room(Frozen<room.Search>)
+pub type Task = repack(Frozen<RepackSearch>) | room(Frozen<RoomSearch>)
 
 pub type Progress =
-  | further(Frozen<search.RepackSearch>)
+  | further(Frozen<RepackSearch>)
   | complete(Frozen<Complete>)
-  | undecided(Frozen<room.Search>)
+  | undecided(Frozen<RoomSearch>)
   | answered(Frozen<Answer>)
   | stopped(tasks.StopReport)  // The search panicked or ran out of memory.
 
@@ -85,7 +85,7 @@ fn progress_from(task: Task) -> Progress {
   }
 }
 
-fn repack_further(so_far: search.RepackSearch) -> Progress {
+fn repack_further(so_far: RepackSearch) -> Progress {
   if so_far.advance() is some(further) { return :further(Frozen.of(further)) }
   complete = so_far.plan.as_complete() else panic("the search stopped before the ring was packed")
   :complete(Frozen.of(complete))
@@ -204,9 +204,9 @@ fn search_to_end(authority: Authority, key: JobKey) {
 fn resume(posted: Occupancy, saved: [Retune]) -> Task {
   plan = Plan(Ring(posted)).followed_by(saved) catch _ { panic("a saved job fails its checks") }
   if posted.wanted is none {
-    :repack(Frozen.of(search.RepackSearch(plan)))
+    :repack(Frozen.of(RepackSearch(plan)))
   } else {
-    :room(Frozen.of(room.Search(posted, plan.start)))
+    :room(Frozen.of(RoomSearch(posted, plan.start)))
   }
 }
 

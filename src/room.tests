@@ -4,9 +4,10 @@ import /test/reviewed
 import ./model { fixing, fixing_some, path, ring_s, want }
 import ./occupancy { Channel, Lightpath }
 import ./room_model { wanting }
+import ./search
 
 fn answer_for(posted: Occupancy, effort: Int) -> Answer {
-  var room = Search(posted, Ring(posted))
+  var room = RoomSearch(posted, Ring(posted))
   loop {
     match room.advance(effort) {
       :undecided(next) => room = next
@@ -240,7 +241,7 @@ test "a lightpath with a fixed one in its way on every channel doesn't wait for 
   lightpaths = [path("f", 1, 2, 1), path("g", 2, 3, 2), path("a", 3, 4, 2)]
   posted =
     fixing(Occupancy { nodes: 4, channels: 2, lightpaths, wanted: [want("x", 1, 3)] }, ["f", "g"])
-  expect Search(posted, Ring(posted)).advance() is :answered(found)
+  expect RoomSearch(posted, Ring(posted)).advance() is :answered(found)
     and found.outcomes == [:not_found]
 }
 
