@@ -1,10 +1,12 @@
 // What becomes of each wanted lightpath. The search only proposes that, and nothing is saved or
 // shown until it's part of an Answer.
+import ./arcs { is_free }
 import ./occupancy { Channel, Lightpath, NewLightpath, Node, Occupancy }
 import ./plan { Plan, is_safe_plan, is_safe_step, replay }
+import ./retune { Retune }
 import ./ring {
-  Retune, Ring, are_real, distinct_channels, has_free_channel, has_full_link, is_first_full_link,
-  is_free, is_lowest_free_channel,
+  Ring, are_real, distinct_channels, has_free_channel, has_full_link, is_first_full_link,
+  is_lowest_free_channel,
 }
 
 pub type Outcome = placed(channel: Channel, after_step: Size) | link_full(link: Node) | not_found

@@ -2,7 +2,7 @@
 // way needs a channel of its own cleared first, and so on.
 import ./estimates { cost_to_clear, estimate_costs, impossible }
 import ./occupancy { Channel }
-import ./ring { Retune }
+import ./retune { Retune }
 import ./workspace { Workspace }
 
 // A search gives up after looking at this many lightpaths and channels, which takes about 15 ms.

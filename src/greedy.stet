@@ -6,7 +6,7 @@
 import ./chain
 import ./estimates { cost_to_clear, estimate_costs, impossible }
 import ./occupancy { Channel }
-import ./ring { Retune }
+import ./retune { Retune }
 import ./shortcut
 import ./workspace { Workspace }
 

@@ -2,10 +2,9 @@
 import error
 import json
 import sha256
+import ./arcs { fits }
 import ./occupancy { Occupancy, max_lightpaths }
-import ./ring {
-  Flaw, Ring, distinct_channels, fits, is_in_id_order, is_peak_load, is_real, is_same_ring,
-}
+import ./ring { Flaw, Ring, distinct_channels, is_in_id_order, is_peak_load, is_real, is_same_ring }
 
 // A room job makes room for the lightpaths that are wanted.
 pub type Kind = repack | room

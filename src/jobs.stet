@@ -9,7 +9,7 @@ import ./intake { Checked, Survey }
 import ./occupancy { Name, Occupancy }
 import ./plan { Complete, Plan }
 import ./quota { Quota }
-import ./ring { Retune }
+import ./retune { Retune }
 import ./soundness {
   current_job, is_sound, is_sound_at, job_at, occupancy_at, saved_steps, steps_at,
 }

@@ -12,6 +12,7 @@ import ./scenes {
   checked_answer, checked_plan, crowded_ring, plan_now, queue_job, result_of, sign_up, small_ring,
   small_ring_fixing, with_server,
 }
+import ./ring
 
 test "an unchanged ring gets its earlier plan back, even reordered and after a restart"
     with scenarios {

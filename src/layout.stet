@@ -1,6 +1,8 @@
 // The search's scratch copy of a ring, with each arc as a set of bits, one for each link.
-import ./occupancy { Channel }
-import ./ring { Retune, Ring, arc_of }
+import ./arcs { Arc, arc_of }
+import ./occupancy { Channel, NodeCount }
+import ./retune { Retune }
+import ./ring { Ring }
 
 pub type Layout {
   pub readonly arcs: List<u64>,
@@ -29,7 +31,7 @@ pub fn Layout.new(ring: Ring) -> Layout {
   layout
 }
 
-pub fn bits_of(arc: ring.Arc, nodes: occupancy.NodeCount) -> u64 {
+pub fn bits_of(arc: Arc, nodes: NodeCount) -> u64 {
   var bits: u64 = 0
   for link in 1..=nodes {
     if arc.has(link) { bits |= u64(1) << (link - 1) }

@@ -7,7 +7,7 @@ import random { Rng }
 import ./layout { Layout }
 import ./occupancy { Channel }
 import ./repack
-import ./ring { Retune }
+import ./retune { Retune }
 import ./sequence { sequence }
 
 // How often a search starts afresh, if hitless retunes can't reach any of the packings that it

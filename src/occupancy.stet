@@ -1,7 +1,4 @@
-// A ring's occupancy as an operator posts it, and what it means for a lightpath to cross a link.
-//
-// Nodes are numbered clockwise from 1. Link n joins node n to the next one, so the last link joins
-// the last node to node 1.
+// A ring's occupancy as an operator posts it, and the limits on its size.
 import json { Json }
 
 pub const max_nodes = 64

@@ -1,9 +1,9 @@
 // A sequence of retunes that's safe to carry out. The search only proposes retunes, and nothing is
 // saved or shown until it's part of a Plan.
 import ./occupancy { Lightpath, Lightpaths, Occupancy }
+import ./retune { Retune, after, during, is_hitless }
 import ./ring {
-  Retune, Ring, after, are_real, distinct_channels, during, has_needless_channel, has_no_clash,
-  is_hitless, is_packed, is_real,
+  Ring, are_real, distinct_channels, has_needless_channel, has_no_clash, is_packed, is_real,
 }
 
 // What's lit once these steps have been carried out.

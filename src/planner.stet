@@ -16,7 +16,8 @@ import ./answer { Answer }
 import ./jobs
 import ./occupancy { Occupancy }
 import ./plan { Complete, Plan }
-import ./ring { Retune, Ring }
+import ./retune { Retune }
+import ./ring { Ring }
 import ./room { RoomSearch }
 import ./search { RepackSearch }
 import ./state { JobKey, State, database }

@@ -2,7 +2,7 @@
 import random { Rng }
 import ./layout { Layout }
 import ./occupancy { Channel }
-import ./ring { Retune }
+import ./retune { Retune }
 
 // After this many moves, a channel is taken to be one that can't be emptied.
 pub const usual_moves = 5000

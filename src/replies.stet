@@ -8,10 +8,9 @@ import ./intake { Kind }
 import ./jobs { Status, StepCount }
 import ./occupancy { Channel, Lightpath, NewLightpath, Node, Occupancy }
 import ./plan { a_safe_plan_ends_real, carry_out, is_safe_plan, replay }
-import ./ring { Retune, distinct_channels, has_distinct_ids, is_in_id_order, is_peak_load, is_real }
-import ./soundness {
-  current_job, ends_packed, is_sound, is_sound_at, job_at, occupancy_at, saved_steps,
-}
+import ./retune { Retune }
+import ./ring { distinct_channels, has_distinct_ids, is_in_id_order, is_peak_load, is_real }
+import ./soundness { current_job, ends_packed, is_sound, job_at, occupancy_at, saved_steps }
 import ./state { State }
 
 pub data Summary is Json {

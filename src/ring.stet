@@ -1,28 +1,11 @@
 // A ring on which no two lightpaths clash. Only this module can make or change one.
+import ./arcs {
+  arc_of, blocker, crosses, fits, is_free, share_a_link, shared_link, shared_link_is_exact,
+}
 import ./occupancy {
   Channel, Lightpath, Lightpaths, Node, NodeCount, Occupancy, max_channels, max_lightpaths,
 }
-
-// How many links there are from one node to another, going clockwise.
-spec fn hops(nodes: Int, from: Int, to: Int) -> Int {
-  if to >= from { to - from } else { to - from + nodes }
-}
-
-// Going clockwise, a lightpath enters link n at node n. Going the other way, it leaves it there.
-pub spec fn crosses(nodes: Int, path: Lightpath, link: Int) -> Bool {
-  match path.direction {
-    :clockwise => hops(nodes, path.from, link) < hops(nodes, path.from, path.to)
-    :counterclockwise => 0 < hops(nodes, link, path.from) <= hops(nodes, path.to, path.from)
-  }
-}
-
-pub spec fn share_a_link(nodes: Int, a: Lightpath, b: Lightpath) -> Bool {
-  any link in 1..=nodes { crosses(nodes, a, link) and crosses(nodes, b, link) }
-}
-
-pub spec fn fits(nodes: Int, channels: Int, path: Lightpath) -> Bool {
-  path.from <= nodes and path.to <= nodes and path.from != path.to and path.channel <= channels
-}
+import ./retune { Retune, after, during, is_hitless }
 
 pub spec fn has_no_clash(nodes: Int, paths: [Lightpath]) -> Bool {
   every i in 0..paths.size {
@@ -49,39 +32,6 @@ pub spec fn are_real(nodes: Int, channels: Int, paths: [Lightpath]) -> Bool {
 // Whether this could be a real ring's occupancy.
 pub spec fn is_real(posted: Occupancy) -> Bool {
   are_real(posted.nodes, posted.channels, posted.lightpaths)
-}
-
-// The links from `first` clockwise, up to but not including `end`.
-pub data Arc { first: Node, end: Node }
-
-pub fn arc_of(path: Lightpath) -> Arc {
-  match path.direction {
-    :clockwise => Arc { first: path.from, end: path.to }
-    :counterclockwise => Arc { first: path.to, end: path.from }
-  }
-}
-
-pub fn Arc.has(self, link: Int) -> Bool {
-  if @first < @end { @first <= link < @end } else { link >= @first or link < @end }
-}
-
-// Returns a link that both lightpaths cross. If there's any, then one of their first links is one.
-fn shared_link(a: Lightpath, b: Lightpath) -> Node? {
-  (arc_a, arc_b) = (arc_of(a), arc_of(b))
-  if arc_a.has(arc_b.first) {
-    arc_b.first
-  } else if arc_b.has(arc_a.first) {
-    arc_a.first
-  } else {
-    none
-  }
-}
-
-proof fn shared_link_is_exact(nodes: Int, channels: Int, a: Lightpath, b: Lightpath) {
-  require fits(nodes, channels, a), fits(nodes, channels, b)
-  claim (shared_link(a, b) is not none) == share_a_link(nodes, a, b)
-
-  prove if shared_link(a, b) is some(link) { crosses(nodes, a, link) and crosses(nodes, b, link) }
 }
 
 // Why an occupancy can't be a real ring's. Lightpaths are named by their place in its list.
@@ -161,55 +111,6 @@ fn first_repeated_id(paths: Lightpaths) -> Size? {
   }
 
   none
-}
-
-// Returns one of `others` that holds `channel` somewhere on `path`'s arc, and the link.
-fn blocker(
-  nodes: NodeCount,
-  channels: Channel,
-  others: [Lightpath],
-  path: Lightpath,
-  channel: Channel,
-) -> (Size, Node)? {
-  proved require fits(nodes, channels, path), every other in others { fits(nodes, channels, other) }
-  claim (result is none) == is_free(nodes, others, path, channel)
-
-  for i, other in others {
-    proof shared_link_is_exact(nodes, channels, path, other)
-    if other.channel == channel and shared_link(path, other) is some(link) { return (i, link) }
-  }
-
-  none
-}
-
-// None of `others` holds `channel` on any link of `path`'s arc.
-pub spec fn is_free(nodes: Int, others: [Lightpath], path: Lightpath, channel: Int) -> Bool {
-  every other in others {
-    if other.channel == channel { not share_a_link(nodes, path, other) }
-  }
-}
-
-// One make-before-break retune: the lightpath at this place in the ring's list lights one channel,
-// and then releases the other. The next retune starts only after that.
-pub data Retune { path: Size, light: Channel, release: Channel }
-
-pub spec fn is_hitless(nodes: Int, channels: Int, paths: [Lightpath], step: Retune) -> Bool {
-  step.path < paths.size
-    and step.release == paths[step.path].channel
-    and step.light <= channels
-    and is_free(nodes, paths, paths[step.path], step.light)
-}
-
-// What's lit between a retune's lighting and its release.
-pub spec fn during(paths: [Lightpath], step: Retune) -> [Lightpath] {
-  path = paths.get(step.path) else return paths
-  paths + [Lightpath { ..path, channel: step.light }]
-}
-
-// What's lit after its release.
-pub spec fn after(paths: [Lightpath], step: Retune) -> [Lightpath] {
-  path = paths.get(step.path) else return paths
-  paths[..step.path] + [Lightpath { ..path, channel: step.light }] + paths[step.path + 1..]
 }
 
 // Returns false, and changes nothing, unless the retune is hitless.

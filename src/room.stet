@@ -1,10 +1,12 @@
 // Finds room for wanted lightpaths, one at a time, in few retunes.
 import ./answer { Answer, Outcome, check_answer }
+import ./arcs { arc_of }
 import ./chain
 import ./layout { bits_of }
 import ./occupancy { Occupancy }
 import ./plan { Plan }
-import ./ring { Retune, Ring, arc_of }
+import ./retune { Retune }
+import ./ring { Ring }
 import ./way { WaySearch }
 import ./workspace { Workspace }
 

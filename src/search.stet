@@ -5,7 +5,7 @@ import ./lowering
 import ./occupancy { Channel }
 import ./plan { Plan }
 import ./repack
-import ./ring { Retune }
+import ./retune { Retune }
 import ./stuck { Findings, SetAside }
 
 // How much one turn does, in moves. On the largest ring, 30,000 take about a second.

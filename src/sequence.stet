@@ -1,7 +1,7 @@
 // Puts moves in an order in which each one's channel is free before it starts.
 import ./layout { Layout }
 import ./occupancy { Channel }
-import ./ring { Retune }
+import ./retune { Retune }
 
 // Returns retunes that bring each lightpath to its target. Where lightpaths wait for each other,
 // one of them is parked on a spare channel for a while. Returns none if there's nowhere to park.

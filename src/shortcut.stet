@@ -1,7 +1,7 @@
 // Picks out of a long plan just the retunes that a wanted lightpath needs.
 import ./layout { Layout }
 import ./occupancy { Channel }
-import ./ring { Retune }
+import ./retune { Retune }
 import ./workspace { Workspace }
 
 // Returns none unless these hitless retunes leave a channel free along the arc at some point.

@@ -1,7 +1,8 @@
 import random
+import ./arcs { arc_of }
 import ./layout { bits_of }
 import ./model
-import ./ring { Ring, arc_of }
+import ./ring { Ring }
 import ./room_model
 
 test "of a random walk of retunes, what's kept leaves room, and has no step to spare" {

@@ -6,9 +6,8 @@ import ./answer { Answer, is_true_answer }
 import ./jobs { Job, Status }
 import ./occupancy { Occupancy }
 import ./plan { Plan, is_safe_plan, replay }
-import ./ring {
-  Retune, distinct_channels, has_needless_channel, is_in_id_order, is_packed, is_real,
-}
+import ./retune { Retune }
+import ./ring { distinct_channels, has_needless_channel, is_in_id_order, is_packed, is_real }
 import ./state { JobKey, State }
 
 pub spec fn job_at(state: State, key: JobKey) -> Job? { inside(try state.jobs.row(key)) }

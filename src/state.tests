@@ -5,7 +5,7 @@ import settings
 import ./intake
 import ./jobs { Status }
 import ./model
-import ./ring
+import ./retune { Retune }
 
 with settings.Given = settings.give(quota.Quota {})
 
@@ -48,7 +48,7 @@ fn put_job(edit state: State, job: Job, id: Str = "0") {
 }
 
 fn put_round(edit state: State, last_step: Int, size: Size, id: Str = "0") {
-  steps = List.filled(size, ring.Retune { path: 0, light: 1, release: 2 })
+  steps = List.filled(size, Retune { path: 0, light: 1, release: 2 })
   state.rounds.put(("ann", id, last_step), Private("ann", Round { steps }))
 }
 

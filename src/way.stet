@@ -2,7 +2,8 @@
 import ./chain
 import ./greedy
 import ./plan { Plan }
-import ./ring { Retune, Ring }
+import ./retune { Retune }
+import ./ring { Ring }
 import ./search { RepackSearch }
 import ./shortcut
 import ./workspace { Workspace }

@@ -3,7 +3,8 @@
 // lightpath's links are reserved from the start, so no search tries to clear them.
 import ./layout { Layout }
 import ./occupancy { Channel, Node }
-import ./ring { Retune, Ring }
+import ./retune { Retune }
+import ./ring { Ring }
 
 pub type Workspace {
   pub readonly layout: Layout,
