@@ -4,9 +4,10 @@ import ./arcs { is_free }
 import ./occupancy { Channel, Lightpath, NewLightpath, Node, Occupancy }
 import ./plan { Plan, is_safe_plan, is_safe_step, replay }
 import ./retune { Retune }
-import ./ring {
-  Ring, are_real, distinct_channels, has_free_channel, has_full_link, is_first_full_link,
-  is_lowest_free_channel,
+import ./ring { Ring, are_real, distinct_channels }
+import ./vacancy {
+  first_full_link, has_free_channel, has_full_link, is_first_full_link, is_lowest_free_channel,
+  lowest_free_channel,
 }
 
 pub type Outcome = placed(channel: Channel, after_step: Size) | link_full(link: Node) | not_found
@@ -232,8 +233,8 @@ fn follow(
 
   new = posted.new_lightpaths()[earlier.size]
   if not now.could_hold(new.route()) { return false }
-  full_link = now.first_full_link(new.route())
-  is_blocked = now.lowest_free_channel(new.route()) is none
+  full_link = first_full_link(now, new.route())
+  is_blocked = lowest_free_channel(now, new.route()) is none
   match outcome {
     :link_full(link) => full_link == link
     :not_found => full_link is none and is_blocked
@@ -247,7 +248,7 @@ fn follow(
         if not now.retune(steps[k]) { return false }
       }
 
-      now.lowest_free_channel(new.route()) == channel and now.add(new.on(channel))
+      lowest_free_channel(now, new.route()) == channel and now.add(new.on(channel))
     }
   }
 }

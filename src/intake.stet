@@ -3,8 +3,9 @@ import error
 import json
 import sha256
 import ./arcs { fits }
+import ./load { is_peak_load, peak_load }
 import ./occupancy { Occupancy, max_lightpaths }
-import ./ring { Flaw, Ring, distinct_channels, is_in_id_order, is_peak_load, is_real, is_same_ring }
+import ./ring { Flaw, Ring, distinct_channels, is_in_id_order, is_real, is_same_ring }
 
 // A room job makes room for the lightpaths that are wanted.
 pub type Kind = repack | room
@@ -53,7 +54,7 @@ pub fn check_occupancy(posted: Occupancy) -> Checked {
   survey = Survey {
     fingerprint: fingerprint_of(occupancy),
     channels_used: ring.channels_used(),
-    peak_load: ring.peak_load(),
+    peak_load: peak_load(ring),
     kind: if posted.wanted is none { :repack } else { :room },
   }
 

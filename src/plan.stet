@@ -1,10 +1,10 @@
 // A sequence of retunes that's safe to carry out. The search only proposes retunes, and nothing is
 // saved or shown until it's part of a Plan.
+import ./load { each_on_a_link_needs_a_channel, is_peak_load, load }
 import ./occupancy { Lightpath, Lightpaths, Occupancy }
+import ./packed { could_free_a_channel, could_move_any_down, has_needless_channel, is_packed }
 import ./retune { Retune, after, during, is_hitless }
-import ./ring {
-  Ring, are_real, distinct_channels, has_needless_channel, has_no_clash, is_packed, is_real,
-}
+import ./ring { Ring, are_real, distinct_channels, has_no_clash, is_real }
 
 // What's lit once these steps have been carried out.
 pub spec fn replay(paths: [Lightpath], steps: [Retune]) -> [Lightpath] {
@@ -137,7 +137,7 @@ pub fn Plan.as_complete(self) -> Complete? {
     and not has_needless_channel(@end.nodes, @end.lightpaths)
   claim result?.plan == if is_complete { some(self) } else { none }
 
-  if @end.has_room_below(@start.channels_used()) or @end.could_free_a_channel() {
+  if could_move_any_down(@end, @start.channels_used()) or could_free_a_channel(@end) {
     none
   } else {
     Complete { plan: self }
@@ -146,13 +146,13 @@ pub fn Plan.as_complete(self) -> Complete? {
 
 // No plan, however it's found, ends on fewer channels than its ring's peak load.
 pub proof fn no_plan_beats_the_peak_load(plan: Plan, peak: Int) {
-  require ring.is_peak_load(plan.start.nodes, plan.start.lightpaths, peak)
+  require is_peak_load(plan.start.nodes, plan.start.lightpaths, peak)
   claim peak <= distinct_channels(plan.end.lightpaths)
 
   nodes = plan.start.nodes
   prove every link in 1..=nodes {
-    ring.load(nodes, plan.start.lightpaths, link) <= distinct_channels(plan.end.lightpaths)
+    load(nodes, plan.start.lightpaths, link) <= distinct_channels(plan.end.lightpaths)
   } by {
-    ring.each_on_a_link_needs_a_channel(nodes, plan.end.lightpaths, link)
+    each_on_a_link_needs_a_channel(nodes, plan.end.lightpaths, link)
   }
 }

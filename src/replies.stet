@@ -6,10 +6,11 @@ import ./access { Viewer }
 import ./answer { Outcome, is_true_answer, lit_after, placed_lightpaths }
 import ./intake { Kind }
 import ./jobs { Status, StepCount }
+import ./load { is_peak_load }
 import ./occupancy { Channel, Lightpath, NewLightpath, Node, Occupancy }
 import ./plan { a_safe_plan_ends_real, carry_out, is_safe_plan, replay }
 import ./retune { Retune }
-import ./ring { distinct_channels, has_distinct_ids, is_in_id_order, is_peak_load, is_real }
+import ./ring { distinct_channels, has_distinct_ids, is_in_id_order, is_real }
 import ./soundness { current_job, ends_packed, is_sound, job_at, occupancy_at, saved_steps }
 import ./state { State }
 

@@ -36,8 +36,3 @@ test "no two lightpaths may have the same id, however far apart they are" {
   )
   expect ring_of([path("a", 1, 2, 1), path("A", 2, 3, 1)]).lightpaths.size == 2
 }
-
-test "the peak load is the model's" (seed: u32, tries: u8) {
-  posted = model.fragmented(seed, nodes: 7, channels: 5, tries, longest: 6)
-  expect Ring(posted).peak_load() == model.peak_load(posted)
-}

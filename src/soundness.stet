@@ -5,9 +5,10 @@ import ./access { inside }
 import ./answer { Answer, is_true_answer }
 import ./jobs { Job, Status }
 import ./occupancy { Occupancy }
+import ./packed { has_needless_channel, is_packed }
 import ./plan { Plan, is_safe_plan, replay }
 import ./retune { Retune }
-import ./ring { distinct_channels, has_needless_channel, is_in_id_order, is_packed, is_real }
+import ./ring { distinct_channels, is_in_id_order, is_real }
 import ./state { JobKey, State }
 
 pub spec fn job_at(state: State, key: JobKey) -> Job? { inside(try state.jobs.row(key)) }
