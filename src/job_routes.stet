@@ -84,18 +84,18 @@ fn delete(caller: SignedIn<Text>, request: Request, id: Str) -> Response {
 }
 
 type PageSize = Int where 1 <= it <= 200
-data Wanted is http.Query { ring: Name?, from: Text = "", limit: PageSize = 50 }
+data ListQuery is http.Query { ring: Name?, from: Text = "", limit: PageSize = 50 }
 
 data JobList { jobs: List<Summary>, next: Text? }
 JobList is Json { writes_null = true }
 
 // Newest first. An operator has few enough jobs to look at each for its ring.
-fn list(caller: SignedIn<Text>, request: Request, wanted: Wanted) -> JobList {
+fn list(caller: SignedIn<Text>, request: Request, query: ListQuery) -> JobList {
   viewer = access.viewer_for(caller, database.members())
   database.read(request, state => {
     rows = state.jobs.all().under(viewer.operator()).reversed()
-    page = rows.page(wanted.from, wanted.limit, ((_, id), stored) => {
-      if wanted.ring is some(ring) and viewer.open(stored).ring != ring { return none }
+    page = rows.page(query.from, query.limit, ((_, id), stored) => {
+      if query.ring is some(ring) and viewer.open(stored).ring != ring { return none }
       replies.summary(state, viewer, id)
     })
 
@@ -136,9 +136,9 @@ fn show_occupancy(caller: SignedIn<Text>, request: Request, id: Str) -> Occupanc
 
 fn show_result(caller: SignedIn<Text>, request: Request, id: Str) -> Occupancy {
   claim if succeeds {
-    any replies.ending(_, _, asked) returned reply { asked == id and reply == result }
+    any replies.result_of(_, _, asked) returned reply { asked == id and reply == result }
   }
 
   viewer = access.viewer_for(caller, database.members())
-  database.read(request, state => replies.ending(state, viewer, id))
+  database.read(request, state => replies.result_of(state, viewer, id))
 }

@@ -128,16 +128,17 @@ spec fn has_queued(was: State, now: State, key: JobKey) -> Bool {
 // posted before. Fails with 409 if a new one would take the operator over their quota.
 pub fn post(edit state: State, edit tx: Tx, ring: Name, posted: Checked, allowed: Quota) -> Text {
   spec operator = old tx.user_id
-  spec has_room = allowed.has_room(old state, operator, posted.occupancy)
+  spec is_admitted = allowed.admits(old state, operator, posted.occupancy)
   claim if is_sound(old state) { is_sound(state) }
 
-  // No job is added unless the operator has room for it.
-  claim has_room or identical(state.jobs, (old state).jobs)
+  // No job is added unless the quota admits it.
+  claim is_admitted or identical(state.jobs, (old state).jobs)
 
-  // A post is only refused if it needs a job that there's no room for, and then it changes nothing.
+  // A post is only refused if it needs a job that the quota doesn't admit, and then it changes
+  // nothing.
   claim if fails { identical(state, old state) }
   claim if fails and is_sound(old state) {
-    not has_room and every earlier: Text {
+    not is_admitted and every earlier: Text {
       not is_reusable(old state, (operator, earlier), ring, posted)
     }
   }
@@ -167,9 +168,7 @@ pub fn post(edit state: State, edit tx: Tx, ring: Name, posted: Checked, allowed
 
   viewer = access.writer_for(tx)
   earlier = earlier_job(state, viewer, ring, posted)
-  if earlier is none {
-    allowed.check_room(state, viewer.operator(), posted.occupancy)
-  }
+  if earlier is none { allowed.enforce(state, viewer.operator(), posted.occupancy) }
 
   id = earlier else queue(edit state, edit tx, viewer, ring, posted)
   state.current.put(viewer.key(ring), Private(viewer.operator(), Post { job: id, at: tx.now }))

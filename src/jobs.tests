@@ -9,7 +9,7 @@ import server/scenarios {
 import ./model { ring_s, want }
 import ./replies { PlanReply }
 import ./scenes {
-  checked_answer, checked_plan, crowded_ring, plan_now, queue_job, result_of, sign_up, small_ring,
+  checked_answer, checked_plan, crowded_ring, plan_now, queue_job, result_now, sign_up, small_ring,
   small_ring_fixing, with_server,
 }
 import ./ring
@@ -138,7 +138,7 @@ test "a job has a result once it's done, which is what its steps leave lit" with
       }
     }
 
-    expect result_of(ann, id) == expected
+    expect result_now(ann, id) == expected
     expect checked_plan(ann, queue_job(ann, "north", expected), expected).steps.is_empty()
   })
 }

@@ -9,16 +9,16 @@ import ./soundness { is_sound, is_sound_at, job_at, saved_steps }
 import ./state { State }
 
 // The routes under GET /jobs/:id, apart from its events.
-pub type Get = summary | plan(after: StepCount) | occupancy | ending
+pub type Get = summary | plan(after: StepCount) | occupancy | result
 
-type Outcome = summary(Summary) | plan(PlanReply) | occupancy(Occupancy) | refused(error.Error)
+type Reply = summary(Summary) | plan(PlanReply) | occupancy(Occupancy) | refused(error.Error)
 
-fn outcome_of(state: State, viewer: Viewer, id: Str, get: Get) -> Outcome {
+fn reply_to(state: State, viewer: Viewer, id: Str, get: Get) -> Reply {
   match get {
-    :summary => Outcome.summary(replies.summary(state, viewer, id))
-    :plan(after) => Outcome.plan(replies.plan(state, viewer, id, after))
-    :occupancy => Outcome.occupancy(jobs.occupancy_of(state, viewer, id))
-    :ending => Outcome.occupancy(replies.ending(state, viewer, id))
+    :summary => Reply.summary(replies.summary(state, viewer, id))
+    :plan(after) => Reply.plan(replies.plan(state, viewer, id, after))
+    :occupancy => Reply.occupancy(jobs.occupancy_of(state, viewer, id))
+    :result => Reply.occupancy(replies.result_of(state, viewer, id))
   } catch refusal {
     :refused(refusal)
   }
@@ -52,6 +52,6 @@ pub fn other_operators_change_no_reply(
     soundness.same_rounds_same_steps(a, b, key, job_at(a, key)?.step_count else 0)
   }
 
-  (first, second) = (outcome_of(a, viewer, id, get), outcome_of(b, viewer, id, get))
+  (first, second) = (reply_to(a, viewer, id, get), reply_to(b, viewer, id, get))
   proof_only(not is_alike or identical(first, second))
 }

@@ -37,12 +37,12 @@ pub fn held_by(state: State, operator: Str) -> Size {
 }
 
 // Whether the operator's jobs would be within the quota with one more, for this occupancy.
-pub spec fn Quota.has_room(self, state: State, operator: Str, posted: Occupancy) -> Bool {
+pub spec fn Quota.admits(self, state: State, operator: Str, posted: Occupancy) -> Bool {
   held_by(state, operator) + posted.lightpaths.size + (posted.wanted?.size else 0) <= @lightpaths
 }
 
-// Fails with 409 if the operator has no room for another job with this occupancy.
-pub fn Quota.check_room(self, state: State, operator: Str, posted: Occupancy) {
+// Fails with 409 if another job, with this occupancy, would take the operator over the quota.
+pub fn Quota.enforce(self, state: State, operator: Str, posted: Occupancy) {
   held = held_by(state, operator)
   if held + posted.lightpath_count() > @lightpaths {
     fail error.conflict(

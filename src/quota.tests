@@ -106,7 +106,7 @@ test "an operator who is over a lowered quota loses nothing, but gets no new job
   })
 }
 
-test "a refused post can be repeated once there's room, and an accepted one when there's none"
+test "a refused post can be repeated once it fits the quota, and an accepted one when it wouldn't"
     with scenarios {
   with_settings([lowest_quota], () => {
     ann = sign_up("ann")

@@ -201,7 +201,7 @@ fn numbered(retunes: [Retune], after: StepCount, paths: [Lightpath]) -> List<Ste
 }
 
 // The occupancy that a done job ends on, ready to post again. Fails with 409 if it isn't done.
-pub fn ending(state: State, viewer: Viewer, id: Str) -> Occupancy {
+pub fn result_of(state: State, viewer: Viewer, id: Str) -> Occupancy {
   spec key = viewer.key(id)
   claim if is_sound(state) { succeeds == (job_at(state, key)?.status == :done) }
   claim if succeeds and is_sound(state) {

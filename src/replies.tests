@@ -2,7 +2,7 @@
 import server/scenarios { TestClient }
 import ./model { fixing, path, ring_s, want }
 import ./scenes {
-  checked_answer, checked_plan, hire, queue_job, result_of, sign_up, small_ring, small_ring_fixing,
+  checked_answer, checked_plan, hire, queue_job, result_now, sign_up, small_ring, small_ring_fixing,
   with_server,
 }
 
@@ -17,7 +17,7 @@ fn expect_answer(client: TestClient, posted: Occupancy, steps: [Str], entries: [
 }
 
 fn channels_in_result(client: TestClient, id: Str) -> Text {
-  result_of(client, id).lightpaths
+  result_now(client, id).lightpaths
     .map(lit => "{lit.id} {if lit.fixed { "fixed on" } else { "on" }} {lit.channel}")
     .join(", ")
 }
@@ -141,7 +141,7 @@ test "a lightpath that wasn't found room may be, once the result is posted" with
 
     _ = expect_answer(
       ann,
-      Occupancy { ..result_of(ann, id), wanted: [y] },
+      Occupancy { ..result_now(ann, id), wanted: [y] },
       [`{"step":1,"lightpath":"a","light":2,"release":1}`],
       [`{"id":"y","outcome":"placed","channel":1,"after_step":1}`],
     )
@@ -165,7 +165,7 @@ test "a repack prefers a low channel to a fixed lightpath's, and its result keep
       expect shown.json_at("lightpaths.2.fixed") == "true" and shown.body.count("fixed") == 1
     }
 
-    expect repacked(ann, result_of(ann, job.id)).steps.is_empty()
+    expect repacked(ann, result_now(ann, job.id)).steps.is_empty()
   })
 }
 

@@ -72,7 +72,7 @@ pub fn plan_now(client: TestClient, id: Str) -> PlanReply {
   json.decode<PlanReply>(client.get("/jobs/{id}/plan").body)
 }
 
-pub fn result_of(client: TestClient, id: Str) -> Occupancy {
+pub fn result_now(client: TestClient, id: Str) -> Occupancy {
   json.decode<Occupancy>(client.get("/jobs/{id}/result").body)
 }
 
@@ -106,7 +106,7 @@ pub fn checked_answer(client: TestClient, id: Str, posted: Occupancy) -> PlanRep
     plan.steps.map(step => (step.lightpath, step.light, step.release)),
     outcomes,
   )
-  expect result_of(client, id) == Occupancy { ..posted, lightpaths, wanted: none }
+  expect result_now(client, id) == Occupancy { ..posted, lightpaths, wanted: none }
 
   was_lit = lightpaths.filter(path => not entries.any(entry => entry.id == path.id))
   expect plan.job.channels_after == Set.of(was_lit.map(path => path.channel)).size

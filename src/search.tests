@@ -93,14 +93,14 @@ test "a 96-channel ring ends on as few channels as its busiest link allows, with
 }
 
 // Has the model carry out the plan, and returns what it leaves lit.
-fn ending(posted: Occupancy) -> List<Lightpath> {
+fn left_lit(posted: Occupancy) -> List<Lightpath> {
   _ = channels_after(posted)
   plan_for(posted).end.lightpaths
 }
 
 // Each lightpath's channel at the end, on a ring of 4 nodes and 8 channels.
 fn channels_with(lightpaths: occupancy.Lightpaths, fixed: [Str]) -> List<Int> {
-  ending(fixing(Occupancy { nodes: 4, channels: 8, lightpaths }, fixed))
+  left_lit(fixing(Occupancy { nodes: 4, channels: 8, lightpaths }, fixed))
     .map(each => Int(each.channel))
 }
 
@@ -123,7 +123,7 @@ test "so it does on sparse rings, which have few channels in use to spare" {
     ring = model.fragmented(seed, nodes: 8, channels: 10, tries: 5 + seed % 20, longest: 5)
     posted = fixing_some(ring, seed, count: 1 + seed % 7)
     _ = channels_after(posted, shortest_turns)
-    expect plan_for(Occupancy { ..posted, lightpaths: ending(posted) }).steps.is_empty()
+    expect plan_for(Occupancy { ..posted, lightpaths: left_lit(posted) }).steps.is_empty()
   }
 }
 
@@ -150,7 +150,7 @@ test "a lightpath that's stuck beside a fixed one doesn't stop the packing below
     path("f", 1, 2, 8),
     path("h", 6, 1, 2),
   ]
-  lit = ending(fixing(Occupancy { nodes: 6, channels: 8, lightpaths }, ["a", "f", "g", "h"]))
+  lit = left_lit(fixing(Occupancy { nodes: 6, channels: 8, lightpaths }, ["a", "f", "g", "h"]))
   expect model.top_movable(lit[..3]) == 2 and lit[4].channel == 8
 }
 
@@ -208,8 +208,8 @@ fn also_fixing(posted: Occupancy, is_chosen: fn(Lightpath) -> Bool) -> Occupancy
 
 // Fails the test unless the other lightpaths end as low as they would with the stuck ones fixed.
 fn compare_with_fixing(posted: Occupancy, is_stuck: fn(Lightpath) -> Bool) {
-  others = ending(posted).filter(each => not is_stuck(each))
-  expect model.top_movable(others) <= model.top_movable(ending(also_fixing(posted, is_stuck)))
+  others = left_lit(posted).filter(each => not is_stuck(each))
+  expect model.top_movable(others) <= model.top_movable(left_lit(also_fixing(posted, is_stuck)))
 }
 
 test "on tiny rings, lightpaths that can never leave a fixed one's channel might as well be fixed" {
@@ -253,7 +253,7 @@ test "on heavily fixed rings, so might any number that can't come down" {
 
 test "fixing what a repack leaves on its highest channels, beside fixed ones, gains nothing" {
   posted = heavily_fixed(each(0..4), channels: 64)
-  packed = Occupancy { ..posted, lightpaths: ending(posted) }
+  packed = Occupancy { ..posted, lightpaths: left_lit(posted) }
   for lowest in 8..=64 by 8 {
     expect steps_for(also_fixing(packed, each => each.channel >= lowest)).is_empty()
   }
@@ -263,7 +263,7 @@ test "on tiny rings with fixed lightpaths, no plan brings the others lower" {
   for seed in 0..1000 {
     ring = model.fragmented(seed, nodes: 6, channels: 5, tries: 6 + seed % 6, longest: 4)
     posted = fixing_some(ring, seed, count: 1 + seed % 3)
-    expect model.top_movable(ending(posted)) == model.lowest_reachable(posted)
+    expect model.top_movable(left_lit(posted)) == model.lowest_reachable(posted)
   }
 }
 
@@ -274,7 +274,7 @@ test "five fixed lightpaths leave the rest of a 96-channel ring no higher than i
     seed,
     count: 5,
   )
-  expect model.top_movable(ending(posted)) <= model.peak_load(posted)
+  expect model.top_movable(left_lit(posted)) <= model.peak_load(posted)
 }
 
 // The last release without `fixed` gave this hash.

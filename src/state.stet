@@ -70,7 +70,7 @@ pub State is saved_state.Stored {
     viewer = access.writer_for(tx)
 
     // A job's occupancy and steps go only when the job does.
-    is_fixed = occupancies.all_changes(
+    is_unchanged = occupancies.all_changes(
       before.occupancies,
       (key, was, _) => was is none or not jobs.has(key),
     )
@@ -78,8 +78,8 @@ pub State is saved_state.Stored {
         before.rounds,
         ((operator, id, _), was, _) => was is none or not jobs.has((operator, id)),
       )
-    kept_fixed = tx.keeps_rule("a job's occupancy and saved steps never change", is_fixed)
-    proved require kept_fixed
+    kept_unchanged = tx.keeps_rule("a job's occupancy and saved steps never change", is_unchanged)
+    proved require kept_unchanged
 
     kept_rings = tx.keeps_rule(
       "a job stays with its ring and its occupancy",
@@ -131,10 +131,10 @@ pub State is saved_state.Stored {
       adds_no_job or quota.held_by(after, tx.user_id) <= quota.in_force().lightpaths,
     )
 
-    has_room = jobs.count_under(tx.user_id) <= max_jobs
+    is_within_limit = jobs.count_under(tx.user_id) <= max_jobs
     tx.guard_rule(
       "an operator's jobs are limited",
-      has_room,
+      is_within_limit,
       message: "You have too many jobs. Delete some first.",
     )
   }
