@@ -1,7 +1,6 @@
-import json
 import server/scenarios { anonymous, start, stored_rows, wait }
-import ./occupancy { Occupancy }
-import ./scenes { checked_plan, expect_no_start, hire, queue_job, sign_up, small_ring, with_server }
+import /test/sample_rings { north_json, north_ring }
+import ./scenes { checked_plan, expect_no_start, hire, queue_job, sign_up, with_server }
 
 const cy = "name=cy&password=cy+password"
 
@@ -21,7 +20,7 @@ test "while sign-up is closed, nobody joins, and operators and their staff go on
     expect stored_rows() == saved
     expect anonymous().post("/login", cy, :form).status() == 401
 
-    (ann, posted) = (scenes.log_in("ann"), json.decode<Occupancy>(small_ring))
+    (ann, posted) = (scenes.log_in("ann"), north_ring())
     id = queue_job(ann, "north", posted)
     for reader in [staff, hire(ann, "tia").0] {
       expect checked_plan(reader, id, posted).steps.size == 2
@@ -34,7 +33,7 @@ test "while sign-up is closed, nobody joins, and operators and their staff go on
 
 test "whoever takes a deleted account's name gets none of its jobs or field staff" with scenarios {
   with_server(() => {
-    (first, posted) = (sign_up("cy"), json.decode<Occupancy>(small_ring))
+    (first, posted) = (sign_up("cy"), north_ring())
     id = checked_plan(first, queue_job(first, "north", posted), posted).job.id
     (staff, _) = hire(first, "sam")
     expect first.post("/logout", "").status() == 204
@@ -44,7 +43,7 @@ test "whoever takes a deleted account's name gets none of its jobs or field staf
     second = sign_up("cy")
     expect second.get("/jobs").int_at("jobs.size") == 0
     expect second.get("/jobs/{id}").status() == 404
-    expect second.post("/rings/north/jobs", small_ring).status() == 202
+    expect second.post("/rings/north/jobs", north_json).status() == 202
     expect staff.get("/jobs").status() == 401
   })
 }

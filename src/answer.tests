@@ -1,4 +1,4 @@
-import ./model { path, ring_s, want }
+import /test/sample_rings { path, south_ring, want }
 
 // "b" lights channel 1 and releases 2.
 const b_down = Retune { path: 1, light: 1, release: 2 }
@@ -8,7 +8,7 @@ fn is_accepted(posted: Occupancy, steps: [Retune], outcomes: [Outcome]) -> Bool 
 }
 
 test "of all the outcomes that three wanted lightpaths could be given, just the true ones pass" {
-  posted = ring_s([want("x", 1, 3), want("y", 2, 3), want("z", 3, 4)])
+  posted = south_ring([want("x", 1, 3), want("y", 2, 3), want("z", 3, 4)])
   var all: List<Outcome> = [:not_found]
   for link in 1..=5 { all.push(:link_full(link)) }
   for channel in 1..=3 {
@@ -30,13 +30,13 @@ test "of all the outcomes that three wanted lightpaths could be given, just the 
 }
 
 test "an answer has one outcome for each wanted lightpath, and a plan for its own ring" {
-  posted = ring_s([want("x", 1, 3)])
+  posted = south_ring([want("x", 1, 3)])
   expect not is_accepted(posted, [], []) and not is_accepted(posted, [], [:not_found, :not_found])
   expect check_answer(posted, Plan(Ring(Occupancy { ..posted, nodes: 5 })), [:not_found]) is none
 }
 
 test "no step is spent on a lightpath that isn't placed" {
-  expect not is_accepted(ring_s([want("x", 1, 3)]), [b_down], [:not_found])
+  expect not is_accepted(south_ring([want("x", 1, 3)]), [b_down], [:not_found])
 }
 
 test "a later step can't take a placed lightpath's channel" {

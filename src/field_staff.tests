@@ -1,10 +1,7 @@
-import json
 import server/scenarios { as_user, set_disk_fault, wait }
 import /test/readme
-import ./occupancy { Occupancy }
-import ./scenes {
-  checked_plan, crowded_ring, hire, plan_now, queue_job, sign_up, small_ring, with_server,
-}
+import /test/sample_rings { north_json, north_ring }
+import ./scenes { checked_plan, crowded_ring, hire, plan_now, queue_job, sign_up, with_server }
 
 test "field staff can watch their operator's jobs, and do nothing else" with scenarios {
   with_server(() => {
@@ -16,7 +13,7 @@ test "field staff can watch their operator's jobs, and do nothing else" with sce
     expect staff.get("/jobs").int_at("jobs.size") == 1
     expect staff.get("/jobs/{other}").status() == 404
 
-    expect staff.post("/rings/north/jobs", small_ring).status() == 401
+    expect staff.post("/rings/north/jobs", north_json).status() == 401
     expect staff.delete("/jobs/{own}").status() == 401
     expect staff.get("/staff-keys").status() == 401
     expect bo.delete("/staff-keys/{key}").status() == 404
@@ -40,7 +37,7 @@ test "a revoked key hears no more of a job" with scenarios {
 
 test "a key's secret is never listed, and the key outlasts its operator's login" with scenarios {
   with_server(() => {
-    (cy, posted) = (sign_up("cy"), json.decode<Occupancy>(small_ring))
+    (cy, posted) = (sign_up("cy"), north_ring())
     id = queue_job(cy, "north", posted)
     plan = checked_plan(cy, id, posted)
     secret = cy.post("/staff-keys", `{"label":"sam","password":"cy password"}`).text_at("key")

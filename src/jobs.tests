@@ -6,13 +6,12 @@ import server/saved_state
 import server/scenarios {
   Reply, TestClient, becomes_true, day, kill, set_disk_fault, start, stored_rows, wait,
 }
-import ./model { ring_s, want }
+import /test/sample_rings { empty_ring, fixing, north_json, north_ring, south_ring, want }
 import ./replies { PlanReply }
-import ./scenes {
-  checked_answer, checked_plan, crowded_ring, plan_now, queue_job, result_now, sign_up, small_ring,
-  small_ring_fixing, with_server,
-}
 import ./ring
+import ./scenes {
+  checked_answer, checked_plan, crowded_ring, plan_now, queue_job, result_now, sign_up, with_server,
+}
 
 test "an unchanged ring gets its earlier plan back, even reordered and after a restart"
     with scenarios {
@@ -46,11 +45,11 @@ test "any change to a ring, its name or its operator gets a new job" with scenar
       (`"channel":5`, `"channel":6`),
       (`"channel":1`, `"channel":1,"fixed":true`),
     ] {
-      ids.add(ann.post("/rings/north/jobs", small_ring.replace(before, after)).text_at("job.id"))
+      ids.add(ann.post("/rings/north/jobs", north_json.replace(before, after)).text_at("job.id"))
     }
 
-    ids.add(ann.post("/rings/south/jobs", small_ring).text_at("job.id"))
-    ids.add(sign_up("bo").post("/rings/north/jobs", small_ring).text_at("job.id"))
+    ids.add(ann.post("/rings/south/jobs", north_json).text_at("job.id"))
+    ids.add(sign_up("bo").post("/rings/north/jobs", north_json).text_at("job.id"))
     expect ids.size == 11
   })
 }
@@ -59,9 +58,9 @@ test "a room job is reused only for the same `wanted`, and is current in turn wi
     with scenarios {
   with_server(() => {
     ann = sign_up("ann")
-    var posted = ring_s([want("x", 1, 3)])
+    var posted = south_ring([want("x", 1, 3)])
     first = checked_answer(ann, queue_job(ann, "north", posted), posted)
-    repack = queue_job(ann, "north", ring_s(none))
+    repack = queue_job(ann, "north", south_ring(none))
     expect repack != first.job.id and not plan_now(ann, first.job.id).job.is_current
     kill()
     start([])
@@ -77,7 +76,7 @@ test "a room job is reused only for the same `wanted`, and is current in turn wi
       want("x", 1, 4),
       want("x", 1, 3, :counterclockwise),
     ] {
-      _ = queue_job(ann, "north", ring_s([other]))
+      _ = queue_job(ann, "north", south_ring([other]))
     }
 
     expect stored_rows("jobs").size == 6
@@ -86,10 +85,10 @@ test "a room job is reused only for the same `wanted`, and is current in turn wi
 
 test "of a room job and a repack that are posted at once, just one ends up current" with scenarios {
   with_server(() => {
-    (ann, room) = (sign_up("ann"), ring_s([want("x", 1, 3)]))
+    (ann, room) = (sign_up("ann"), south_ring([want("x", 1, 3)]))
     ids = simulate(
       only: [],
-      () => tasks.map([room, ring_s(none), room], posted => queue_job(ann, "north", posted)),
+      () => tasks.map([room, south_ring(none), room], posted => queue_job(ann, "north", posted)),
     )
     expect ids[0] == ids[2] and stored_rows("jobs").size == 2
     expect checked_answer(ann, ids[0], room).job.is_current != plan_now(ann, ids[1]).job.is_current
@@ -108,7 +107,7 @@ test "only the job for the occupancy that was posted last is current" with scena
   with_server(() => {
     ann = sign_up("ann")
     first = queue_job(ann, "north", crowded_ring())
-    second = ann.post("/rings/north/jobs", small_ring).text_at("job.id")
+    second = ann.post("/rings/north/jobs", north_json).text_at("job.id")
     _ = queue_job(ann, "south", crowded_ring())
     expect not plan_now(ann, first).job.is_current and plan_now(ann, second).job.is_current
 
@@ -156,8 +155,6 @@ test "jobs are listed newest first, by page and by ring" with scenarios {
   })
 }
 
-const empty_ring = Occupancy { nodes: 2, channels: 1, lightpaths: [] }
-
 // Posts as many jobs as an operator may keep, and returns their ids once they're done.
 fn fill_with_jobs(operator: TestClient) -> List<Text> {
   ids = List.filled_by(1000, i => queue_job(operator, "r{i}", empty_ring))
@@ -171,14 +168,14 @@ test "an operator with 1,000 jobs still gets their plans, but no new job until o
   with_server(() => {
     bob = sign_up("bob")
     ids = fill_with_jobs(bob)
-    refused = bob.post("/rings/north/jobs", small_ring)
+    refused = bob.post("/rings/north/jobs", north_json)
     expect refused.status() == 409 and refused.text_at("error") == "conflict"
 
     again = bob.post("/rings/r0/jobs", json.encode(empty_ring))
     expect again.status() == 200 and again.json_at("steps") == "[]"
 
     expect bob.delete("/jobs/{ids[1]}").status() == 204
-    expect bob.post("/rings/north/jobs", small_ring).status() == 202
+    expect bob.post("/rings/north/jobs", north_json).status() == 202
   })
 }
 
@@ -235,7 +232,7 @@ test "a job that's deleted during its search, or whose operator leaves, is gone 
 test "deleting an outdated job leaves the current one current" with scenarios {
   with_server(() => {
     ann = sign_up("ann")
-    outdated = ann.post("/rings/north/jobs", small_ring).text_at("job.id")
+    outdated = ann.post("/rings/north/jobs", north_json).text_at("job.id")
     latest = queue_job(ann, "north", crowded_ring())
     expect ann.delete("/jobs/{outdated}").status() == 204
     expect ann.delete("/jobs/{outdated}").status() == 404
@@ -245,18 +242,18 @@ test "deleting an outdated job leaves the current one current" with scenarios {
 
 // This is the hash of the ring's JSON before `wanted` and `fixed`, which stored jobs are found by.
 test "a ring that wants nothing keeps the fingerprint that earlier releases gave it" {
-  posted = intake.check_occupancy(json.decode<Occupancy>(small_ring))
-  expect posted.survey.fingerprint == sha256.sha256(small_ring.replace("\n", "").replace(" ", ""))
+  posted = intake.check_occupancy(north_ring())
+  expect posted.survey.fingerprint == sha256.sha256(north_json.replace("\n", "").replace(" ", ""))
 }
 
 test "a job is reused only if the same lightpaths are fixed" with scenarios {
   with_server(() => {
-    (ann, north) = (sign_up("ann"), small_ring_fixing([]))
+    (ann, north) = (sign_up("ann"), north_ring())
     first = checked_plan(ann, queue_job(ann, "north", north), north)
-    unmarked = ann.post("/rings/north/jobs", small_ring.replace(`"to"`, `"fixed":false,"to"`))
+    unmarked = ann.post("/rings/north/jobs", north_json.replace(`"to"`, `"fixed":false,"to"`))
     expect unmarked.status() == 200 and json.decode<PlanReply>(unmarked.body) == first
 
-    var c_fixed = small_ring_fixing(["c"])
+    var c_fixed = fixing(north_ring(), ["c"])
     second = checked_plan(ann, queue_job(ann, "north", c_fixed), c_fixed)
     expect second.job.id != first.job.id and not plan_now(ann, first.job.id).job.is_current
     kill()
@@ -287,7 +284,7 @@ test "a job that's over can't be begun or ended again" {
 
 test "a job takes only a plan for its own occupancy, which adds to the steps that it has" {
   var state = State {}, tx = saved_state.fake_tx("ann", Moment.epoch())
-  small = json.decode<Occupancy>(small_ring)
+  small = north_ring()
   id = post(edit state, edit tx, "north", intake.check_occupancy(small), Quota {})
   _ = begin(edit state, tx, id)
   (b_down, c_down) =
@@ -314,7 +311,7 @@ test "a fingerprint alone never gets a ring another's plan" {
   sim.allow_panics(1)
 
   // As if another ring had the same hash.
-  state.occupancies.put(("ann", id), Private("ann", json.decode<Occupancy>(small_ring)))
+  state.occupancies.put(("ann", id), Private("ann", north_ring()))
   expect tasks.isolated(
     () => earlier_job(state, access.writer_for(tx), "north", posted)
   ) fails tasks.StopReport { .. }
@@ -322,7 +319,7 @@ test "a fingerprint alone never gets a ring another's plan" {
 
 test "a job is done only once it has saved every step of a complete plan" {
   var state = State {}, tx = saved_state.fake_tx("ann", Moment.epoch())
-  small = json.decode<Occupancy>(small_ring)
+  small = north_ring()
   id = post(edit state, edit tx, "north", intake.check_occupancy(small), Quota {})
   _ = begin(edit state, tx, id)
   halfway = Plan(ring.Ring(small)).followed_by([Retune { path: 1, light: 2, release: 5 }])
@@ -339,7 +336,7 @@ test "a job is done only once it has saved every step of a complete plan" {
 
 test "a room job takes only its own answer, once, and never a repack's steps" {
   var state = State {}, tx = saved_state.fake_tx("ann", Moment.epoch())
-  (posted, other) = (ring_s([want("x", 1, 3)]), ring_s([want("y", 1, 3)]))
+  (posted, other) = (south_ring([want("x", 1, 3)]), south_ring([want("y", 1, 3)]))
   steps = Plan(ring.Ring(posted)).followed_by([Retune { path: 1, light: 1, release: 2 }])
   own = try answer.check_answer(posted, steps, [:placed(2, 1)])
   others = try answer.check_answer(other, steps, [:placed(2, 1)])
@@ -364,7 +361,7 @@ data ModelJob { id: Text, operator: Operator, ring: RingName, is_retuned: Bool, 
 data SentPost { key: Text, operator: Operator, ring: RingName, variant: Variant, job: Text }
 
 fn Variant.occupancy(self) -> Occupancy {
-  var posted = json.decode<Occupancy>(small_ring)
+  var posted = north_ring()
   if self is :reordered { posted.lightpaths.reverse() }
   if self is :retuned { posted.lightpaths[1].channel = 6 }
   posted
@@ -455,10 +452,10 @@ test "a repeated request doesn't make an outdated plan current again" with scena
   with_server(() => {
     ann = sign_up("ann")
     with_key = ann.with_header("idempotency-key", "k")
-    first = with_key.post("/rings/north/jobs", small_ring)
+    first = with_key.post("/rings/north/jobs", north_json)
     latest = queue_job(ann, "north", crowded_ring())
 
-    again = json.decode<PlanReply>(with_key.post("/rings/north/jobs", small_ring).body)
+    again = json.decode<PlanReply>(with_key.post("/rings/north/jobs", north_json).body)
     expect again.job.id == first.text_at("job.id") and not again.job.is_current
     expect not plan_now(ann, first.text_at("job.id")).job.is_current
     expect plan_now(ann, latest).job.is_current
@@ -469,7 +466,7 @@ test "an idempotency key can't be used for another occupancy" with scenarios {
   with_server(() => {
     ann = sign_up("ann").with_header("idempotency-key", "k")
     _ = queue_job(ann, "north", crowded_ring())
-    refused = ann.post("/rings/north/jobs", small_ring)
+    refused = ann.post("/rings/north/jobs", north_json)
     expect refused.status() == 409 and refused.text_at("error") == "key_reused"
   })
 }

@@ -1,10 +1,10 @@
 import json
 import server/scenarios { set_disk_fault, wait }
 import /test/readme
+import /test/sample_rings { north_json }
 import ./replies { PlanReply, Step }
 import ./scenes {
-  checked_plan, crowded_ring, crowded_room, hire, log_in, plan_now, queue_job, sign_up, small_ring,
-  with_server,
+  checked_plan, crowded_ring, crowded_room, hire, log_in, plan_now, queue_job, sign_up, with_server,
 }
 
 test "a watcher hears of each round of steps while the search is still going" with scenarios {
@@ -62,10 +62,10 @@ test "a watcher hears when a finished plan is outdated, and not about other ring
     id = queue_job(ann, "north", crowded_ring())
     _ = checked_plan(ann, id, crowded_ring())
     live = ann.stream("/jobs/{id}/events")
-    _ = ann.post("/rings/south/jobs", small_ring)
+    _ = ann.post("/rings/south/jobs", north_json)
     expect live.read_for(5s).size == 1  // Every stream starts with one.
 
-    _ = ann.post("/rings/north/jobs", small_ring)
+    _ = ann.post("/rings/north/jobs", north_json)
     expect live.read_for(5s).size == 1 and not plan_now(ann, id).job.is_current
   })
 }

@@ -2,21 +2,21 @@
 import json
 import server/access_test { Customer }
 import server/request_search
-import server/scenarios { TestClient, anonymous, as_user, day, kill, start, stored_rows, wait }
+import server/scenarios { anonymous, day, kill, start, stored_rows, wait }
 import server/two_worlds
-import ./model
+import /test/sample_rings { north_json, packed_ring, south_ring, want }
 import ./occupancy { Occupancy }
-import ./room_model
-import ./scenes { checked_plan, hire, log_in, queue_job, sign_up, small_ring, with_server }
+import ./random_rings { wanting }
+import ./scenes { checked_plan, hire, log_in, queue_job, sign_up, with_server }
 
 test "a posted ring is saved once for each idempotency key, and survives a crash" with scenarios {
   with_server(() => {
     ann = sign_up("ann").with_header("idempotency-key", "k")
     for _ in 0..2 {
-      expect ann.post("/rings/north/jobs", small_ring).status() == 202
+      expect ann.post("/rings/north/jobs", north_json).status() == 202
     }
 
-    expect anonymous().post("/rings/north/jobs", small_ring).status() == 401
+    expect anonymous().post("/rings/north/jobs", north_json).status() == 401
 
     kill()
     start([])
@@ -27,11 +27,11 @@ test "a posted ring is saved once for each idempotency key, and survives a crash
 test "a job shows the ring that was posted, to its operator alone" with scenarios {
   with_server(() => {
     ann = sign_up("ann")
-    id = ann.post("/rings/north/jobs", small_ring).text_at("job.id")
+    id = ann.post("/rings/north/jobs", north_json).text_at("job.id")
     job = ann.get("/jobs/{id}")
     expect job.text_at("ring") == "north" and job.text_at("kind") == "repack"
     expect job.int_at("channels_before") == 3 and job.int_at("peak_load") == 2
-    expect ann.get("/jobs/{id}/occupancy").body == small_ring.replace("\n", "").replace(" ", "")
+    expect ann.get("/jobs/{id}/occupancy").body == north_json.replace("\n", "").replace(" ", "")
     expect sign_up("bo").get("/jobs/{id}").status() == 404
   })
 }
@@ -39,7 +39,7 @@ test "a job shows the ring that was posted, to its operator alone" with scenario
 test "an occupancy shows `fixed` only where it's true" with scenarios {
   with_server(() => {
     ann = sign_up("ann")
-    a_fixed = small_ring.replace(`"channel":1`, `"channel":1,"fixed":true`)
+    a_fixed = north_json.replace(`"channel":1`, `"channel":1,"fixed":true`)
     body = a_fixed.replace(`"channel":5`, `"channel":5,"fixed":false`)
     id = ann.post("/rings/north/jobs", body).text_at("job.id")
     expect ann.get("/jobs/{id}/occupancy").body == a_fixed.replace("\n", "").replace(" ", "")
@@ -60,7 +60,7 @@ test "a ring that couldn't exist is refused, and the reply says where" with scen
       (`"channel":8`, `"channel":8,"fixed":1`, "bad_request", "lightpaths[2].fixed"),
       (`"channel":8`, `"channel":8,"fixed":null`, "bad_request", "lightpaths[2].fixed"),
     ] {
-      reply = ann.post("/rings/north/jobs", small_ring.replace(right, wrong))
+      reply = ann.post("/rings/north/jobs", north_json.replace(right, wrong))
       expect reply.status() == 400
       expect reply.text_at("error") == code and reply.text_at("field") == field
     }
@@ -72,10 +72,10 @@ test "a ring that couldn't exist is refused, and the reply says where" with scen
 test "a ring's name has at most 64 bytes, and is one plain part of a path" with scenarios {
   with_server(() => {
     ann = sign_up("ann")
-    expect ann.post("/rings/{"n".repeat(64)}/jobs", small_ring).status() == 202
-    expect ann.post("/rings/{"n".repeat(65)}/jobs", small_ring).status() == 404
+    expect ann.post("/rings/{"n".repeat(64)}/jobs", north_json).status() == 202
+    expect ann.post("/rings/{"n".repeat(65)}/jobs", north_json).status() == 404
     for name in ["a%2Fb", "a%0Ab", ".", ".."] {
-      expect ann.post("/rings/{name}/jobs", small_ring).status() == 400
+      expect ann.post("/rings/{name}/jobs", north_json).status() == 400
     }
 
     expect ann.get("/jobs").int_at("jobs.size") == 1
@@ -85,13 +85,13 @@ test "a ring's name has at most 64 bytes, and is one plain part of a path" with 
 test "a lightpath's id has 1 to 64 bytes, however few characters that is" with scenarios {
   with_server(() => {
     (ann, longest) = (sign_up("ann"), "é".repeat(32))
-    posted = json.decode<Occupancy>(small_ring.replace(`"b"`, json.quote(longest)))
+    posted = json.decode<Occupancy>(north_json.replace(`"b"`, json.quote(longest)))
     steps = checked_plan(ann, queue_job(ann, "north", posted), posted).steps
     expect steps.map(step => (step.lightpath[..], Int(step.light), Int(step.release)))
       == [("c", 1, 8), (longest[..], 2, 5)]
 
     for id in ["é".repeat(33), ""] {
-      reply = ann.post("/rings/north/jobs", small_ring.replace(`"b"`, json.quote(id)))
+      reply = ann.post("/rings/north/jobs", north_json.replace(`"b"`, json.quote(id)))
       expect reply.status() == 400 and reply.text_at("error") == "bad_request"
       expect reply.text_at("field") == "lightpaths[1].id"
     }
@@ -116,13 +116,13 @@ test "a wanted lightpath is checked like a lit one" with scenarios {
       ("[{x.replace(`"to"`, `"fixed":true,"to"`)}]", "unknown_name", "wanted[0].fixed"),
       ("[{x.replace(`"to"`, `"fixed":false,"to"`)}]", "unknown_name", "wanted[0].fixed"),
     ] {
-      body = json.encode(model.ring_s(none)).replace(`"nodes"`, "\"wanted\":{wanted},\"nodes\"")
+      body = json.encode(south_ring(none)).replace(`"nodes"`, "\"wanted\":{wanted},\"nodes\"")
       reply = ann.post("/rings/north/jobs", body)
       expect reply.status() == 400
       expect reply.text_at("error") == code and reply.text_at("field") == field
     }
 
-    crowded = room_model.wanting(model.ring_of(4095), seed: 0, count: 2, longest: 8)
+    crowded = wanting(packed_ring(4095), seed: 0, count: 2, longest: 8)
     reply = ann.post("/rings/north/jobs", json.encode(crowded))
     expect reply.status() == 400 and reply.text_at("error") == "too_many_lightpaths"
     expect stored_rows("occupancies").is_empty()
@@ -132,8 +132,8 @@ test "a wanted lightpath is checked like a lit one" with scenarios {
 // The next tests find each route by themselves, and copy the requests that this makes.
 fn set_up_customer(name: Str) -> Customer {
   (owner, spare) = (sign_up(name), log_in(name))
-  expect owner.post("/rings/{name}/jobs", small_ring.replace(`"a"`, "\"{name}\"")).status() == 202
-  _ = queue_job(owner, "{name}-room", model.ring_s([model.want("{name}-new", 1, 3)]))
+  expect owner.post("/rings/{name}/jobs", north_json.replace(`"a"`, "\"{name}\"")).status() == 202
+  _ = queue_job(owner, "{name}-room", south_ring([want("{name}-new", 1, 3)]))
   ((staff, _), (former, key)) = (hire(owner, "{name}-staff"), hire(owner, "{name}-former"))
   Customer {
     people: [owner, staff],
@@ -160,7 +160,7 @@ test "nobody else can tell that Ann has posted a ring" with scenarios {
     _ = worlds.secretly(
       owner: ann,
       outsiders: [bo, anonymous()],
-      () => ann.post("/rings/north/jobs", small_ring),
+      () => ann.post("/rings/north/jobs", north_json),
     )
   })
 }

@@ -1,67 +1,6 @@
 // A slow model of a ring, written from the specification's words. It calls none of the program's
 // code.
-import random
-import ./occupancy {
-  Channel, Direction, Lightpath, NewLightpath, NewLightpaths, Node, NodeCount, Occupancy,
-}
-
-pub fn path(
-  id: Str,
-  from: Node,
-  to: Node,
-  channel: Channel,
-  direction: Direction = :clockwise,
-) -> Lightpath {
-  Lightpath { id, from, to, direction, channel }
-}
-
-pub fn want(id: Str, from: Node, to: Node, direction: Direction = :clockwise) -> NewLightpath {
-  NewLightpath { id, from, to, direction }
-}
-
-// Returns the ring with just these of its lightpaths fixed.
-pub fn fixing(posted: Occupancy, ids: [Str]) -> Occupancy {
-  var marked = copy posted
-  for edit lightpath in marked.lightpaths { lightpath.fixed = ids.has(lightpath.id) }
-  marked
-}
-
-// Returns the ring with this many of its lightpaths fixed at random, or all if it has fewer.
-pub fn fixing_some(posted: Occupancy, seed: Int, count: Size) -> Occupancy {
-  var rng = random.new(seed), ids = posted.lightpaths.map(lightpath => lightpath.id[..])
-  rng.shuffle(edit ids)
-  fixing(posted, ids.first_items(count))
-}
-
-// A ring on which 1 to 3 has no channel free until "b" moves down.
-pub fn ring_s(wanted: NewLightpaths?) -> Occupancy {
-  lightpaths = [path("a", 4, 2, 1), path("b", 2, 3, 2), path("c", 4, 1, 2)]
-  Occupancy { nodes: 4, channels: 2, lightpaths, wanted }
-}
-
-// A ring on which "x" can come down to channel 1 once "a" has moved up to 2.
-pub fn ring_c() -> Occupancy {
-  lightpaths = [
-    path("a", 1, 3, 1),
-    path("b", 4, 6, 2),
-    path("g", 6, 1, 3),
-    path("h", 6, 1, 1),
-    path("x", 2, 5, 3),
-  ]
-  fixing(Occupancy { nodes: 6, channels: 3, lightpaths }, ["b", "g", "h"])
-}
-
-// Returns the ring with this many more channels. Each has a fixed lightpath on link 1, and a
-// movable one on all the others.
-pub fn under_stuck_pairs(posted: Occupancy, count: Int) -> Occupancy {
-  var taller = Occupancy { ..posted, channels: posted.channels + count }
-  for channel in posted.channels + 1..=taller.channels {
-    taller.lightpaths.push(Lightpath { ..path("f{channel}", 1, 2, channel), fixed: true })
-    taller.lightpaths.push(path("m{channel}", 2, 1, channel))
-  }
-
-  taller
-}
+import ./occupancy { Channel, Lightpath, Occupancy }
 
 // Walks from one endpoint to the other, and lists the links on the way.
 pub fn links_of(nodes: Int, lightpath: Lightpath) -> List<Int> {
@@ -212,110 +151,4 @@ fn reachable(posted: Occupancy, most: Int = Int.max_value()) -> Set<List<Int>> {
 pub fn peak_load(posted: Occupancy) -> Int {
   links = posted.lightpaths.flat_map(lightpath => links_of(posted.nodes, lightpath))
   links.map(link => links.count(other => other == link)).max() else 0
-}
-
-// Returns a ring with this many lightpaths, each on one link, which needs no retunes.
-pub fn ring_of(size: Size) -> Occupancy {
-  lightpaths = List.filled_by(size, i => path("p{i}", i % 64 + 1, (i + 1) % 64 + 1, i / 64 + 1))
-  Occupancy { nodes: 64, channels: 512, lightpaths }
-}
-
-// Returns a ring that has fragmented: each of `tries` random lightpaths gets a random channel, and
-// is left out if that's taken. No arc is longer than `longest` links.
-pub fn fragmented(
-  seed: Int,
-  nodes: NodeCount,
-  channels: Channel,
-  tries: Int,
-  longest: Int,
-) -> Occupancy {
-  var rng = random.new(seed), fiber = Fiber(nodes), lightpaths = List<Lightpath>()
-  for i in 0..tries {
-    first = rng.between(1, nodes)
-    end = (first - 1 + rng.between(1, min(longest, nodes - 1))) % nodes + 1
-    channel = rng.between(1, channels)
-    lightpath = if rng.chance(0.5) {
-      path("p{i}", first, end, channel)
-    } else {
-      path("p{i}", end, first, channel, :counterclockwise)
-    }
-
-    if fiber.light(lightpath, channel) { lightpaths.push(lightpath) }
-  }
-
-  Occupancy { nodes, channels, lightpaths }
-}
-
-// Returns a ring that has aged: each of `tries` lightpaths of this many links starts at a random
-// node, and gets any channel that's free there.
-pub fn aged(seed: Int, nodes: NodeCount, channels: Channel, tries: Int, links: Int) -> Occupancy {
-  var rng = random.new(seed), fiber = Fiber(nodes), lightpaths = List<Lightpath>()
-  var order = List.filled_by(channels, i => Channel(i + 1))
-  for i in 0..tries {
-    first = rng.between(1, nodes)
-    var lightpath = path("p{i}", first, (first - 1 + links) % nodes + 1, 1)
-    rng.shuffle(edit order)
-    lightpath.channel =
-      order.first_where(channel => fiber.is_free(lightpath, channel)) else continue
-    expect fiber.light(lightpath, lightpath.channel)
-    lightpaths.push(lightpath)
-  }
-
-  Occupancy { nodes, channels, lightpaths }
-}
-
-// Returns a ring that's lit all the way round on every channel, except that each lightpath on
-// channel 1 has a gap that just fits it on another.
-pub fn full_but_for_gaps(seed: Int, nodes: NodeCount, channels: Channel) -> Occupancy {
-  var rng = random.new(seed), lightpaths = List<Lightpath>()
-  lodgers = tiling(edit rng, nodes, from: 1, to: 1)
-  for (from, to) in lodgers { lightpaths.push(path("p{lightpaths.size}", from, to, 1)) }
-  for channel in 2..=channels {
-    start = rng.between(1, nodes)
-    (gap_from, gap_to) = lodgers.get(channel - 2) else (start, start)
-    for (from, to) in tiling(edit rng, nodes, from: gap_to, to: gap_from) {
-      lightpaths.push(path("p{lightpaths.size}", from, to, channel))
-    }
-  }
-
-  Occupancy { nodes, channels, lightpaths }
-}
-
-// Returns a ring that's lit all the way round on every channel, in arcs of at most `longest` links,
-// except that each of those is left dark by this chance.
-pub fn nearly_full(
-  seed: Int,
-  nodes: NodeCount,
-  channels: Channel,
-  longest: Int,
-  dark: F64,
-) -> Occupancy {
-  var rng = random.new(seed), lightpaths = List<Lightpath>()
-  for channel in 1..=channels {
-    start = rng.below(nodes)
-    var at = start
-    while at < start + nodes {
-      end = min(at + rng.between(1, longest), start + nodes)
-      if not rng.chance(dark) {
-        lightpaths.push(path("p{lightpaths.size}", at % nodes + 1, end % nodes + 1, channel))
-      }
-
-      at = end
-    }
-  }
-
-  Occupancy { nodes, channels, lightpaths }
-}
-
-// Cuts the way clockwise between two nodes, or all the way round, into random arcs.
-fn tiling(edit rng: random.Rng, nodes: NodeCount, from: Node, to: Node) -> List<(Node, Node)> {
-  var arcs = List<(Node, Node)>(), at = from
-  while arcs.is_empty() or at != to {
-    left = if at == to { nodes - 1 } else { (to - at).floor_mod(nodes) }
-    next = (at - 1 + rng.between(1, left)) % nodes + 1
-    arcs.push((at, next))
-    at = next
-  }
-
-  arcs
 }

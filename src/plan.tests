@@ -1,4 +1,4 @@
-import ./model { path }
+import /test/sample_rings { fixing, path }
 import ./occupancy { Channel, Occupancy }
 
 // "a" crosses links 1 and 2, "b" crosses 2 and 3, and "c" crosses 4.
@@ -34,7 +34,7 @@ test "a plan may use an extra channel on the way, but not at its end" {
 }
 
 test "a fixed lightpath can't be retuned, even if it's then put back" {
-  plan = Plan(Ring(model.fixing(empty_plan().start.occupancy(), ["a"])))
+  plan = Plan(Ring(fixing(empty_plan().start.occupancy(), ["a"])))
   expect plan.followed_by([move(0, 1, 2)]) fails :moving_a_fixed_lightpath
   expect plan.followed_by([move(0, 1, 2), move(0, 2, 1)]) fails :moving_a_fixed_lightpath
   expect plan.followed_by([move(2, 3, 1)]).end.lightpaths.map(each => each.fixed)
@@ -43,7 +43,7 @@ test "a fixed lightpath can't be retuned, even if it's then put back" {
 
 test "a plan isn't complete while a lightpath could leave a fixed one's channel for a spare one" {
   lightpaths = [path("f", 1, 2, 4), path("m", 2, 4, 4), path("a", 3, 1, 1), path("b", 1, 3, 2)]
-  plan = Plan(Ring(model.fixing(Occupancy { nodes: 4, channels: 4, lightpaths }, ["f"])))
+  plan = Plan(Ring(fixing(Occupancy { nodes: 4, channels: 4, lightpaths }, ["f"])))
   with_spare = plan.followed_by([move(3, 2, 1)])
   expect with_spare.as_complete() is none
   expect with_spare.followed_by([move(1, 4, 2)]).as_complete() is not none

@@ -1,18 +1,22 @@
 import json
 import sim
 import server/scenarios { becomes_true, kill, set_disk_fault, start, stored_rows, wait }
+import /test/sample_rings {
+  a_blocking_x, north_json, north_ring, south_ring, under_stuck_pairs, want,
+}
 import ./main as server
 import ./model
+import ./random_rings { fragmented }
+import ./replies
 import ./scenes {
   checked_answer, checked_plan, crowded_ring, crowded_room, plan_now, queue_job, sign_up,
-  small_ring, with_server,
+  with_server,
 }
-import ./replies
 
 test "a small ring gets its plan" with scenarios {
   with_server(() => {
     ann = sign_up("ann")
-    id = ann.post("/rings/north/jobs", small_ring).text_at("job.id")
+    id = ann.post("/rings/north/jobs", north_json).text_at("job.id")
     wait(1s)
     plan = ann.get("/jobs/{id}/plan")
     expect plan.text_at("job.status") == "done" and plan.int_at("job.channels_after") == 2
@@ -25,7 +29,7 @@ test "a small ring gets its plan" with scenarios {
 test "operators who post many rings at once each get the right plans" with scenarios {
   with_server(() => {
     operators = [sign_up("ann"), sign_up("bo")]
-    rings = List.filled_by(12, seed => model.fragmented(seed, 6, 8, tries: 20, longest: 4))
+    rings = List.filled_by(12, seed => fragmented(seed, 6, 8, tries: 20, longest: 4))
     ids = simulate(
       only: [],
       () => tasks.map_index(12, i => queue_job(operators[i % 2], "r{i}", rings[i])),
@@ -37,7 +41,7 @@ test "operators who post many rings at once each get the right plans" with scena
 test "two jobs that start together both finish, in any order of the server's tasks" with scenarios {
   with_server(() => {
     operators = [sign_up("ann"), sign_up("bo")]
-    posted = json.decode<Occupancy>(small_ring)
+    posted = north_ring()
     ids = simulate(only: [], () => {
       queued = tasks.map(operators, operator => queue_job(operator, "north", posted))
       wait(100ms)
@@ -234,7 +238,7 @@ test "a job whose turns are spent on stuck lightpaths still gets its plan, even 
     with scenarios {
   with_slow_search([], () => {
     ann = sign_up("ann")
-    posted = Occupancy { ..model.under_stuck_pairs(model.ring_c(), count: 20), channels: 24 }
+    posted = Occupancy { ..under_stuck_pairs(a_blocking_x(), count: 20), channels: 24 }
     id = queue_job(ann, "north", posted)
     wait(2500ms)
     expect plan_now(ann, id).job.status is :searching and plan_now(ann, id).steps.is_empty()
@@ -311,7 +315,7 @@ test "whatever fails, an accepted room job finishes, and keeps the entries that 
     with scenarios {
   set_time_limit(120s)
   with_server(() => {
-    (ann, posted) = (sign_up("ann"), model.ring_s([model.want("x", 1, 3), model.want("y", 2, 3)]))
+    (ann, posted) = (sign_up("ann"), south_ring([want("x", 1, 3), want("y", 2, 3)]))
     shown = simulate(() => {
       reply = ann.post("/rings/north/jobs", json.encode(posted))
       if reply.end is not :status(202) { return reply }

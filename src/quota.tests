@@ -2,19 +2,18 @@ import json
 import tasks
 import server/saved_state { Tx }
 import server/scenarios { Reply, TestClient, kill, set_disk_fault, start }
+import /test/sample_rings { fixing, north_json, packed_ring }
 import ./intake
 import ./jobs
-import ./model { ring_of }
-import ./room_model { wanting }
+import ./random_rings { wanting }
 import ./scenes {
-  checked_plan, expect_no_start, plan_now, queue_job, sign_up, small_ring, with_server,
-  with_settings,
+  checked_plan, expect_no_start, plan_now, queue_job, sign_up, with_server, with_settings,
 }
 
 const lowest_quota = "LIGHTPATH_QUOTA=4096"
 
 fn post_ring(client: TestClient, name: Str, size: Size) -> Reply {
-  client.post("/rings/{name}/jobs", json.encode(ring_of(size)))
+  client.post("/rings/{name}/jobs", json.encode(packed_ring(size)))
 }
 
 // Whether this refuses a post, and says that the operator holds `held` of their 4,096 lightpaths.
@@ -28,21 +27,21 @@ fn is_over_quota(reply: Reply, held: Int) -> Bool {
 test "an operator can fill their own quota exactly, and gets back what they delete" with scenarios {
   with_settings([lowest_quota], () => {
     ann = sign_up("ann")
-    north = queue_job(ann, "north", ring_of(4000))
-    south = queue_job(ann, "south", ring_of(96))
+    north = queue_job(ann, "north", packed_ring(4000))
+    south = queue_job(ann, "south", packed_ring(96))
     expect is_over_quota(post_ring(ann, "east", 1), held: 4096)
     expect ann.get("/jobs").int_at("jobs.size") == 2
     expect post_ring(sign_up("bob"), "north", 4096).status() == 202
 
     // With her quota full, only a post that needs a new job is refused for it.
-    _ = (checked_plan(ann, north, ring_of(4000)), checked_plan(ann, south, ring_of(96)))
-    var reordered = ring_of(4000)
+    _ = (checked_plan(ann, north, packed_ring(4000)), checked_plan(ann, south, packed_ring(96)))
+    var reordered = packed_ring(4000)
     reordered.lightpaths.reverse()
     again = ann.post("/rings/north/jobs", json.encode(reordered))
     expect again.status() == 200 and again.text_at("job.id") == north
     expect is_over_quota(post_ring(ann, "south", 95), held: 4096)
     expect plan_now(ann, south).job.is_current
-    clash = ann.post("/rings/east/jobs", small_ring.replace(`"channel":5`, `"channel":1`))
+    clash = ann.post("/rings/east/jobs", north_json.replace(`"channel":5`, `"channel":1`))
     expect clash.status() == 400 and clash.text_at("error") == "clash"
 
     expect ann.delete("/jobs/{south}").status() == 204
@@ -59,8 +58,8 @@ test "an operator can fill their own quota exactly, and gets back what they dele
 test "wanted lightpaths count toward the quota" with scenarios {
   with_settings([lowest_quota], () => {
     ann = sign_up("ann")
-    too_large = wanting(ring_of(65), seed: 0, count: 16, longest: 8)
-    _ = queue_job(ann, "north", wanting(ring_of(4000), seed: 0, count: 16, longest: 8))
+    too_large = wanting(packed_ring(65), seed: 0, count: 16, longest: 8)
+    _ = queue_job(ann, "north", wanting(packed_ring(4000), seed: 0, count: 16, longest: 8))
     expect is_over_quota(post_ring(ann, "south", 81), held: 4016)
     expect is_over_quota(ann.post("/rings/south/jobs", json.encode(too_large)), held: 4016)
     expect post_ring(ann, "south", 80).status() == 202
@@ -70,8 +69,8 @@ test "wanted lightpaths count toward the quota" with scenarios {
 test "fixed lightpaths count toward the quota" with scenarios {
   with_settings([lowest_quota], () => {
     ann = sign_up("ann")
-    _ = queue_job(ann, "north", model.fixing(ring_of(4000), ["p0", "p1"]))
-    too_large = model.fixing(ring_of(97), ["p0"])
+    _ = queue_job(ann, "north", fixing(packed_ring(4000), ["0", "1"]))
+    too_large = fixing(packed_ring(97), ["0"])
     expect is_over_quota(ann.post("/rings/south/jobs", json.encode(too_large)), held: 4000)
   })
 }
@@ -88,7 +87,7 @@ test "posts that are made at the same time can't pass the quota together" with s
 
 test "an operator who is over a lowered quota loses nothing, but gets no new job" with scenarios {
   with_server(() => {
-    (ann, largest) = (sign_up("ann"), ring_of(4096))
+    (ann, largest) = (sign_up("ann"), packed_ring(4096))
     set_disk_fault(:slow(2s))
     ids = List.filled_by(3, i => queue_job(ann, "r{i}", largest))
     expect plan_now(ann, ids[2]).job.status is not :done
@@ -111,11 +110,11 @@ test "a refused post can be repeated once it fits the quota, and an accepted one
   with_settings([lowest_quota], () => {
     ann = sign_up("ann")
     (large, with_key) =
-      (queue_job(ann, "north", ring_of(4096)), ann.with_header("idempotency-key", "k"))
+      (queue_job(ann, "north", packed_ring(4096)), ann.with_header("idempotency-key", "k"))
     expect is_over_quota(post_ring(with_key, "south", 4096), held: 4096)
     expect ann.delete("/jobs/{large}").status() == 204
-    id = queue_job(with_key, "south", ring_of(4096))
-    expect queue_job(with_key, "south", ring_of(4096)) == id
+    id = queue_job(with_key, "south", packed_ring(4096))
+    expect queue_job(with_key, "south", packed_ring(4096)) == id
   })
 }
 
@@ -154,9 +153,9 @@ fn act(
       ring = if is_north { "north" } else { "south" }
       posted = intake.check_occupancy(
         if wanted == 0 {
-          ring_of(size)
+          packed_ring(size)
         } else {
-          wanting(ring_of(size), seed: 0, wanted, longest: 8)
+          wanting(packed_ring(size), seed: 0, wanted, longest: 8)
         }
       )
       if listed.first_where(

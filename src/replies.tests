@@ -1,10 +1,9 @@
 // What a job's operator is told, from the post to the result.
 import server/scenarios { TestClient }
-import ./model { fixing, path, ring_s, want }
-import ./scenes {
-  checked_answer, checked_plan, hire, queue_job, result_now, sign_up, small_ring, small_ring_fixing,
-  with_server,
+import /test/sample_rings {
+  a_blocking_x, fixing, needing_a_chain, north_ring, path, south_ring, under_stuck_pairs, want,
 }
+import ./scenes { checked_answer, checked_plan, hire, queue_job, result_now, sign_up, with_server }
 
 // Posts a ring as "north", and returns the job's id once its plan has just these steps and entries.
 fn expect_answer(client: TestClient, posted: Occupancy, steps: [Str], entries: [Str]) -> Text {
@@ -27,7 +26,7 @@ const x_after_b = `{"id":"x","outcome":"placed","channel":2,"after_step":1}`
 
 test "one retune makes room, and the result is for whoever may read the plan" with scenarios {
   with_server(() => {
-    (ann, posted) = (sign_up("ann"), ring_s([want("x", 1, 3)]))
+    (ann, posted) = (sign_up("ann"), south_ring([want("x", 1, 3)]))
     id = expect_answer(ann, posted, [b_down], [x_after_b])
     job = ann.get("/jobs/{id}")
     expect job.text_at("kind") == "room" and ann.get("/jobs").text_at("jobs.0.kind") == "room"
@@ -47,7 +46,7 @@ test "one retune makes room, and the result is for whoever may read the plan" wi
 test "a free channel costs no retunes, and a ring that wants nothing is still repacked"
     with scenarios {
   with_server(() => {
-    (ann, small) = (sign_up("ann"), json.decode<Occupancy>(small_ring))
+    (ann, small) = (sign_up("ann"), north_ring())
     room = expect_answer(
       ann,
       Occupancy { ..small, wanted: [want("x", 1, 4)] },
@@ -71,7 +70,7 @@ test "wanted lightpaths are answered in the order asked, and another order is an
     (x, y, z) = (want("x", 1, 3), want("y", 2, 3), want("z", 3, 4))
     first = expect_answer(
       ann,
-      ring_s([x, y, z]),
+      south_ring([x, y, z]),
       [b_down],
       [
         x_after_b,
@@ -82,7 +81,7 @@ test "wanted lightpaths are answered in the order asked, and another order is an
 
     second = expect_answer(
       ann,
-      ring_s([y, x, z]),
+      south_ring([y, x, z]),
       [],
       [
         `{"id":"y","outcome":"placed","channel":1,"after_step":0}`,
@@ -97,16 +96,9 @@ test "wanted lightpaths are answered in the order asked, and another order is an
 
 test "a chain of two retunes makes room" with scenarios {
   with_server(() => {
-    lightpaths = [
-      path("p", 1, 3, 1),
-      path("q", 3, 1, 3),
-      path("r", 4, 1, 1),
-      path("s", 2, 4, 2),
-      path("t", 1, 2, 3),
-    ]
     _ = expect_answer(
       sign_up("ann"),
-      Occupancy { nodes: 4, channels: 3, lightpaths, wanted: [want("x", 2, 1)] },
+      needing_a_chain(),
       [
         `{"step":1,"lightpath":"r","light":2,"release":1}`,
         `{"step":2,"lightpath":"q","light":1,"release":3}`,
@@ -156,7 +148,7 @@ test "a repack prefers a low channel to a fixed lightpath's, and its result keep
     with scenarios {
   with_server(() => {
     ann = sign_up("ann")
-    PlanReply { job, steps, .. } = repacked(ann, small_ring_fixing(["c"]))
+    PlanReply { job, steps, .. } = repacked(ann, fixing(north_ring(), ["c"]))
     expect steps == [Step { step: 1, lightpath: "b", light: 2, release: 5 }]
     expect job.channels_before == 3 and job.channels_after == 3
     expect channels_in_result(ann, job.id) == "a on 1, b on 2, c fixed on 8"
@@ -172,11 +164,11 @@ test "a repack prefers a low channel to a fixed lightpath's, and its result keep
 test "fixed lightpaths count in a repack's summary" with scenarios {
   with_server(() => {
     ann = sign_up("ann")
-    one = repacked(ann, small_ring_fixing(["b"]))
+    one = repacked(ann, fixing(north_ring(), ["b"]))
     expect one.steps == [Step { step: 1, lightpath: "c", light: 1, release: 8 }]
     expect one.job.channels_before == 3 and one.job.channels_after == 2
 
-    all = repacked(ann, small_ring_fixing(["a", "b", "c"]))
+    all = repacked(ann, fixing(north_ring(), ["a", "b", "c"]))
     expect all.steps.is_empty() and all.job.peak_load == 2
   })
 }
@@ -204,7 +196,7 @@ test "a fixed lightpath on a high channel doesn't stop the packing below it" wit
 
 test "a room job can't clear a channel where a fixed lightpath is in the way" with scenarios {
   with_server(() => {
-    (ann, south) = (sign_up("ann"), ring_s([want("x", 1, 3)]))
+    (ann, south) = (sign_up("ann"), south_ring([want("x", 1, 3)]))
     _ = expect_answer(ann, fixing(south, ["a"]), [b_down], [x_after_b])
     _ = expect_answer(ann, fixing(south, ["b"]), [], [`{"id":"x","outcome":"not_found"}`])
   })
@@ -237,7 +229,7 @@ test "a room job clears a dearer channel if the cheapest has a fixed lightpath" 
 
 test "room is made below stuck lightpaths, and what's placed can fill a link" with scenarios {
   with_server(() => {
-    ring = model.under_stuck_pairs(model.ring_c(), count: 7)
+    ring = under_stuck_pairs(a_blocking_x(), count: 7)
     _ = expect_answer(
       sign_up("ann"),
       Occupancy { ..ring, wanted: [want("w", 1, 6), want("v", 2, 4)] },

@@ -1,4 +1,5 @@
-import ./model { Fiber, path }
+import /test/sample_rings { path }
+import ./model { Fiber }
 import ./occupancy { Direction }
 
 fn ring_of(lightpaths: [Lightpath]) -> Ring {

@@ -1,9 +1,10 @@
 import codec
 import sha256
 import /test/reviewed
-import ./model { fixing, fixing_some, path, ring_s, want }
+import /test/sample_rings { fixing, needing_a_chain, path, south_ring, want }
 import ./occupancy { Channel, Lightpath }
-import ./room_model { wanting }
+import ./random_rings { aged, fixing_some, fragmented, nearly_full, wanting }
+import ./room_model
 import ./search
 
 fn answer_for(posted: Occupancy, effort: Int) -> Answer {
@@ -38,20 +39,21 @@ test "every answer is hitless and true, and as cheap as moving what's in the way
   tries: u8,
   count: WantedCount,
 ) {
-  ring = model.fragmented(seed, nodes, channels, tries, longest: nodes)
+  ring = fragmented(seed, nodes, channels, tries, longest: nodes)
   _ = solved(wanting(ring, seed + 1, count, longest: nodes))
 }
 
 test "so is every answer on rings that are half full, where most lightpaths need retunes" {
   seed = each(0..300)
-  ring = model.fragmented(seed, nodes: 12, channels: 8, tries: 40, longest: 3)
+  ring = fragmented(seed, nodes: 12, channels: 8, tries: 40, longest: 3)
   _ = solved(wanting(ring, seed + 1, count: 8, longest: 7))
 }
 
 test "each wanted lightpath meets the ring as the earlier ones left it" {
   (x, y, z) = (want("x", 1, 3), want("y", 2, 3), want("z", 3, 4))
-  expect solved(ring_s([x, y, z])) == ([("b", 1, 2)], [:placed(2, 1), :link_full(2), :placed(1, 1)])
-  expect solved(ring_s([y, x, z])) == ([], [:placed(1, 0), :link_full(2), :placed(1, 0)])
+  expect solved(south_ring([x, y, z]))
+    == ([("b", 1, 2)], [:placed(2, 1), :link_full(2), :placed(1, 1)])
+  expect solved(south_ring([y, x, z])) == ([], [:placed(1, 0), :link_full(2), :placed(1, 0)])
 }
 
 test "an empty ring's channels go to wanted lightpaths from the lowest" {
@@ -67,15 +69,7 @@ test "the last link of the largest ring can be full like any other" {
 }
 
 test "a lightpath is moved to make way for one that's in the way" {
-  lightpaths = [
-    path("p", 1, 3, 1),
-    path("q", 3, 1, 3),
-    path("r", 4, 1, 1),
-    path("s", 2, 4, 2),
-    path("t", 1, 2, 3),
-  ]
-  expect solved(Occupancy { nodes: 4, channels: 3, lightpaths, wanted: [want("x", 2, 1)] })
-    == ([("r", 2, 1), ("q", 1, 3)], [:placed(3, 2)])
+  expect solved(needing_a_chain()) == ([("r", 2, 1), ("q", 1, 3)], [:placed(3, 2)])
 }
 
 test "the lightpaths that were lit never end on more channels to make room" {
@@ -89,7 +83,7 @@ test "the lightpaths that were lit never end on more channels to make room" {
 test "on these tiny rings, a lightpath is placed if any retunes would do, and in the fewest" {
   var chains = 0
   for seed in 0..10_000 {
-    ring = model.nearly_full(seed, nodes: 8, channels: 4, longest: 4, dark: 0.3)
+    ring = nearly_full(seed, nodes: 8, channels: 4, longest: 4, dark: 0.3)
     posted = wanting(ring, seed + 1, count: 1, longest: 7)
     (steps, outcomes) = solved(posted)
     if outcomes[0] is :link_full(_) { continue }
@@ -102,7 +96,7 @@ test "on these tiny rings, a lightpath is placed if any retunes would do, and in
 }
 
 test "on a 96-channel ring that's nearly full, long chains are found too" {
-  ring = model.nearly_full(1, nodes: 64, channels: 96, longest: 8, dark: 0.04)
+  ring = nearly_full(1, nodes: 64, channels: 96, longest: 8, dark: 0.04)
   var longest = 0
   for seed in 0..8 {
     (steps, outcomes) = solved(wanting(ring, seed, count: 1, longest: 63))
@@ -158,7 +152,7 @@ test "on aged rings, wherever a lightpath is wanted, it fares about as well as b
   (nodes, links) = each((32, 2), (48, 2), (48, 3))
   var hard = 0
   for seed in 0..12 {
-    ring = model.aged(seed, nodes, channels: 96, tries: nodes * 80 / links, links)
+    ring = aged(seed, nodes, channels: 96, tries: nodes * 80 / links, links)
     posted = wanting(fixing_some(ring, seed, count: seed % 2 * 30), seed, 6, longest: nodes * 3 / 4)
 
     // An unused channel is one more that lit lightpaths seem able to move to, but mayn't.
@@ -191,7 +185,7 @@ fn compare_with_repack(posted: Occupancy, effort: Int) {
 test "the first wanted lightpath fares as well as by a full repack, and needs each of its steps" {
   effort = each(0, chain.usual_effort)
   for seed in 0..1500 {
-    ring = model.fragmented(seed, nodes: 10, channels: 10, tries: 120, longest: 7)
+    ring = fragmented(seed, nodes: 10, channels: 10, tries: 120, longest: 7)
     posted = wanting(ring, seed + 1, count: 2, longest: 9)
     _ = solved(posted, effort)
     compare_with_repack(posted, effort)
@@ -200,7 +194,7 @@ test "the first wanted lightpath fares as well as by a full repack, and needs ea
 
 test "whichever are fixed, an answer leaves them alone, and is as cheap on the other channels" {
   for seed in 0..600 {
-    ring = model.fragmented(seed, nodes: 12, channels: 8, tries: 40, longest: 3)
+    ring = fragmented(seed, nodes: 12, channels: 8, tries: 40, longest: 3)
     _ = solved(
       wanting(fixing_some(ring, seed, count: 1 + seed % 12), seed + 1, count: 8, longest: 7)
     )
@@ -211,7 +205,7 @@ test "whichever are fixed, an answer leaves them alone, and is as cheap on the o
 test "on all but three of these tiny rings with fixed lightpaths, the shortest way is found" {
   var changed = 0, missed = List<Int>()
   for seed in 0..10_000 {
-    movable = model.nearly_full(seed, nodes: 8, channels: 4, longest: 4, dark: 0.3)
+    movable = nearly_full(seed, nodes: 8, channels: 4, longest: 4, dark: 0.3)
     ring = fixing_some(movable, seed, count: 1 + seed % 3)
     posted = wanting(ring, seed + 1, count: 1, longest: 7)
     (steps, outcomes) = solved(posted)
@@ -230,7 +224,7 @@ test "on all but three of these tiny rings with fixed lightpaths, the shortest w
 test "the first wanted lightpath fares as well as by a repack that has the same ones fixed" {
   effort = each(0, chain.usual_effort)
   for seed in 0..1000 {
-    ring = model.fragmented(seed, nodes: 10, channels: 10, tries: 120, longest: 7)
+    ring = fragmented(seed, nodes: 10, channels: 10, tries: 120, longest: 7)
     posted = wanting(fixing_some(ring, seed, count: 1 + seed % 6), seed + 1, count: 2, longest: 9)
     _ = solved(posted, effort)
     compare_with_repack(posted, effort)
@@ -246,7 +240,7 @@ test "a lightpath with a fixed one in its way on every channel doesn't wait for 
 }
 
 test "a link is full whether or not what's on it is fixed" {
-  posted = fixing(ring_s([want("x", 4, 1)]), ["a", "c"].first_items(each(0..=2)))
+  posted = fixing(south_ring([want("x", 4, 1)]), ["a", "c"].first_items(each(0..=2)))
   expect solved(posted) == ([], [:link_full(4)])
 }
 
@@ -254,7 +248,7 @@ test "a link is full whether or not what's on it is fixed" {
 test "rings with none fixed get the answers that they got before any could be" {
   var answers = ""
   for seed in 0..1000 {
-    ring = model.fragmented(seed, nodes: 10, channels: 10, tries: 120, longest: 7)
+    ring = fragmented(seed, nodes: 10, channels: 10, tries: 120, longest: 7)
     found = answer_for(wanting(ring, seed + 1, count: 3, longest: 9), chain.usual_effort)
     answers.add("{found.steps}{found.outcomes}")
   }
@@ -271,7 +265,7 @@ const earlier_retunes = """
 test "with none fixed, the first wanted lightpath needs each step, and no more than it used to" {
   x = want("x", 1, 17)
   for seed, earlier in earlier_retunes.words().list() {
-    ring = model.aged(seed, nodes: 32, channels: 48, tries: 640 + seed * 2, links: 2)
+    ring = aged(seed, nodes: 32, channels: 48, tries: 640 + seed * 2, links: 2)
     found = answer_for(Occupancy { ..ring, wanted: [x] }, chain.usual_effort)
     most = earlier.to_int() else continue
     expect found.outcomes is [:placed(_, retunes)] and retunes <= most

@@ -1,8 +1,8 @@
-// A slow model of a room job, written from the ticket's words. Like model.tests, it calls none of
+// A slow model of a room job, written from README.md's words. Like model.tests, it calls none of
 // the program's code.
-import random
+import /test/sample_rings { path }
 import ./answer { Outcome }
-import ./model { Fiber, links_of, path, want }
+import ./model { Fiber, links_of }
 import ./occupancy { Channel, Lightpath, Occupancy }
 
 // Carries out a room job's plan, lighting each placed lightpath in its turn. Fails the test unless
@@ -195,20 +195,4 @@ fn Grid.move_off(
   }
 
   none
-}
-
-// Returns the ring, wanting this many random lightpaths, each of at most `longest` links.
-pub fn wanting(posted: Occupancy, seed: Int, count: Int, longest: Int) -> Occupancy {
-  var rng = random.new(seed)
-  wanted = List.filled_by(count, i => {
-    first = rng.between(1, posted.nodes)
-    end = (first - 1 + rng.between(1, min(longest, posted.nodes - 1))) % posted.nodes + 1
-    if rng.chance(0.5) {
-      want("w{i}", first, end)
-    } else {
-      want("w{i}", end, first, :counterclockwise)
-    }
-  })
-
-  Occupancy { ..posted, wanted }
 }

@@ -5,6 +5,7 @@ import ./answer { Outcome }
 import ./main
 import ./model
 import ./occupancy { Occupancy }
+import ./random_rings { fragmented, wanting }
 import ./replies { PlanReply }
 import ./room_model
 
@@ -39,28 +40,15 @@ pub fn hire(operator: TestClient, name: Str) -> (TestClient, Text) {
   (as_user(name).with_header("authorization", "Bearer {key.text_at("key")}"), key.text_at("id"))
 }
 
-// "a" and "b" share link 2, and "c" crosses only link 4.
-pub const small_ring = """
-  \{"nodes":4,"channels":8,"lightpaths":[
-    \{"id":"a","from":1,"to":3,"direction":"clockwise","channel":1},
-    \{"id":"b","from":4,"to":2,"direction":"counterclockwise","channel":5},
-    \{"id":"c","from":4,"to":1,"direction":"clockwise","channel":8}]}
-  """
-
-// The same, with these lightpaths fixed.
-pub fn small_ring_fixing(ids: [Str]) -> Occupancy {
-  model.fixing(json.decode<Occupancy>(small_ring), ids)
-}
-
 // This one is so full that its steps are saved in three rounds.
 pub fn crowded_ring() -> Occupancy {
-  model.fragmented(5212, nodes: 10, channels: 10, tries: 120, longest: 7)
+  fragmented(5212, nodes: 10, channels: 10, tries: 120, longest: 7)
 }
 
 // This one's room search takes three turns, since it waits for two of a full repack.
 pub fn crowded_room() -> Occupancy {
-  ring = model.fragmented(1322, nodes: 10, channels: 10, tries: 120, longest: 7)
-  room_model.wanting(ring, seed: 1323, count: 3, longest: 9)
+  ring = fragmented(1322, nodes: 10, channels: 10, tries: 120, longest: 7)
+  wanting(ring, seed: 1323, count: 3, longest: 9)
 }
 
 // Returns the job's id.

@@ -1,7 +1,9 @@
 import codec
 import sha256
-import ./model { fixing, fixing_some, path }
+import /test/sample_rings { a_blocking_x, fixing, path, under_stuck_pairs }
+import ./model
 import ./occupancy { Channel, Lightpath, Occupancy }
+import ./random_rings { fixing_some, fragmented, full_but_for_gaps }
 import ./ring { Ring }
 
 const shortest_turns = Pace { lookahead: 1, max_moves_lost: 1 }
@@ -30,7 +32,7 @@ test "every plan is hitless, packs the ring and leaves nothing more to do" (
   channels: Small,
   tries: u8,
 ) {
-  posted = model.fragmented(seed, nodes, channels, tries, longest: nodes)
+  posted = fragmented(seed, nodes, channels, tries, longest: nodes)
   _ = channels_after(posted)
   _ = channels_after(posted, shortest_turns)
   expect plan_for(plan_for(posted).end.occupancy()).steps.is_empty()
@@ -78,16 +80,16 @@ test "a low channel is emptied upward to make room for the highest" {
 }
 
 test "a ring that's full but for one channel's worth of gaps ends on one fewer" (seed: u32) {
-  expect channels_after(model.full_but_for_gaps(seed, nodes: 12, channels: 24)) == 23
+  expect channels_after(full_but_for_gaps(seed, nodes: 12, channels: 24)) == 23
 }
 
 test "on tiny rings, no sequence of retunes does better" {
-  posted = model.fragmented(each(0..300), nodes: 6, channels: 4, tries: 10, longest: 4)
+  posted = fragmented(each(0..300), nodes: 6, channels: 4, tries: 10, longest: 4)
   expect channels_after(posted) == model.fewest_reachable(posted)
 }
 
 test "a 96-channel ring ends on as few channels as its busiest link allows, without much work" {
-  posted = model.fragmented(each(0..10), nodes: 16, channels: 96, tries: 400, longest: 8)
+  posted = fragmented(each(0..10), nodes: 16, channels: 96, tries: 400, longest: 8)
   expect channels_after(posted) == model.peak_load(posted)
   expect plan_for(posted).steps.size <= posted.lightpaths.size * 5 / 4
 }
@@ -111,8 +113,7 @@ test "whichever are fixed, a plan leaves them alone, packs the rest and leaves n
   tries: u8,
   count: Small,
 ) {
-  posted =
-    fixing_some(model.fragmented(seed, nodes, channels, tries, longest: nodes), seed, count - 1)
+  posted = fixing_some(fragmented(seed, nodes, channels, tries, longest: nodes), seed, count - 1)
   _ = channels_after(posted)
   _ = channels_after(posted, shortest_turns)
   expect plan_for(plan_for(posted).end.occupancy()).steps.is_empty()
@@ -120,7 +121,7 @@ test "whichever are fixed, a plan leaves them alone, packs the rest and leaves n
 
 test "so it does on sparse rings, which have few channels in use to spare" {
   for seed in 0..2000 {
-    ring = model.fragmented(seed, nodes: 8, channels: 10, tries: 5 + seed % 20, longest: 5)
+    ring = fragmented(seed, nodes: 8, channels: 10, tries: 5 + seed % 20, longest: 5)
     posted = fixing_some(ring, seed, count: 1 + seed % 7)
     _ = channels_after(posted, shortest_turns)
     expect plan_for(Occupancy { ..posted, lightpaths: left_lit(posted) }).steps.is_empty()
@@ -162,7 +163,7 @@ fn steps_for(posted: Occupancy) -> List<(Text, Channel, Channel)> {
 const x_down: List<(Text, Channel, Channel)> = [("a", 2, 1), ("x", 1, 3)]
 
 test "any number of lightpaths that are stuck beside fixed ones don't stop it" {
-  posted = model.under_stuck_pairs(model.ring_c(), count: each(7, 93, 509))
+  posted = under_stuck_pairs(a_blocking_x(), count: each(7, 93, 509))
   expect steps_for(posted) == x_down and channels_after(posted) == posted.channels
 }
 
@@ -186,14 +187,14 @@ test "one that can never move doesn't stop it, though there's a packing that has
 
 // "m" could move up to the spare channel, but not down.
 test "a lightpath that's stuck doesn't hold back another on its own channel" {
-  var posted = Occupancy { ..model.ring_c(), channels: 3 + each(0, 1) }
+  var posted = Occupancy { ..a_blocking_x(), channels: 3 + each(0, 1) }
   posted.lightpaths[2] = Lightpath { ..path("g", 1, 2, 3), fixed: true }
   posted.lightpaths.push(path("m", 5, 1, 3))
   expect steps_for(posted) == x_down
 }
 
 test "a stuck lightpath with no fixed one on its channel ends the packing, until it's fixed" {
-  var posted = Occupancy { ..model.ring_c(), channels: 4 }
+  var posted = Occupancy { ..a_blocking_x(), channels: 4 }
   posted.lightpaths.push(path("m", 2, 1, 4))
   expect steps_for(posted).is_empty()
   expect steps_for(fixing(posted, ["b", "g", "h", "m"])) == x_down
@@ -215,7 +216,7 @@ fn compare_with_fixing(posted: Occupancy, is_stuck: fn(Lightpath) -> Bool) {
 test "on tiny rings, lightpaths that can never leave a fixed one's channel might as well be fixed" {
   var with_stuck = 0
   for seed in 0..2000 {
-    ring = model.fragmented(seed, nodes: 10, channels: 6, tries: 40, longest: 8)
+    ring = fragmented(seed, nodes: 10, channels: 6, tries: 40, longest: 8)
     posted = fixing_some(ring, seed, count: 3 + seed % 3)
     stuck = model.stuck_beside_fixed(posted) else continue
     if not posted.lightpaths.any(each => not each.fixed and stuck.has(each.id)) { continue }
@@ -228,7 +229,7 @@ test "on tiny rings, lightpaths that can never leave a fixed one's channel might
 
 // A 16-node ring with a lightpath fixed on each channel, which isn't just on link 1.
 fn heavily_fixed(seed: Int, channels: Channel) -> Occupancy {
-  var ring = model.fragmented(seed, nodes: 16, channels, tries: channels * 8, longest: 6)
+  var ring = fragmented(seed, nodes: 16, channels, tries: channels * 8, longest: 6)
   var has_fixed = Set<Channel>()
   for edit each in ring.lightpaths {
     if has_fixed.has(each.channel) or model.links_of(16, each) == [1] { continue }
@@ -243,7 +244,7 @@ fn heavily_fixed(seed: Int, channels: Channel) -> Occupancy {
 test "on heavily fixed rings, so might any number that can't come down" {
   (count, spare) = (each(1, 7, 20), each(0, 1))
   for seed in 0..3 {
-    posted = model.under_stuck_pairs(heavily_fixed(seed, channels: 40), count)
+    posted = under_stuck_pairs(heavily_fixed(seed, channels: 40), count)
     compare_with_fixing(
       Occupancy { ..posted, channels: posted.channels + spare },
       each => each.channel > 40,
@@ -261,7 +262,7 @@ test "fixing what a repack leaves on its highest channels, beside fixed ones, ga
 
 test "on tiny rings with fixed lightpaths, no plan brings the others lower" {
   for seed in 0..1000 {
-    ring = model.fragmented(seed, nodes: 6, channels: 5, tries: 6 + seed % 6, longest: 4)
+    ring = fragmented(seed, nodes: 6, channels: 5, tries: 6 + seed % 6, longest: 4)
     posted = fixing_some(ring, seed, count: 1 + seed % 3)
     expect model.top_movable(left_lit(posted)) == model.lowest_reachable(posted)
   }
@@ -269,11 +270,8 @@ test "on tiny rings with fixed lightpaths, no plan brings the others lower" {
 
 test "five fixed lightpaths leave the rest of a 96-channel ring no higher than its peak load" {
   seed = each(0..10)
-  posted = fixing_some(
-    model.fragmented(seed, nodes: 16, channels: 96, tries: 400, longest: 8),
-    seed,
-    count: 5,
-  )
+  posted =
+    fixing_some(fragmented(seed, nodes: 16, channels: 96, tries: 400, longest: 8), seed, count: 5)
   expect model.top_movable(left_lit(posted)) <= model.peak_load(posted)
 }
 
@@ -281,7 +279,7 @@ test "five fixed lightpaths leave the rest of a 96-channel ring no higher than i
 test "rings with none fixed get the plans that they got before any could be" {
   var plans = ""
   for seed in 0..1000 {
-    ring = model.fragmented(seed, nodes: 10, channels: 10, tries: 5 + seed % 200, longest: 7)
+    ring = fragmented(seed, nodes: 10, channels: 10, tries: 5 + seed % 200, longest: 7)
     plans.add("{plan_for(ring).steps}")
   }
 

@@ -1,4 +1,4 @@
-import ./model { path }
+import /test/sample_rings { path }
 import ./occupancy { Occupancy }
 import ./ring { Ring }
 

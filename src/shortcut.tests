@@ -1,15 +1,15 @@
 import random
 import ./arcs { arc_of }
 import ./layout { bits_of }
-import ./model
+import ./random_rings { nearly_full, wanting }
 import ./ring { Ring }
 import ./room_model
 
 test "of a random walk of retunes, what's kept leaves room, and has no step to spare" {
   var shortened = 0
   for seed in 0..1000 {
-    ring = model.nearly_full(seed, nodes: 10, channels: 5, longest: 3, dark: 0.35)
-    new = room_model.wanting(ring, seed + 1, count: 1, longest: 9).new_lightpaths()[0].route()
+    ring = nearly_full(seed, nodes: 10, channels: 5, longest: 3, dark: 0.35)
+    new = wanting(ring, seed + 1, count: 1, longest: 9).new_lightpaths()[0].route()
     if room_model.leaves_room(ring, [], new) { continue }
 
     var rng = random.new(seed), walked = Layout(Ring(ring)), steps = List<Retune>()

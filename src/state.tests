@@ -2,9 +2,9 @@
 // would notice if a rule were weakened or removed.
 
 import settings
+import /test/sample_rings { packed_ring }
 import ./intake
 import ./jobs { Status }
-import ./model
 import ./retune { Retune }
 
 with settings.Given = settings.give(quota.Quota {})
@@ -201,10 +201,10 @@ test "an operator has at most 1,000 jobs" {
 }
 
 test "a new job fits its operator's quota" {
-  (largest, last_size) = (model.ring_of(4096), each(992, 993))  // 992 makes 300,000.
+  (largest, last_size) = (packed_ring(4096), each(992, 993))  // 992 makes 300,000.
   broken = broken_rule("ann", state => {
     for i in 1..=73 { add_job(edit state, "ann", "{i}", largest) }
-    add_job(edit state, "ann", "last", model.ring_of(last_size))
+    add_job(edit state, "ann", "last", packed_ring(last_size))
   })
 
   expect if last_size == 992 {

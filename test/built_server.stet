@@ -5,7 +5,8 @@ import json { Json }
 import settings
 import tasks
 import web
-import /src/occupancy { Lightpath, Name, Occupancy, max_channels, max_lightpaths, max_nodes }
+import /src/occupancy { Lightpath, Name, Occupancy, max_nodes }
+import ./sample_rings { north_ring }
 
 data Login is Json { name: Text, password: Text }
 data Joined is Json { token: Text }
@@ -71,38 +72,14 @@ pub fn finished(api: web.Client, id: Str) -> Plan {
   panic("the job took over five minutes")
 }
 
-// The example in README.md, and its plan.
-const small_ring = Occupancy {
-  nodes: 4,
-  channels: 8,
-  lightpaths: [
-    Lightpath { id: "a", from: 1, to: 3, direction: :clockwise, channel: 1 },
-    Lightpath { id: "b", from: 4, to: 2, direction: :counterclockwise, channel: 5 },
-    Lightpath { id: "c", from: 4, to: 1, direction: :clockwise, channel: 8 },
-  ],
-}
-
-const two_steps: List<Step> = [
+pub const north_steps: List<Step> = [
   Step { lightpath: "b", light: 2, release: 5 },
   Step { lightpath: "c", light: 1, release: 8 },
 ]
 
 pub fn expect_north_planned(api: web.Client) {
-  plan = finished(api, post(api, "north", small_ring).job.id)
-  if plan.steps != two_steps { panic("north didn't get its two steps") }
-}
-
-// A ring with as many lightpaths as any, which needs no retunes.
-pub fn packed_ring() -> Occupancy {
-  lightpaths = List.filled_by(max_lightpaths, i => Lightpath {
-    id: i.zero_pad(64),
-    from: i % max_nodes + 1,
-    to: (i + 1) % max_nodes + 1,
-    direction: :clockwise,
-    channel: i / max_nodes + 1,
-  })
-
-  Occupancy { nodes: max_nodes, channels: max_channels, lightpaths }
+  plan = finished(api, post(api, "north", north_ring()).job.id)
+  if plan.steps != north_steps { panic("north didn't get its two steps") }
 }
 
 // A bit for each link of a clockwise lightpath on the largest ring.

@@ -3,11 +3,13 @@
 import exec
 import json
 import web
-import ./built_server { expect_north_planned, join, packed_ring, post, start }
+import /src/occupancy { max_lightpaths }
+import ./built_server { expect_north_planned, join, post, start }
+import ./sample_rings { packed_ring }
 
 fn main() {
   server = start([exec.EnvVar { name: "STET_MEMORY", value: "256M" }])
-  (ann, bob, filler) = (join("ann"), join("bob"), packed_ring())
+  (ann, bob, filler) = (join("ann"), join("bob"), packed_ring(max_lightpaths, id_size: 64))
   for i in 0..73 { _ = post(ann, "r{i}", filler) }
   for i in 73..80 {
     call = web.Request { method: "POST", body: :json(json.encode(filler)) }

@@ -1,5 +1,5 @@
 // The large rings of REVIEWS.md. Its recipes are in Python, so these draw the same random numbers.
-import /src/occupancy { Channel, Lightpath, Name, NewLightpath, Node, Occupancy }
+import /src/occupancy { Channel, Lightpath, NewLightpath, Node, Occupancy }
 
 // Python's random.Random, which is the Mersenne Twister.
 type Twister { words: List<u32>, drawn: Size = 0 }
@@ -127,24 +127,3 @@ pub fn heavily_fixed_ring(seed: u32 = 18098179) -> Occupancy {
 }
 
 fn long_id(start: Str) -> Text { start.pad_end(64, 'x') }
-
-// The first review's small ring, with seven stuck lightpaths on fixed ones' channels.
-pub fn stuck_ring() -> Occupancy {
-  var lightpaths: List<Lightpath> = [
-    clockwise("a", 1, 3, channel: 1),
-    clockwise("x", 2, 5, channel: 3),
-    clockwise("h", 6, 1, channel: 1, fixed: true),
-    clockwise("b", 4, 6, channel: 2, fixed: true),
-    clockwise("g", 6, 1, channel: 3, fixed: true),
-  ]
-  for channel in 4..=10 {
-    lightpaths.push(clockwise("f{channel}", 1, 2, channel, fixed: true))
-    lightpaths.push(clockwise("m{channel}", 2, 1, channel))
-  }
-
-  Occupancy { nodes: 6, channels: 10, lightpaths }
-}
-
-fn clockwise(id: Name, from: Node, to: Node, channel: Channel, fixed: Bool = false) -> Lightpath {
-  Lightpath { id, from, to, direction: :clockwise, channel, fixed }
-}

@@ -8,10 +8,9 @@ import unix
 import web
 import /src/occupancy { Lightpath, Occupancy, max_channels, max_lightpaths, max_nodes }
 import ./built_server {
-  Job, Plan, expect_no_start_if_empty, finished, join, links_of, packed_ring, post, retune, start,
+  Job, Plan, expect_no_start_if_empty, finished, join, links_of, post, retune, start,
 }
-
-const empty_ring = Occupancy { nodes: 2, channels: 1, lightpaths: [] }
+import ./sample_rings { empty_ring, packed_ring }
 
 // A crowded ring that's at every limit.
 fn largest_ring(seed: Int) -> Occupancy {
@@ -51,7 +50,7 @@ fn carry_out(posted: Occupancy, plan: Plan) {
 fn outlast_a_shortage(rings: [Occupancy]) {
   own_store = exec.EnvVar { name: "DATA", value: "crowded" }
   var server = start([own_store])
-  (cy, filler) = (join("cy"), packed_ring())
+  (cy, filler) = (join("cy"), packed_ring(max_lightpaths, id_size: 64))
   for name in ["di", "ed"] {
     api = join(name)
     for id in List.filled_by(40, i => post(api, "r{i}", filler).job.id) { _ = finished(api, id) }

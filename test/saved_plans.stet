@@ -8,6 +8,7 @@ import web
 import /src/occupancy { Occupancy }
 import ./built_server { Plan, Step, finished, log_in, post, start }
 import ./reviewed
+import ./sample_rings { a_blocking_x, under_stuck_pairs }
 
 const earlier_plans: [(Str, [u8])] = embed "earlier_plans/"
 
@@ -22,7 +23,7 @@ fn main() {
 
   a_up = Step { lightpath: "a", light: 2, release: 1 }
   x_down = Step { lightpath: "x", light: 1, release: 3 }
-  repack = plan_again(ann, "stuck", reviewed.stuck_ring(), saved_steps: 0)
+  repack = plan_again(ann, "stuck", under_stuck_pairs(a_blocking_x(), count: 7), saved_steps: 0)
   if repack.steps != [a_up, x_down] { panic("x didn't come down") }
   _ = exec.stop(server, :kill, 0s)
 }
