@@ -1,6 +1,6 @@
 import codec
 import sha256
-import /test/reviewed
+import /test/hard_rings { aged_ring }
 import /test/sample_rings { fixing, needing_a_chain, path, south_ring, want }
 import ./occupancy { Channel, Lightpath }
 import ./random_rings { aged, fixing_some, fragmented, nearly_full, wanting }
@@ -113,7 +113,7 @@ fn solved_as_posted(posted: Occupancy) -> List<Outcome> {
 }
 
 test "a long lightpath on an aged ring gets a short plan, whether it's wanted first or second" {
-  posted = reviewed.aged_ring(28)
+  posted = aged_ring(28)
   expect posted.lightpaths.size == 1247
   expect solved_as_posted(posted) is [:placed(_, retunes)] and retunes <= 12
 
@@ -122,7 +122,7 @@ test "a long lightpath on an aged ring gets a short plan, whether it's wanted fi
 }
 
 test "so it does on the other aged rings that were reported" {
-  posted = reviewed.aged_ring(each(49, 54, 83, 158, 209, 310, 331, 405, 459))
+  posted = aged_ring(each(49, 54, 83, 158, 209, 310, 331, 405, 459))
   expect solved_as_posted(posted) is [:placed(_, retunes)] and retunes <= 16
 }
 

@@ -2,14 +2,14 @@
 // search mustn't pass that unnoticed. Heavily fixed rings get the longest.
 import exec
 import ./built_server { finished, join, post, start }
+import ./hard_rings { heavily_fixed_ring }
 import ./readme
-import ./reviewed
 
 fn main() {
   server = start()
   ann = join("ann")
-  var rings = List.filled_by(7, seed => reviewed.heavily_fixed_ring(u32(seed)))
-  rings.push(reviewed.heavily_fixed_ring())
+  var rings = List.filled_by(7, seed => heavily_fixed_ring(u32(seed)))
+  rings.push(heavily_fixed_ring())
   ids = rings.map(ring => post(ann, "north", ring).job.id)
   lengths = List.filled_by(rings.size, i => {
     finished(ann, ids[i]).steps.size.ceil_div(rings[i].lightpaths.size)

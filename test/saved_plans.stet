@@ -1,24 +1,24 @@
 // A plan that's saved never changes, even if the search would now find a better one. This starts
-// the built server on data that the release of 26261f1 wrote. That has Ann's account, and her
-// finished jobs for two of REVIEWS.md's rings.
+// the built server on Ann's account and two finished jobs. They were planned with no greedy search
+// for room, and by a repack that set no stuck lightpaths aside.
 import exec
 import io
 import json
 import web
 import /src/occupancy { Occupancy }
 import ./built_server { Plan, Step, finished, log_in, post, start }
-import ./reviewed
+import ./hard_rings { aged_ring }
 import ./sample_rings { a_blocking_x, under_stuck_pairs }
 
-const earlier_plans: [(Str, [u8])] = embed "earlier_plans/"
+const saved_files: [(Str, [u8])] = embed "plans_without_greedy_search/"
 
 fn main() {
   io.make_folders("data")
-  for (name, contents) in earlier_plans { io.save("data/{name}", contents) }
+  for (name, contents) in saved_files { io.save("data/{name}", contents) }
   server = start()
   ann = log_in("ann")
 
-  room = plan_again(ann, "aged", reviewed.aged_ring(28), saved_steps: 212)
+  room = plan_again(ann, "aged", aged_ring(28), saved_steps: 212)
   if not (1 <= room.steps.size <= 12) { panic("x didn't get a short plan") }
 
   a_up = Step { lightpath: "a", light: 2, release: 1 }

@@ -3,8 +3,8 @@
 import exec
 import system
 import ./built_server { expect_north_planned, finished, join, post, start }
+import ./hard_rings { heavily_fixed_ring }
 import ./readme
-import ./reviewed
 
 const scale = 10
 const quota = 300_000 / scale
@@ -12,8 +12,8 @@ const quota = 300_000 / scale
 fn main() {
   small_quota = exec.EnvVar { name: "LIGHTPATH_QUOTA", value: system.any_setting("{quota}") }
   var server = start([small_quota])
-  (ann, worst) = (join("ann"), reviewed.heavily_fixed_ring())
-  if worst.lightpaths.size != 1236 { panic("that isn't the review's ring") }
+  (ann, worst) = (join("ann"), heavily_fixed_ring())
+  if worst.lightpaths.size != 1236 { panic("that isn't README.md's ring of 1,236 lightpaths") }
   ids = List.filled_by(quota / worst.lightpaths.size, i => post(ann, "r{i}", worst).job.id)
   for id in ids { _ = finished(ann, id) }
   _ = exec.stop(server, :kill, 0s)

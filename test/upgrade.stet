@@ -1,5 +1,5 @@
-// Starts the built server on data that the last release without `fixed` wrote. That has Ann's
-// account, and her finished job for README.md's ring "north".
+// Starts the built server on data in the format of saved/0003, whose lightpaths have no `fixed`.
+// That has Ann's account, and her finished job for README.md's ring "north".
 import exec
 import io
 import json { Json }
@@ -7,13 +7,13 @@ import web
 import ./built_server { Job, Plan, finished, log_in, north_steps, post, start }
 import ./sample_rings { fixing, north_ring }
 
-const earlier_data: [(Str, [u8])] = embed "earlier_data/"
+const saved_files: [(Str, [u8])] = embed "data_without_fixed_field/"
 
 data JobList is Json { jobs: List<Job> }
 
 fn main() {
   io.make_folders("data")
-  for (name, contents) in earlier_data { io.save("data/{name}", contents) }
+  for (name, contents) in saved_files { io.save("data/{name}", contents) }
   server = start()
   ann = log_in("ann")
   [earlier] = ann.get_json<JobList>("/jobs").jobs else panic("Ann doesn't have just one job")
