@@ -1,11 +1,12 @@
 // Helpers for the scripts that run the built server. A script is given the program's path in
 // PROGRAM, a free port in PORT, and its address in URL.
 import exec
+import io
 import json { Json }
 import settings
 import tasks
 import web
-import /src/occupancy { Lightpath, Name, Occupancy, max_nodes }
+import /src/occupancy { Occupancy }
 import ./sample_rings { north_ring }
 
 data Login is Json { name: Text, password: Text }
@@ -27,6 +28,13 @@ pub fn start(variables: List<exec.EnvVar> = []) -> exec.Child {
   :started(server) = exec.start(program, options) else panic("the server didn't start")
   if Exec.stream(server, :output)?.next() is none { panic("the server didn't start") }
   server
+}
+
+// Starts the server on a copy of a data folder that an earlier build wrote.
+pub fn start_on(saved_files: [(Str, [u8])]) -> exec.Child {
+  io.make_folders("data")
+  for (name, contents) in saved_files { io.save("data/{name}", contents) }
+  start()
 }
 
 // Runs the server with a setting that's empty, which it should refuse. A scene can't set one so.
@@ -60,6 +68,23 @@ pub fn post(api: web.Client, ring: Str, posted: Occupancy) -> Plan {
   api.post_json<Plan>("/rings/{ring}/jobs", json.encode(posted))
 }
 
+// The same, for a script that looks at the reply's status, or sends headers.
+pub fn reply_to_post(
+  api: web.Client,
+  ring: Str,
+  posted: Occupancy,
+  headers: [(Str, Str)] = [],
+) -> web.Response {
+  call = web.Request { method: "POST", headers, body: :json(json.encode(posted)) }
+  :response(reply) = api.send("/rings/{ring}/jobs", call) else panic("a post got no reply")
+  reply
+}
+
+pub fn delete(api: web.Client, id: Str) {
+  reply = api.request("/jobs/{id}", web.Request { method: "DELETE" })
+  if reply.status != 204 { panic("the job wasn't deleted") }
+}
+
 // Waits for the job to be done, and returns its plan.
 pub fn finished(api: web.Client, id: Str) -> Plan {
   for _ in 0..3000 {
@@ -80,23 +105,4 @@ pub const north_steps: List<Step> = [
 pub fn expect_north_planned(api: web.Client) {
   plan = finished(api, post(api, "north", north_ring()).job.id)
   if plan.steps != north_steps { panic("north didn't get its two steps") }
-}
-
-// A bit for each link of a clockwise lightpath on the largest ring.
-pub fn links_of(path: Lightpath) -> u64 {
-  length = (path.to - path.from).floor_mod(max_nodes)
-  ((u64(1) << length) - 1).rotate_left(path.from - 1)
-}
-
-// Carries out a step. `lit` has the links on which each channel is held.
-pub fn retune(edit lit: List<u64>, edit paths: Map<Name, Lightpath>, step: Step) {
-  edit path = paths.get(step.lightpath) else panic("no such lightpath")
-  if path.fixed { panic("a step retunes a fixed lightpath") }
-  if path.channel != step.release or lit[step.light] & links_of(path) != 0 {
-    panic("a step isn't hitless")
-  }
-
-  lit[step.light] |= links_of(path)
-  lit[step.release] &= ~links_of(path)
-  path.channel = step.light
 }

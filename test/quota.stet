@@ -1,10 +1,8 @@
 // Runs the built server with little memory, which a simulation can't limit. Ann is refused at her
 // quota, long before Bob would be short of room.
 import exec
-import json
-import web
 import /src/occupancy { max_lightpaths }
-import ./built_server { expect_north_planned, join, post, start }
+import ./built_server { expect_north_planned, join, post, reply_to_post, start }
 import ./sample_rings { packed_ring }
 
 fn main() {
@@ -12,8 +10,7 @@ fn main() {
   (ann, bob, filler) = (join("ann"), join("bob"), packed_ring(max_lightpaths, id_size: 64))
   for i in 0..73 { _ = post(ann, "r{i}", filler) }
   for i in 73..80 {
-    call = web.Request { method: "POST", body: :json(json.encode(filler)) }
-    :response(reply) = ann.send("/rings/r{i}/jobs", call) else panic("a post got no reply")
+    reply = reply_to_post(ann, "r{i}", filler)
     if reply.status != 409 { panic("a post past the quota got {reply.status}") }
     for wanted in [`"error":"over_quota"`, "299008", "300000"] {
       if not reply.full_body().contains(wanted) { panic("the refusal lacks {wanted}") }

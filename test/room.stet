@@ -7,7 +7,8 @@ import web
 import /src/occupancy {
   Channel, Lightpath, NewLightpath, Occupancy, max_channels, max_lightpaths, max_nodes, max_wanted,
 }
-import ./built_server { Step, finished, join, links_of, post, retune, start }
+import ./built_server { Step, finished, join, post, start }
+import ./replay { Replay }
 
 data Entry is Json { outcome: Text, channel: Channel?, after_step: Size? }
 data RoomPlan is Json { steps: List<Step>, wanted: List<Entry> }
@@ -49,32 +50,28 @@ fn fixing_one_in(count: Int, posted: Occupancy) -> Occupancy {
 
 // Returns what the plan leaves lit, in order of id.
 fn carry_out(posted: Occupancy, plan: RoomPlan) -> List<Lightpath> {
-  var lit = List.filled(max_channels + 1, u64(0)), placed = List<Lightpath>(), done = 0
-  var paths = Map.of(posted.lightpaths, path => (path.id, path))
-  for path in posted.lightpaths { lit[path.channel] |= links_of(path) }
+  var replay = Replay(posted), done = 0
   for i, entry in plan.wanted {
     (some(channel), some(after_step)) = (entry.channel, entry.after_step) else continue
-    for step in plan.steps[done..after_step] { retune(edit lit, edit paths, step) }
-    new = posted.new_lightpaths()[i].on(channel)
-    if lit[channel] & links_of(new) != 0 { panic("a placed lightpath's channel isn't free") }
-    lit[channel] |= links_of(new)
-    placed.push(new)
+    replay.carry_out(plan.steps[done..after_step])
+    replay.place(posted.new_lightpaths()[i].on(channel))
     done = after_step
   }
 
   if done != plan.steps.size { panic("a step is spent on nothing") }
-  paths.values() + placed
+  replay.lightpaths()
 }
 
 fn expect_repacked(api: web.Client, posted: Occupancy) {
   plan = finished(api, post(api, "north", posted).job.id)
-  var lit = List.filled(max_channels + 1, u64(0))
-  var paths = Map.of(posted.lightpaths, path => (path.id, path))
-  for path in posted.lightpaths { lit[path.channel] |= links_of(path) }
-  for step in plan.steps { retune(edit lit, edit paths, step) }
+  var replay = Replay(posted)
+  replay.carry_out(plan.steps)
 
   result = api.get_json<Occupancy>("/jobs/{plan.job.id}/result")
-  if result.lightpaths != paths.values() { panic("the result isn't what the repack leaves lit") }
+  if result.lightpaths != replay.lightpaths() {
+    panic("the result isn't what the repack leaves lit")
+  }
+
   if plan.job.channels_after >= posted.channels { panic("the repack freed no channel") }
 }
 

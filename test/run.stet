@@ -1,15 +1,14 @@
 // Runs the largest rings through the built server, for what a simulation can't show: real sockets,
 // files and threads, and the limits on CPU time and memory.
 import exec
-import json
 import random
 import tasks
 import unix
-import web
 import /src/occupancy { Lightpath, Occupancy, max_channels, max_lightpaths, max_nodes }
 import ./built_server {
-  Job, Plan, expect_no_start_if_empty, finished, join, links_of, post, retune, start,
+  Job, Plan, delete, expect_no_start_if_empty, finished, join, post, reply_to_post, start,
 }
+import ./replay { Replay, links_of }
 import ./sample_rings { empty_ring, packed_ring }
 
 // A crowded ring that's at every limit.
@@ -36,12 +35,9 @@ fn largest_ring(seed: Int) -> Occupancy {
 }
 
 fn carry_out(posted: Occupancy, plan: Plan) {
-  var lit = List.filled(max_channels + 1, u64(0))
-  var paths = Map.of(posted.lightpaths, path => (path.id, path))
-  for path in posted.lightpaths { lit[path.channel] |= links_of(path) }
-  for step in plan.steps { retune(edit lit, edit paths, step) }
-
-  used = lit.count(links => links != 0)
+  var replay = Replay(posted)
+  replay.carry_out(plan.steps)
+  used = replay.channels_used()
   if used != plan.job.channels_after { panic("the job miscounts its channels") }
   if used > plan.job.peak_load * 103 / 100 { panic("{used} channels is a loose packing") }
 }
@@ -100,23 +96,22 @@ fn main() {
     if post(ann, "r{i}", rings[i]) != plan { panic("the earlier plan wasn't returned") }
 
     // This plan is larger than any reply that the library would keep for a repeat.
-    body = json.encode(rings[i])
-    call = web.Request { method: "POST", headers: [("idempotency-key", id)], body: :json(body) }
     for _ in 0..2 {
-      if ann.request("/rings/r{i}/jobs", call).parse_json<Plan>() != plan {
+      reply = reply_to_post(ann, "r{i}", rings[i], headers: [("idempotency-key", id)])
+      if reply.status != 200 or reply.parse_json<Plan>() != plan {
         panic("a repeated post got another plan")
       }
     }
 
     if ann.get_json<Occupancy>("/jobs/{id}/occupancy") != rings[i] { panic("the ring is lost") }
-    _ = ann.request("/jobs/{id}", web.Request { method: "DELETE" })
+    delete(ann, id)
   }
 
   // Deleted jobs leave no work behind. A turn of each would take the workers half a minute.
   for _ in 0..150 {
     id = post(ann, "r0", rings[0]).job.id
     _ = tasks.sleep(20ms)
-    _ = ann.request("/jobs/{id}", web.Request { method: "DELETE" })
+    delete(ann, id)
   }
 
   began = Clock.monotonic()

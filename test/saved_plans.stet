@@ -2,20 +2,16 @@
 // the built server on Ann's account and two finished jobs. They were planned with no greedy search
 // for room, and by a repack that set no stuck lightpaths aside.
 import exec
-import io
-import json
 import web
 import /src/occupancy { Occupancy }
-import ./built_server { Plan, Step, finished, log_in, post, start }
+import ./built_server { Plan, Step, delete, finished, log_in, post, reply_to_post, start_on }
 import ./hard_rings { aged_ring }
 import ./sample_rings { a_blocking_x, under_stuck_pairs }
 
 const saved_files: [(Str, [u8])] = embed "plans_without_greedy_search/"
 
 fn main() {
-  io.make_folders("data")
-  for (name, contents) in saved_files { io.save("data/{name}", contents) }
-  server = start()
+  server = start_on(saved_files)
   ann = log_in("ann")
 
   room = plan_again(ann, "aged", aged_ring(28), saved_steps: 212)
@@ -30,14 +26,12 @@ fn main() {
 
 // Checks that the ring gets its saved plan back. Then deletes that job, and returns the new plan.
 fn plan_again(api: web.Client, ring: Str, posted: Occupancy, saved_steps: Size) -> Plan {
-  call = web.Request { method: "POST", body: :json(json.encode(posted)) }
-  reply = api.request("/rings/{ring}/jobs", call)
+  reply = reply_to_post(api, ring, posted)
   saved = reply.parse_json<Plan>()
   if reply.status != 200 or saved.steps.size != saved_steps {
     panic("the saved plan wasn't returned")
   }
 
-  deleted = api.request("/jobs/{saved.job.id}", web.Request { method: "DELETE" })
-  if deleted.status != 204 { panic("the saved job wasn't deleted") }
+  delete(api, saved.job.id)
   finished(api, post(api, ring, posted).job.id)
 }

@@ -1,10 +1,8 @@
 // Starts the built server on data in the format of saved/0003, whose lightpaths have no `fixed`.
 // That has Ann's account, and her finished job for README.md's ring "north".
 import exec
-import io
 import json { Json }
-import web
-import ./built_server { Job, Plan, finished, log_in, north_steps, post, start }
+import ./built_server { Job, Plan, finished, log_in, north_steps, post, reply_to_post, start_on }
 import ./sample_rings { fixing, north_ring }
 
 const saved_files: [(Str, [u8])] = embed "data_without_fixed_field/"
@@ -12,14 +10,11 @@ const saved_files: [(Str, [u8])] = embed "data_without_fixed_field/"
 data JobList is Json { jobs: List<Job> }
 
 fn main() {
-  io.make_folders("data")
-  for (name, contents) in saved_files { io.save("data/{name}", contents) }
-  server = start()
+  server = start_on(saved_files)
   ann = log_in("ann")
   [earlier] = ann.get_json<JobList>("/jobs").jobs else panic("Ann doesn't have just one job")
 
-  call = web.Request { method: "POST", body: :json(json.encode(north_ring())) }
-  again = ann.request("/rings/north/jobs", call)
+  again = reply_to_post(ann, "north", north_ring())
   if again.status != 200 or again.parse_json<Plan>() != Plan { job: earlier, steps: north_steps } {
     panic("the earlier plan wasn't returned")
   }
