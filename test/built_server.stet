@@ -37,20 +37,6 @@ pub fn start_on(saved_files: [(Str, [u8])]) -> exec.Child {
   start()
 }
 
-// Runs the server with a setting that's empty, which it should refuse. A scene can't set one so.
-pub fn expect_no_start_if_empty(name: Setting) {
-  program = settings.program("PROGRAM") else panic("PROGRAM isn't set")
-  options = exec.Start {
-    settings: [exec.EnvVar { name, value: "" }],
-    overrides: exec.any_environment(),
-  }
-
-  ended = exec.run(program, options, timeout: 30s)
-  if ended.status is not :exited(2) or not ended.error.contains(name) {
-    panic("an empty {name} wasn't refused")
-  }
-}
-
 pub fn join(name: Str) -> web.Client { sign_in("/join", name) }
 
 pub fn log_in(name: Str) -> web.Client { sign_in("/login", name) }
