@@ -1,5 +1,4 @@
 import server/scenarios { as_user, set_disk_fault, wait }
-import /test/readme
 import /test/sample_rings { north_json, north_ring }
 import ./scenes { checked_plan, crowded_ring, hire, plan_now, queue_job, sign_up, with_server }
 
@@ -73,21 +72,5 @@ test "a key reads nothing once the account is deleted, though its rows take a wh
     for path in ["", "/{id}", "/{id}/plan", "/{id}/occupancy", "/{id}/result", "/{id}/events"] {
       expect staff.get("/jobs{path}").status() == 401
     }
-  })
-}
-
-test "a key holds 100 streams, as README.md says, and its next gets 429" with scenarios {
-  with_server(() => {
-    ann = sign_up("ann")
-    ((sam, _), (tess, _)) = (hire(ann, "sam"), hire(ann, "tess"))
-    id = queue_job(ann, "north", crowded_ring())
-    for _ in 0..100 {
-      expect sam.stream("/jobs/{id}/events").response.status() == 200
-    }
-
-    expect sam.get("/jobs/{id}/events").status() == 429
-    _ = checked_plan(sam, id, crowded_ring())
-    expect tess.stream("/jobs/{id}/events").next(1s).header("event") == "changed"
-    expect readme.figure_after("Each key may hold ") == 100
   })
 }

@@ -81,17 +81,21 @@ test "a stream ends when its job is deleted" with scenarios {
   })
 }
 
-test "each key and each operator has README.md's number of streams, across jobs" with scenarios {
+test "each key and each operator has 100 streams across jobs, and can still read plans"
+    with scenarios {
   limit = readme.figure_after("Each key may hold ")
+  expect limit == 100
   with_server(() => {
     (ann, bo) = (sign_up("ann"), sign_up("bo"))
     watchers = [(ann, ann), (hire(ann, "sam").0, ann), (hire(ann, "tess").0, ann), (bo, bo)]
     for (watcher, operator) in watchers {
-      paths =
-        ["north", "south"].map(ring => "/jobs/{queue_job(operator, ring, crowded_ring())}/events")
+      ids = ["north", "south"].map(ring => queue_job(operator, ring, crowded_ring()))
+      paths = ids.map(id => "/jobs/{id}/events")
       streams = List.filled_by(limit, i => watcher.stream(paths[i % 2]))
       expect streams.all(live => live.response.status() == 200)
+      expect streams[0].next(1s).header("event") == "changed"
       for path in paths { expect watcher.get(path).status() == 429 }
+      _ = checked_plan(watcher, ids[0], crowded_ring())
 
       streams[0].close()
       wait(1s)
