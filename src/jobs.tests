@@ -240,8 +240,8 @@ test "deleting an outdated job leaves the current one current" with scenarios {
   })
 }
 
-// This is the hash of the ring's JSON before `wanted` and `fixed`, which stored jobs are found by.
-test "a ring that wants nothing keeps the fingerprint that earlier releases gave it" {
+// Stored jobs are found by this hash, so a field that's added later has to stay out of it.
+test "a ring with none wanted or fixed has the fingerprint of its JSON without those fields" {
   posted = intake.check_occupancy(north_ring())
   expect posted.survey.fingerprint == sha256.sha256(north_json.replace("\n", "").replace(" ", ""))
 }

@@ -21,7 +21,8 @@ pub data Lightpath {
   fixed: Bool = false,  // It can't be retuned. The others are movable.
 }
 
-// Leaving out a false `fixed` also keeps the fingerprints that earlier releases' jobs are found by.
+// A job is found by a hash of this JSON. Leaving out a false `fixed` keeps that the same for the
+// jobs that were saved before the field existed.
 pub Lightpath is Json { omits_defaults = true }
 
 pub type Lightpaths = List<Lightpath> where it.size <= max_lightpaths

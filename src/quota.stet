@@ -22,7 +22,7 @@ pub fn from_settings() -> Quota {
 // The quota that the server was started with.
 pub fn in_force() -> Quota { settings.Given<Quota>.get() }
 
-// The store works these totals out from the rows, so they also count an earlier release's jobs.
+// The store works these totals out from the rows, so they count jobs that predate the quota.
 pub data OccupancyIndexes { lightpaths: store.Index<Text> }  // by operator
 
 pub OccupancyIndexes is store.Indexes<JobKey, Private<Occupancy>> {

@@ -117,7 +117,7 @@ test "a job that finds no way is done all the same, with no steps" with scenario
   })
 }
 
-test "a lightpath that wasn't found room may be, once the result is posted" with scenarios {
+test "a lightpath that got `not_found` may be placed once the result is posted" with scenarios {
   with_server(() => {
     (ann, lightpaths) = (sign_up("ann"), [path("a", 1, 2, 1), path("b", 3, 4, 1)])
     (x, y) = (want("x", 2, 4), want("y", 1, 3))

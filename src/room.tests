@@ -43,7 +43,7 @@ test "every answer is hitless and true, and as cheap as moving what's in the way
   _ = solved(wanting(ring, seed + 1, count, longest: nodes))
 }
 
-test "so is every answer on rings that are half full, where most lightpaths need retunes" {
+test "on half-full rings, where most need retunes, every answer is hitless, true and cheap" {
   seed = each(0..300)
   ring = fragmented(seed, nodes: 12, channels: 8, tries: 40, longest: 3)
   _ = solved(wanting(ring, seed + 1, count: 8, longest: 7))
@@ -79,8 +79,9 @@ test "the lightpaths that were lit never end on more channels to make room" {
     == ([], [:placed(2, 0), :not_found])
 }
 
-// That isn't so of every ring: the search misses about 1 in 100 of the long chains on such rings.
-test "on these tiny rings, a lightpath is placed if any retunes would do, and in the fewest" {
+// That doesn't hold on every ring: the search misses about 1 in 100 of the long chains on such
+// rings.
+test "on 10,000 tiny rings, a lightpath is placed if any retunes would do, and in the fewest" {
   var chains = 0
   for seed in 0..10_000 {
     ring = nearly_full(seed, nodes: 8, channels: 4, longest: 4, dark: 0.3)
@@ -95,7 +96,7 @@ test "on these tiny rings, a lightpath is placed if any retunes would do, and in
   expect chains >= 30  // So these rings aren't all easy.
 }
 
-test "on a 96-channel ring that's nearly full, long chains are found too" {
+test "on a 96-channel ring that's nearly full, long chains are found" {
   ring = nearly_full(1, nodes: 64, channels: 96, longest: 8, dark: 0.04)
   var longest = 0
   for seed in 0..8 {
@@ -121,7 +122,7 @@ test "a long lightpath on an aged ring gets a short plan, whether it's wanted fi
   expect solved_as_posted(second) is [:placed(3, 0), :placed(_, later)] and later <= 12
 }
 
-test "so it does on the other aged rings that were reported" {
+test "a long lightpath gets a short plan on aged rings that are hard for the chain search" {
   posted = aged_ring(each(49, 54, 83, 158, 209, 310, 331, 405, 459))
   expect solved_as_posted(posted) is [:placed(_, retunes)] and retunes <= 16
 }
@@ -192,7 +193,7 @@ test "the first wanted lightpath fares as well as by a full repack, and needs ea
   }
 }
 
-test "whichever are fixed, an answer leaves them alone, and is as cheap on the other channels" {
+test "an answer leaves fixed lightpaths alone, and is as cheap as any direct way around them" {
   for seed in 0..600 {
     ring = fragmented(seed, nodes: 12, channels: 8, tries: 40, longest: 3)
     _ = solved(
@@ -202,7 +203,7 @@ test "whichever are fixed, an answer leaves them alone, and is as cheap on the o
 }
 
 // The three that are missed need a lightpath to be retuned twice, which the search seldom tries.
-test "on all but three of these tiny rings with fixed lightpaths, the shortest way is found" {
+test "on all but three of 10,000 tiny rings with fixed lightpaths, the shortest way is found" {
   var changed = 0, missed = List<Int>()
   for seed in 0..10_000 {
     movable = nearly_full(seed, nodes: 8, channels: 4, longest: 4, dark: 0.3)
@@ -244,8 +245,8 @@ test "a link is full whether or not what's on it is fixed" {
   expect solved(posted) == ([], [:link_full(4)])
 }
 
-// The last release without `fixed` gave this hash.
-test "rings with none fixed get the answers that they got before any could be" {
+// The hash is from a search that knew nothing of `fixed`, and had no greedy search.
+test "1,000 small rings with none fixed get their pinned answers, step for step" {
   var answers = ""
   for seed in 0..1000 {
     ring = fragmented(seed, nodes: 10, channels: 10, tries: 120, longest: 7)
@@ -256,18 +257,18 @@ test "rings with none fixed get the answers that they got before any could be" {
   expect codec.hex(sha256.sha256(answers)).starts_with("278b76f9bba7b6a9")
 }
 
-// By seed, what the last release without the greedy search took. It found no way for 22.
-const earlier_retunes = """
+// By seed, how many retunes the other methods take with no greedy search. They find no way for 22.
+const retunes_without_greedy = """
   9 6 10 8 9 11 23 14 13 9 10 7 11 11 11 8 9 8 10 11
   8 8 - 23 92 8 7 10 13 12 29 11 9 15 14 12 17 16 19 13
   """
 
-test "with none fixed, the first wanted lightpath needs each step, and no more than it used to" {
+test "the greedy search never lengthens the first wanted lightpath's way, or adds a needless step" {
   x = want("x", 1, 17)
-  for seed, earlier in earlier_retunes.words().list() {
+  for seed, retunes_without in retunes_without_greedy.words().list() {
     ring = aged(seed, nodes: 32, channels: 48, tries: 640 + seed * 2, links: 2)
     found = answer_for(Occupancy { ..ring, wanted: [x] }, chain.usual_effort)
-    most = earlier.to_int() else continue
+    most = retunes_without.to_int() else continue
     expect found.outcomes is [:placed(_, retunes)] and retunes <= most
     expect room_model.just_leaves_room(ring, moves_of(found.steps), x.route())
   }

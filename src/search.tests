@@ -83,7 +83,7 @@ test "a ring that's full but for one channel's worth of gaps ends on one fewer" 
   expect channels_after(full_but_for_gaps(seed, nodes: 12, channels: 24)) == 23
 }
 
-test "on tiny rings, no sequence of retunes does better" {
+test "on tiny rings, no sequence of retunes ends on fewer channels than a repack" {
   posted = fragmented(each(0..300), nodes: 6, channels: 4, tries: 10, longest: 4)
   expect channels_after(posted) == model.fewest_reachable(posted)
 }
@@ -106,7 +106,7 @@ fn channels_with(lightpaths: occupancy.Lightpaths, fixed: [Str]) -> List<Int> {
     .map(each => Int(each.channel))
 }
 
-test "whichever are fixed, a plan leaves them alone, packs the rest and leaves nothing more to do" (
+test "a plan leaves fixed lightpaths alone, packs the rest and leaves nothing more to do" (
   seed: u32,
   nodes: Small,
   channels: Small,
@@ -119,7 +119,7 @@ test "whichever are fixed, a plan leaves them alone, packs the rest and leaves n
   expect plan_for(plan_for(posted).end.occupancy()).steps.is_empty()
 }
 
-test "so it does on sparse rings, which have few channels in use to spare" {
+test "sparse rings, with few channels in use to spare, are packed around fixed lightpaths" {
   for seed in 0..2000 {
     ring = fragmented(seed, nodes: 8, channels: 10, tries: 5 + seed % 20, longest: 5)
     posted = fixing_some(ring, seed, count: 1 + seed % 7)
@@ -162,12 +162,12 @@ fn steps_for(posted: Occupancy) -> List<(Text, Channel, Channel)> {
 
 const x_down: List<(Text, Channel, Channel)> = [("a", 2, 1), ("x", 1, 3)]
 
-test "any number of lightpaths that are stuck beside fixed ones don't stop it" {
+test "any number of lightpaths that are stuck beside fixed ones don't stop the packing" {
   posted = under_stuck_pairs(a_blocking_x(), count: each(7, 93, 509))
   expect steps_for(posted) == x_down and channels_after(posted) == posted.channels
 }
 
-test "one that can never move doesn't stop it, though there's a packing that has it lower" {
+test "a lightpath that can never move doesn't stop the packing, though a lower channel could hold it" {
   lightpaths = [
     path("a", 2, 4, 1),
     path("b", 9, 10, 1),
@@ -241,7 +241,7 @@ fn heavily_fixed(seed: Int, channels: Channel) -> Occupancy {
 }
 
 // With a channel to spare, they can be retuned, but only to trade places.
-test "on heavily fixed rings, so might any number that can't come down" {
+test "on heavily fixed rings, any number of lightpaths that can't come down might as well be fixed" {
   (count, spare) = (each(1, 7, 20), each(0, 1))
   for seed in 0..3 {
     posted = under_stuck_pairs(heavily_fixed(seed, channels: 40), count)
@@ -260,7 +260,7 @@ test "fixing what a repack leaves on its highest channels, beside fixed ones, ga
   }
 }
 
-test "on tiny rings with fixed lightpaths, no plan brings the others lower" {
+test "on tiny rings with fixed lightpaths, no plan brings the others lower than a repack" {
   for seed in 0..1000 {
     ring = fragmented(seed, nodes: 6, channels: 5, tries: 6 + seed % 6, longest: 4)
     posted = fixing_some(ring, seed, count: 1 + seed % 3)
@@ -275,8 +275,8 @@ test "five fixed lightpaths leave the rest of a 96-channel ring no higher than i
   expect model.top_movable(left_lit(posted)) <= model.peak_load(posted)
 }
 
-// The last release without `fixed` gave this hash.
-test "rings with none fixed get the plans that they got before any could be" {
+// The hash is from a search that knew nothing of `fixed` or of stuck lightpaths.
+test "1,000 small rings with none fixed get their pinned plans, step for step" {
   var plans = ""
   for seed in 0..1000 {
     ring = fragmented(seed, nodes: 10, channels: 10, tries: 5 + seed % 200, longest: 7)

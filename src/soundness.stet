@@ -73,7 +73,7 @@ pub spec fn ends_packed(state: State, key: JobKey) -> Bool {
     and packs(posted, saved_steps(state, key))
 }
 
-// This isn't part of `is_sound`, since jobs that earlier releases finished may not meet it.
+// This isn't part of `is_sound`, since a saved repack may have been finished before it was checked.
 pub spec fn ends_with_no_needless_channel(state: State, key: JobKey) -> Bool {
   occupancy_at(state, key) is some(posted)
     and not has_needless_channel(posted.nodes, replay(posted.lightpaths, saved_steps(state, key)))
