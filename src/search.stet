@@ -26,7 +26,7 @@ pub fn RepackSearch.new(plan: Plan) -> RepackSearch {
 // There can only be so many turns with steps. Each takes lightpaths off a channel and changes none
 // above it, or frees one for the next turn to move the highest movable lightpaths to, or only moves
 // them down. Nor can turns with no steps go on for ever. One that pauses has set another lightpath
-// aside, and one that releases them all needs a turn with steps since they were last released.
+// aside, and one that retries them all needs a turn with steps since they were last forgotten.
 pub fn RepackSearch.advance(self, pace: Pace = Pace {}) -> RepackSearch? {
   var found = Findings {}
   descent = @descend(pace, edit found)
@@ -36,7 +36,7 @@ pub fn RepackSearch.advance(self, pace: Pace = Pace {}) -> RepackSearch? {
     :paused => RepackSearch { ..self, set_aside }
     :blocked if set_aside.is_worth_retrying(@plan.end.channels) => RepackSearch {
       ..self,
-      set_aside: set_aside.released(),
+      set_aside: set_aside.forgotten(),
     }
     :blocked => @tidy(set_aside)
   }
@@ -90,7 +90,7 @@ fn RepackSearch.tidy(self, set_aside: SetAside) -> RepackSearch? {
   // If a lower channel can be emptied, the next turn moves the highest there, stuck or not.
   var layout = Layout(@plan.end)
   if repack.drain_a_channel(layout) is some(steps) {
-    return @followed_by(steps, set_aside.released())
+    return @followed_by(steps, set_aside.forgotten())
   }
 
   steps = repack.settle(edit layout, @max_channels_used)

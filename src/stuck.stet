@@ -32,8 +32,8 @@ pub fn SetAside.after_retunes(self) -> SetAside {
   SetAside { ..self, have_others_moved: not @paths.is_empty() }
 }
 
-// Lets them all move again. The moves that were lost still count.
-pub fn SetAside.released(self) -> SetAside { SetAside { ..SetAside(), moves_lost: @moves_lost } }
+// Lets them all be tried again. The moves that were lost still count.
+pub fn SetAside.forgotten(self) -> SetAside { SetAside { ..SetAside(), moves_lost: @moves_lost } }
 
 pub fn SetAside.is_worth_retrying(self, channels: Channel) -> Bool {
   @have_others_moved and @moves_lost * channels < retry_effort
